@@ -1,0 +1,39 @@
+// What the source holds. Its files are laid end to end as one stream of bytes, so that thousands of
+// small files are buffered as cheaply as one large one.
+import system
+
+// If these and the size are as they were, a file is taken to be unchanged. `changed` is the
+// kernel's own time, which `cp -p` and `touch` can't put back.
+pub data Stamp { modified: system.FileTime, changed: system.FileTime }
+
+pub data File {
+  path: Text,
+  start: Size,  // where it begins in the stream
+  size: Size,
+  stamp: Stamp,
+}
+
+pub type Listing {
+  pub readonly folders: Set<Text> = Set(),  // each comes before those inside it
+  pub readonly files: List<File> = [],
+  pub readonly bytes: Size = 0,
+  positions: Map<Text, Size> = Map(),
+}
+
+pub Listing is Equal
+
+pub data TooLarge {}
+
+pub fn Listing.new() -> Listing { Listing {} }
+
+pub fn Listing.add_folder(edit self, path: Str) { @folders.add(path) }
+
+pub fn Listing.add_file(edit self, path: Str, size: Int, stamp: Stamp) {
+  file = File { path, start: @bytes, size: Size.of(size) else fail TooLarge {}, stamp }
+  @bytes = Size.of(file.start + file.size) else fail TooLarge {}
+  @positions[path] = @files.size
+  @files.push(file)
+}
+
+// Returns a file's position in `files`.
+pub fn Listing.find(self, path: Str) -> Size? { @positions.get(path) }

@@ -1,0 +1,34 @@
+import sim
+import tasks
+
+fn take_step(step: Str, time: Duration) {
+  begin(step)
+  _ = tasks.sleep(time)
+}
+
+test "slow work finishes as long as each step does" with Pulse = new(10s) {
+  expect run(() => for _ in 0..20 { take_step("writing", 9s) }) succeeds
+}
+
+test "a step that hangs is named, and given up on in time" with Pulse = new(10s) {
+  sim.set_max_delay(0ms)
+  started = Clock.monotonic()
+  expect run(() => {
+    take_step("opening", 3s)
+    take_step("writing", 1h)
+  }) fails Stopped.stalled("writing")
+
+  expect Clock.monotonic() - started == 13s
+}
+
+test "waiting for another task isn't a stall" with Pulse = new(10s) {
+  expect run(() => {
+    pause()
+    _ = tasks.sleep(1h)
+    take_step("writing", 9s)
+  }) succeeds
+}
+
+test "a cancel isn't blamed on the disk" with Pulse = new(10s) {
+  expect tasks.limit_waits(1s, () => run(() => take_step("writing", 1h))) fails Stopped.interrupted
+}
