@@ -37,3 +37,23 @@ pub fn Listing.add_file(edit self, path: Str, size: Int, stamp: Stamp) {
 
 // Returns a file's position in `files`.
 pub fn Listing.find(self, path: Str) -> Size? { @positions.get(path) }
+
+// The part of one file that's in some range of the stream.
+pub data Piece { file: Size, offset: Size, size: Size }
+
+// Cuts a range of the stream where one file ends and the next begins. Empty files have no piece.
+pub fn Listing.pieces(self, from: Size, to: Size) -> List<Piece> {
+  var pieces = List<Piece>()
+  first = @files.partition_point(file => file.start + file.size <= from)
+  for position in first..@files.size {
+    file = @files[position]
+    if file.start >= to { break }
+    start = max(from, file.start)
+    size = min(to, file.start + file.size) - start
+    if size > 0 {
+      pieces.push(Piece { file: position, offset: start - file.start, size })
+    }
+  }
+
+  pieces
+}

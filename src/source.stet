@@ -1,12 +1,13 @@
 // Reads the source. Everything here has to run under a watchdog.
+import file_details
 import io
 import system
 import unix
-import ./listing { Listing, Stamp, TooLarge }
+import ./listing { Listing, Piece, Stamp, TooLarge }
 import ./tree
 import ./watchdog
 
-pub type Unusable = not_plain(path: Text) | no_files | too_large
+pub type Unusable = not_plain(path: Text) | no_files | too_large | changed
 
 pub Unusable is Shown {
   fn text(self) -> Text {
@@ -14,6 +15,7 @@ pub Unusable is Shown {
       :not_plain(path) => "{path} is a link or a special file, which can't be copied"
       :no_files => "it has no files"
       :too_large => "its files add up to more than 64 PiB"
+      :changed => "files were added, removed or changed during the run"
     }
   }
 }
@@ -39,6 +41,28 @@ pub fn list(top: io.Folder) -> Listing {
   // This is most likely a share that isn't mounted, and copying it would wipe every drive.
   if found.files.is_empty() { fail Unusable.no_files }
   found
+}
+
+// Reads part of the stream. It fails if a file is no longer the one that was listed.
+pub fn read(top: io.Folder, listing: Listing, pieces: [Piece]) -> List<u8> {
+  var bytes = List<u8>()
+  bytes.reserve(pieces.sum(piece => piece.size))
+  for piece in pieces {
+    listed = listing.files[piece.file]
+    watchdog.begin("reading {top.name_of(listed.path)}")
+    file = top.open(listed.path)
+    bytes.extend(file.read_exact(piece.offset, piece.size) else fail file.error(:changed))
+
+    now = file_details.metadata_of(file)
+    if now.size != listed.size or stamp_of(now) != listed.stamp { fail file.error(:changed) }
+  }
+
+  bytes
+}
+
+// Without this, an update to the source during the run could pass off a mix of two editions as one.
+pub fn check_unchanged(top: io.Folder, listing: Listing) {
+  if list(top) != listing { fail Unusable.changed }
 }
 
 fn stamp_of(metadata: unix.Metadata) -> Stamp {

@@ -31,3 +31,30 @@ test "a source with no files, a link or an unreadable file is refused" {
   file_details.chmod("maps/a", 0)
   expect list(open("maps")) fails io.Error { reason: :denied, .. }
 }
+
+test "a range of the stream spans files" {
+  for (path, text) in [("a", "12"), ("b", ""), ("c", "345")] { Fs.write_file("maps/{path}", text) }
+  top = open("maps")
+  found = list(top)
+  from = each(0..=5)
+  to = each(from..=5)
+  expect read(top, found, found.pieces(from, to)) == "12345".bytes[from..to]
+}
+
+test "a file that has changed since it was listed isn't read" {
+  Fs.write_file("maps/a", "12")
+  top = open("maps")
+  found = list(top)
+  Fs.time += 1_000_000_000
+  io.save("maps/a", each("1", "xy", "123"))
+  expect read(top, found, found.pieces(0, 2)) fails io.Error { reason: :changed, .. }
+}
+
+test "a file that's added later is noticed" {
+  Fs.write_file("maps/a", "12")
+  top = open("maps")
+  found = list(top)
+  expect check_unchanged(top, found) succeeds
+  io.save("maps/b", "")
+  expect check_unchanged(top, found) fails Unusable.changed
+}
