@@ -1,0 +1,176 @@
+// Carries the stream from the source to the drives, each of which is a task of its own.
+import io
+import semaphore
+import tasks
+import ./budget { ChunkBytes }
+import ./edition { Edition, Recorder }
+import ./listing { Listing, Piece }
+import ./relay { Chunk, Relay, grace }
+import ./source
+import ./watchdog { Pulse, Stopped }
+
+pub locked port Buffers = Relay { advance, leave, room, publish, find_reread, keep_reread }
+pub locked port Reading = Progress { end, ending, count_reread, reread_bytes }
+
+// The catch-up group reads one chunk at a time, so it can't crowd the shared read off the source.
+pub locked port CatchUpTurn = semaphore.Semaphore
+
+const source_moved = tasks.Notify.new()
+const drive_moved = tasks.Notify.new()
+
+pub data Feed { top: io.Folder, listing: Listing, chunk_bytes: ChunkBytes }
+
+// How the shared read ended.
+pub type Ending = complete(Frozen<Edition>) | failed(SourceFailed) | abandoned
+
+pub data SourceFailed { reason: Text }
+
+pub type Progress { outcome: Ending? = none, reread: Int = 0 }
+
+pub fn Progress.new() -> Progress { Progress {} }
+
+fn Progress.end(edit self, take ending: Ending) { @outcome = ending }
+
+pub fn Progress.ending(self) -> Ending? { @outcome }
+
+fn Progress.count_reread(edit self, bytes: Size) { @reread += bytes }
+
+pub fn Progress.reread_bytes(self) -> Int { @reread }
+
+fn Feed.pieces(self, number: Size) -> List<Piece> {
+  from = number * @chunk_bytes
+  @listing.pieces(from, min(from + @chunk_bytes, @listing.bytes))
+}
+
+// Makes the shared read. `patience` is the longest that it waits for a slow drive at one time.
+pub fn Feed.broadcast(self, patience: Duration, stall_timeout: Duration) {
+  with Pulse = watchdog.new(stall_timeout) {
+    ending = watchdog.run(() => @publish_all(patience)) catch e {
+      if e is Stopped(:interrupted) {
+        Ending.abandoned
+      } else {
+        :failed(SourceFailed { reason: "{e}" })
+      }
+    }
+
+    Reading.end(ending)
+    source_moved.wake_all()
+  }
+}
+
+fn Feed.publish_all(self, patience: Duration) -> Ending {
+  started = Clock.monotonic()
+  var recorder = Recorder.new(@listing), waited = 0s
+  for number in 0..@listing.bytes.ceil_div(@chunk_bytes) {
+    pieces = @pieces(number)
+    bytes = source.read(@top, @listing, pieces)
+    recorder.add(@listing, pieces, bytes)
+
+    watchdog.pause()
+    _ = drive_moved.wait_until(() => Buffers.room() is not :not_yet)
+    if Buffers.room() is :contested {
+      now = Clock.monotonic()
+      limit = grace(patience, now - started, waited)
+      _ = drive_moved.wait_until(limit, () => Buffers.room() is not :contested)
+      waited += Clock.monotonic() - now
+    }
+
+    if tasks.is_canceled() or Buffers.room() is :deserted { return :abandoned }
+    Buffers.publish(Frozen.of(bytes))
+    source_moved.wake_all()
+  }
+
+  source.check_unchanged(@top, @listing)
+  :complete(Frozen.of(recorder.finish(@listing)))
+}
+
+// Waits until the whole source has been read, and found unchanged.
+pub fn wait_for_edition() -> Frozen<Edition> {
+  watchdog.pause()
+  _ = source_moved.wait_until(() => Reading.ending() is not none)
+  match Reading.ending() {
+    some(:complete(edition)) => edition
+    some(:failed(failure)) => fail failure
+    some(:abandoned) | none => fail Stopped.interrupted
+  }
+}
+
+// Says that a drive wants no more of the stream.
+pub fn leave(drive: Size) {
+  Buffers.leave(drive)
+  drive_moved.wake_all()
+}
+
+// One drive's place in the stream.
+pub type Stream {
+  drive: Size,
+  chunk: Chunk = Frozen.of([]),
+  at: Size = 0,
+  pub readonly has_lagged: Bool = false,
+}
+
+pub fn Stream.new(drive: Size) -> Stream { Stream { drive } }
+
+// Passes the next `size` bytes to `use` a part at a time, each with its offset among them.
+pub fn Stream.read<E>(
+  edit self,
+  feed: Feed,
+  size: Size,
+  use: fn(Size, [u8]) fails E | SourceFailed | Stopped,
+) {
+  var offset = 0
+  while offset < size {
+    if @at == @chunk.size {
+      (@chunk, @at) = (Frozen.of([]), 0)  // The budget doesn't allow for holding two.
+      @chunk = @next_chunk(feed)
+    }
+
+    count = min(size - offset, @chunk.size - @at)
+    use(offset, @chunk[@at..@at + count])
+    offset += count
+    @at += count
+  }
+}
+
+fn Stream.next_chunk(edit self, feed: Feed) -> Chunk {
+  watchdog.pause()
+  :ok(answer) =
+    source_moved.wait_for_item(() => try_to_advance(@drive)) else fail Stopped.interrupted
+  match answer {
+    :shared(chunk) => chunk
+    :behind(number) => {
+      @has_lagged = true
+      feed.catch_up(number)
+    }
+  }
+}
+
+fn try_to_advance(drive: Size) -> relay.Answer? {
+  if Reading.ending() is some(:failed(failure)) { fail failure }
+  answer = Buffers.advance(drive)
+  drive_moved.wake_all()
+  answer
+}
+
+fn Feed.catch_up(self, number: Size) -> Chunk {
+  if Buffers.find_reread(number) is some(chunk) { return chunk }
+
+  // Another drive may read it while this one waits for its turn.
+  semaphore.with_permit(
+    CatchUpTurn,
+    () => Buffers.find_reread(number) else @reread(number),
+  ) catch tasks.CancelReason(_) {
+    fail Stopped.interrupted
+  }
+}
+
+fn Feed.reread(self, number: Size) -> Chunk {
+  bytes = source.read(@top, @listing, @pieces(number)) catch e {
+    fail SourceFailed { reason: "{e}" }
+  }
+
+  Reading.count_reread(bytes.size)
+  chunk = Frozen.of(bytes)
+  Buffers.keep_reread(number, chunk)
+  chunk
+}
