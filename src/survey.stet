@@ -1,0 +1,80 @@
+// Compares the names and sizes on a drive with the source's. Contents are compared later, as the
+// stream goes by, since a file's time says nothing reliable about them.
+import system
+import ./listing { Listing }
+
+// What a drive has under the name of one of the source's files.
+pub type Held = nothing | same_size | other_size(space: Size)
+
+pub type Survey {
+  pub readonly held: List<Held>,  // one for each of the listing's files
+  pub readonly missing_folders: Set<Text>,
+  pub readonly extras: List<Text> = [],  // each folder comes before its contents
+  extra_space: i128 = 0,
+}
+
+pub fn Survey.new(listing: Listing) -> Survey {
+  Survey { held: List.filled(listing.files.size, Held.nothing), missing_folders: listing.folders }
+}
+
+// `space` is how much of the drive it takes up.
+pub data Found { kind: system.FileKind, size: Int, space: Size }
+
+pub fn Survey.add(edit self, listing: Listing, path: Str, found: Found) {
+  // Nothing that the source has, as the same kind of thing, is ever put down for removal.
+  claim if found.kind is :file and listing.find(path) is not none { @extras == old @extras }
+  claim if found.kind is :folder and listing.folders.has(path) { @extras == old @extras }
+  claim @extras == old @extras or @extras == old @extras + [path]
+
+  if found.kind is :folder and listing.folders.has(path) {
+    @missing_folders.swap_remove(path)
+  } else if found.kind is :file and listing.find(path) is some(position) {
+    is_same_size = found.size == listing.files[position].size
+    @held[position] = if is_same_size { :same_size } else { :other_size(found.space) }
+  } else {
+    @extras.push(path)
+    @extra_space += found.space
+  }
+}
+
+// Returns a name that the drive and the source don't agree on, if there is one.
+pub fn Survey.first_difference(self, listing: Listing) -> Text? {
+  claim (result is none)
+    == (@extras.is_empty() and @missing_folders.is_empty() and @held.all(it => it is :same_size))
+
+  if @held.find_where(held => held is not :same_size) is some(position) {
+    return listing.files[position].path
+  }
+
+  if @extras.first() is some(extra) { return extra }
+  for folder in @missing_folders { return folder }
+  none
+}
+
+// Whether the edition fits, once the extras have gone.
+pub type Fit =
+  | ample               // each old file can stay until its replacement is written
+  | tight               // the files that are known to be out of date have to go first
+  | short(bytes: i128)  // it can't fit
+
+// Only a drive that surely lacks the room is `short`. One that's nearly so finds out as it's
+// written.
+pub fn Survey.fit(self, listing: Listing, free: Int, block_size: Int) -> Fit {
+  available = @extra_space + free
+  var growth: i128 = 0, peak: i128 = 0
+  var slack = i128(block_size) * @missing_folders.size  // at most what's lost to part-filled blocks
+  for position, held in @held {
+    size = listing.files[position].size
+    peak = max(peak, growth + size + slack + block_size)
+    if held is not :same_size { (growth, slack) = (growth + size, slack + block_size) }
+    if held is :other_size(space) { growth -= space }
+  }
+
+  if growth > available {
+    :short(growth - available)
+  } else if peak > available {
+    :tight
+  } else {
+    :ample
+  }
+}

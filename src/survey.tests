@@ -1,0 +1,45 @@
+import system { FileKind, FileTime }
+import ./listing { Listing, Stamp }
+
+// The source has the folder "north", and the files "a" and "north/b" of 100 bytes each.
+fn maps() -> Listing {
+  stamp = Stamp { modified: FileTime.from_seconds(0), changed: FileTime.from_seconds(0) }
+  var listing = Listing.new()
+  listing.add_folder("north")
+  for path in ["a", "north/b"] {
+    listing.add_file(path, 100, stamp) catch _ { panic("it's small") }
+  }
+
+  listing
+}
+
+fn survey_of(drive: [(Str, FileKind, Size)]) -> Survey {
+  var survey = Survey.new(maps())
+  for (path, kind, size) in drive { survey.add(maps(), path, Found { kind, size, space: size }) }
+  survey
+}
+
+test "a drive with the same names and sizes has no difference" {
+  survey = survey_of([("a", :file, 100), ("north", :folder, 0), ("north/b", :file, 100)])
+  expect survey.first_difference(maps()) is none
+}
+
+test "a name of the wrong kind is an extra, and what belongs there is missing" {
+  survey = survey_of([("a", each(:link, :folder, :pipe), 100), ("north", :file, 0)])
+  expect survey.extras == ["a", "north"] and survey.missing_folders.keys() == ["north"]
+  expect survey.held == [:nothing, :nothing]
+  expect survey.first_difference(maps()) == "a"
+}
+
+test "the space of old files and extras counts toward the new ones" {
+  survey = survey_of([("a", :file, 10), ("north/b", :file, 150), ("retired", :file, 20)])
+  expect survey.fit(maps(), 19, 0) == :short(1)
+  expect survey.fit(maps(), each(20, 169), 0) == :tight
+  expect survey.fit(maps(), 170, 0) == :ample
+  expect survey.fit(maps(), 170, 512) == :tight
+}
+
+test "a drive with no free space isn't refused if it may need nothing" {
+  survey = survey_of([("a", :file, 100), ("north", :folder, 0), ("north/b", :file, 100)])
+  expect survey.fit(maps(), 0, 4096) == :tight
+}
