@@ -1,0 +1,33 @@
+// A file that was just written reads back from the kernel's cache, whatever is on the drive. Stet
+// has no call to drop it from there, so page_cache.c makes that one.
+import file_details
+import glue
+import io
+import system
+
+pub port PageCache {
+  // Drops the synced pages of the file at `path` below `top`. It fails unless that file has this
+  // device and inode, as it won't if the drive has been unmounted or swapped.
+  evict(top: [u8], path: [u8], device: Int, inode: Int) readonly within forever
+    -> ok | failed(glue.LibraryError)
+}
+
+pub data StillCached { path: Text, reason: Text }
+
+pub StillCached is Shown {
+  fn text(self) -> Text { "{@path} can't be read from the drive itself: {@reason}" }
+}
+
+// Opens a file so that reading it reads the drive, apart from anything that hasn't been synced.
+pub fn open_uncached(top: io.Folder, path: Str) -> io.File {
+  claim if succeeds { PageCache.evict returned :ok }
+
+  file = top.open(path)
+  opened = file_details.metadata_of(file)
+  (top_bytes, path_bytes) = (system.raw_name_bytes(top.name), system.raw_name_bytes(path))
+  match PageCache.evict(top_bytes, path_bytes, opened.device, opened.inode) {
+    :ok => file
+    :failed(e) => fail StillCached { path, reason: e.message }
+    :timed_out | :canceled | :malformed => fail StillCached { path, reason: "no answer" }
+  }
+}
