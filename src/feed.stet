@@ -7,6 +7,7 @@ import ./edition { Edition, Recorder }
 import ./listing { Listing, Piece }
 import ./relay { Chunk, Relay, grace }
 import ./source
+import ./tally { Tally }
 import ./watchdog { Pulse, Stopped }
 
 pub locked port Buffers = Relay { advance, leave, room, publish, find_reread, keep_reread }
@@ -24,6 +25,10 @@ pub data Feed { top: io.Folder, listing: Listing, chunk_bytes: ChunkBytes }
 pub type Ending = complete(Frozen<Edition>) | failed(SourceFailed) | abandoned
 
 pub data SourceFailed { reason: Text }
+
+pub SourceFailed is Shown {
+  fn text(self) -> Text { "the source failed: {@reason}" }
+}
 
 pub type Progress { outcome: Ending? = none, reread: Int = 0 }
 
@@ -102,12 +107,7 @@ pub fn leave(drive: Size) {
 }
 
 // One drive's place in the stream.
-pub type Stream {
-  drive: Size,
-  chunk: Chunk = Frozen.of([]),
-  at: Size = 0,
-  pub readonly has_lagged: Bool = false,
-}
+pub type Stream { drive: Size, chunk: Chunk = Frozen.of([]), at: Size = 0 }
 
 pub fn Stream.new(drive: Size) -> Stream { Stream { drive } }
 
@@ -139,7 +139,7 @@ fn Stream.next_chunk(edit self, feed: Feed) -> Chunk {
   match answer {
     :shared(chunk) => chunk
     :behind(number) => {
-      @has_lagged = true
+      Tally.note_lag()
       feed.catch_up(number)
     }
   }

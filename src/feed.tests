@@ -6,6 +6,7 @@ import tasks
 import ./budget { Budget }
 import ./relay { Relay }
 import ./source
+import ./tally { Counts, Tally }
 import ./watchdog { Pulse }
 
 with Fs, Disk, FileInfo, FileControl = FakeDisk.new()
@@ -42,7 +43,7 @@ fn feed_drives(delays: [Duration]) -> Run {
 }
 
 fn follow(feed: Feed, drive: Size, delay: Duration) -> (Duration, Bool) {
-  with Pulse = watchdog.new(60s) {
+  with Pulse = watchdog.new(60s), Tally = Counts {} {
     started = Clock.monotonic()
     var stream = Stream.new(drive), received = List<u8>()
     stream.read(feed, map.size, (offset, bytes) => {
@@ -53,7 +54,7 @@ fn follow(feed: Feed, drive: Size, delay: Duration) -> (Duration, Bool) {
 
     expect received == map
     expect wait_for_edition().digests == [sha256.sha256(map)]
-    (Clock.monotonic() - started, stream.has_lagged)
+    (Clock.monotonic() - started, Tally.so_far().has_lagged)
   }
 }
 

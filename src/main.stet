@@ -1,24 +1,32 @@
-// fanout SOURCE
+// fanout SOURCE DRIVE... [--delete] [--memory SIZE] [--patience DURATION] [--stall-timeout
+// DURATION]
 import cli
 import io
 import settings
 import system
-import ./budget { Budget }
-import ./edition { Edition, Recorder }
-import ./source
-import ./watchdog { Pulse }
+import ./budget
+import ./load
 
 // Copies a tree to many drives at once, and says which of them are ready to hand out.
 data Options {
   source: cli.File,
+  drives: Drives,  // a folder on each drive, which has to exist
+  delete: Bool,  // remove whatever the source doesn't have from each drive
   memory: Memory = Memory { bytes: 256 << 20 },  // the most file data to buffer, such as 64M
-  stall_timeout: Timeout = 60s,  // give up on a disk that takes this long over one step
+  patience: Patience = 2s,  // how long to wait for slow drives before leaving them behind
+  stall_timeout: Timeout = 60s,  // set a drive aside if one step takes this long
 }
 
 Options is cli.Cli {
-  source as "SOURCE", memory as "--memory SIZE", stall_timeout as "--stall-timeout DURATION"
+  source as "SOURCE"
+  drives as "DRIVE"
+  memory as "--memory SIZE"
+  patience as "--patience DURATION"
+  stall_timeout as "--stall-timeout DURATION"
 }
 
+type Drives = List<cli.File> where it.size > 0, "is needed"
+type Patience = Duration where it >= 0s, "can't be negative"
 type Timeout = Duration where it > 0s, "must be more than 0s"
 
 data Memory { bytes: Size }
@@ -33,32 +41,21 @@ Memory is Shown, FromText {
   }
 }
 
-fn read_edition(path: Path, budget: Budget) -> Edition {
-  top = source.open(path)
-  listing = source.list(top)
-  var recorder = Recorder.new(listing)
-  for from in 0..listing.bytes by budget.chunk_bytes {
-    pieces = listing.pieces(from, min(from + budget.chunk_bytes, listing.bytes))
-    recorder.add(listing, pieces, source.read(top, listing, pieces))
-  }
-
-  source.check_unchanged(top, listing)
-  recorder.finish(listing)
-}
-
 fn main() -> u8 {
   options = cli.read<Options>("fanout") catch e { return cli.report(e) }
-  shares = budget.divide(options.memory.bytes, 0) else return cli.report(
-    cli.invalid("fanout", "--memory must be at least {budget.minimum(0) >> 10}K")
-  )
-
-  with Pulse = watchdog.new(options.stall_timeout) {
-    edition = watchdog.run(() => read_edition(options.source.path(), shares)) catch e {
-      return io.report(2, "fanout: can't use the source: {system.unquoted_line("{e}")}")
-    }
-
-    Console.print("Edition {edition.id}")
+  drive_count = u32(options.drives.size)
+  shares = budget.divide(options.memory.bytes, drive_count) else {
+    least = budget.minimum(drive_count) / 1024
+    return cli.report(cli.invalid("fanout", "--memory must be at least {least}K for these drives"))
   }
 
-  0
+  Options { patience, stall_timeout, delete, .. } = options
+  chosen = load.Settings { budget: shares, patience, stall_timeout, may_delete: delete }
+  feed = load.open_feed(options.source.path(), chosen) catch e {
+    return io.report(2, "fanout: can't use the source: {system.unquoted_line("{e}")}")
+  }
+
+  results = load.load_all(feed, options.drives.map(drive => drive.path()), chosen)
+  for result in results { Console.print("{result.name}: {result.verdict}") }
+  if results.all(result => result.verdict is :copied) { 0 } else { 1 }
 }

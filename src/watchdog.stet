@@ -44,7 +44,7 @@ pub fn begin(step: Str) { Pulse.start(step, Clock.monotonic()) }
 pub fn pause() { Pulse.stop() }
 
 // `work` has to open and drop its own files, since closing one can hang too.
-pub fn run<R: Owned, E>(work: concurrent fn() -> R fails E) -> R fails E | Stopped {
+pub fn run<R: Owned, E>(work: concurrent fn() -> R fails E | Stopped) -> R fails E | Stopped {
   begin("starting")
   tasks.cancel_when(() => cores.without_blocking(work), wait_for_stall) catch cores.Interrupted(_) {
     fail if tasks.is_canceled() { Stopped.interrupted } else { Stopped.stalled(Pulse.last_step()) }

@@ -1,0 +1,183 @@
+// Brings one drive's files into line with the source. Everything here runs under a watchdog.
+import file_details
+import io
+import system
+import ./budget { ChunkBytes }
+import ./feed { Feed, Stream }
+import ./listing { File, Listing }
+import ./page_cache
+import ./survey { Found, Held, Survey }
+import ./tally { Tally }
+import ./tree { part_file }
+import ./watchdog
+
+// The kernel lets writes to a slow drive pile up in memory, and then slows every writer down.
+// Syncing this often prevents that, and keeps each sync short enough to be told from a stall.
+const max_unsynced_bytes = 8 << 20
+
+pub type Refusal =
+  | has_extras(count: Size, first: Text)
+  | has_mount(path: Text)
+  | no_room(short_by: i128)
+
+pub Refusal is Shown {
+  fn text(self) -> Text {
+    match self {
+      :has_extras(1, first) => "the source doesn't have {first} (--delete removes it)"
+      :has_extras(count, first) =>
+        "the source doesn't have {first} or {count - 1} more (--delete removes them)"
+      :has_mount(path) => "another disk is mounted at {path}"
+      :no_room(short_by) => "full: it needs {short_by} more bytes"
+    }
+  }
+}
+
+pub fn take_survey(top: io.Folder, listing: Listing) -> Survey {
+  device = file_details.metadata_of(top).device
+  var survey = Survey.new(listing)
+  tree.walk(top, (path, metadata) => {
+    if metadata.kind is :folder and metadata.device != device { fail Refusal.has_mount(path) }
+
+    // Some file systems don't count blocks.
+    space =
+      Size.of(max(i128(metadata.blocks) * 512, metadata.size)) else fail top.error(path, :too_large)
+    survey.add(listing, path, Found { kind: metadata.kind, size: metadata.size, space })
+  })
+
+  survey
+}
+
+// Makes room for the edition, and makes its folders. A drive that's refused keeps all its maps.
+pub fn prepare(top: io.Folder, listing: Listing, may_delete: Bool) -> Survey {
+  claim if not may_delete { remove_extras never called }
+
+  watchdog.begin("removing {part_file}")
+  top.remove(part_file, durable: false)  // A run that was cut off may have left it.
+
+  survey = take_survey(top, listing)
+  if not may_delete and survey.extras.first() is some(first) {
+    fail Refusal.has_extras(survey.extras.size, first)
+  }
+
+  fit = measure_fit(top, listing, survey)
+  if fit is :short(bytes) { fail Refusal.no_room(bytes) }
+  if may_delete { remove_extras(top, survey) }
+  if fit is :tight { remove_outdated(top, listing, survey) }
+
+  for folder in survey.missing_folders {
+    watchdog.begin("making {folder}")
+    top.make_folders(folder, durable: false)
+  }
+
+  survey
+}
+
+fn measure_fit(top: io.Folder, listing: Listing, survey: Survey) -> survey.Fit {
+  watchdog.begin("measuring the free space")
+  match Disk.free_space(top.handle) {
+    :ok(free) => survey.fit(listing, free, file_details.metadata_of(top).block_size)
+    :failed(:unsupported) => :ample  // Only writing will tell.
+    :failed(reason) => fail top.error("", reason)
+  }
+}
+
+fn remove_extras(top: io.Folder, survey: Survey) {
+  for path in reverse survey.extras {
+    watchdog.begin("removing {path}")
+    top.remove(path, durable: false)
+    Tally.count_removed()
+  }
+}
+
+fn remove_outdated(top: io.Folder, listing: Listing, survey: Survey) {
+  for position, file in listing.files {
+    if survey.held[position] is not :other_size(_) { continue }
+    watchdog.begin("removing {file.path}")
+    top.remove(file.path, durable: false)
+  }
+}
+
+// Follows the stream to its end, and writes each file that the drive doesn't already have.
+pub fn update(top: io.Folder, feed: Feed, survey: Survey, edit stream: Stream) {
+  for position, file in feed.listing.files {
+    update_file(top, feed, file, survey.held[position], edit stream) catch e {
+      watchdog.begin("removing {part_file}")
+      top.remove(part_file, durable: false) catch _ {}  // The first failure is the one to report.
+      fail e
+    }
+  }
+}
+
+fn update_file(top: io.Folder, feed: Feed, file: File, held: Held, edit stream: Stream) {
+  watchdog.begin("opening {file.path}")
+  if held is not :same_size {
+    var part = Part.create(top, file.path)
+    stream.read(feed, file.size, (_, bytes) => part.add(bytes))
+    return part.install(top)
+  }
+
+  // Nothing is written until the drive's copy first differs from the stream.
+  kept = page_cache.open_uncached(top, file.path)
+  var replacement: Part? = none
+  stream.read(feed, file.size, (offset, bytes) => {
+    if replacement is none {
+      watchdog.begin("comparing {file.path}")
+      if kept.read_exact(offset, bytes.size) is some(had) and had == bytes { return }
+      replacement = Part.create_from(top, file.path, kept, offset, feed.chunk_bytes)
+    }
+
+    if edit replacement is some(part) { part.add(bytes) }
+  })
+
+  if replacement.take() is some(part) { part.install(top) } else { Tally.count_kept() }
+}
+
+// A file that's being written under the part file's name, until it's whole.
+type Part { path: Text, file: io.File, size: Size = 0, synced: Size = 0 }
+
+fn Part.create(top: io.Folder, path: Str) -> Part {
+  watchdog.begin("creating {path}")
+  Part { path, file: top.create_new(part_file, replacing: none) }
+}
+
+// Starts it with the first `size` bytes of the drive's old copy, which the stream has gone past.
+fn Part.create_from(
+  top: io.Folder,
+  path: Str,
+  kept: io.File,
+  size: Size,
+  step: ChunkBytes,
+) -> Part {
+  var part = Part.create(top, path)
+  for at in 0..size by step {
+    watchdog.begin("reading {path}")
+    part.add(kept.read_exact(at, min(step, size - at)) else fail kept.error(:changed))
+  }
+
+  part
+}
+
+fn Part.add(edit self, bytes: [u8]) {
+  if @size + bytes.size - @synced > max_unsynced_bytes { @sync() }
+  watchdog.begin("writing {@path}")
+  @file.write_at(@size, bytes)
+  @size += bytes.size
+}
+
+fn Part.sync(edit self) {
+  watchdog.begin("syncing {@path}")
+  @file.sync()
+  @synced = @size
+}
+
+fn Part.install(take self, top: io.Folder) {
+  // Even after a power cut, a map's name never leads to part of a file.
+  claim before io.Folder.rename(_, _, _, _, _) { io.File.sync returned _ }
+
+  @sync()
+  Part { path, file, size, .. } = take self
+  file.close()
+  watchdog.begin("renaming {path}")
+  top.rename(part_file, path, durable: false)
+  Tally.count_copied(size)
+}

@@ -1,0 +1,40 @@
+// A simulated machine for the tests that run the whole program.
+import tasks
+import server/scenarios { main_host }
+import ./page_cache { PageCache }
+
+// Stands in for the C call. Every file that's compared or read back goes through it, so it's also
+// where a test makes one drive slow or faulty.
+pub data FakeCache {
+  slow: Text = "",  // a drive that takes 10 s over each file
+}
+
+pub FakeCache is PageCache {
+  fn evict(self, top: [u8], _path: [u8], _device: Int, _inode: Int) -> PageCache.evict {
+    if top == @slow.bytes { _ = tasks.sleep(10s) }
+    :ok
+  }
+}
+
+pub fn make_folders(paths: [Str]) {
+  main_host().edit_disk(disk => for path in paths { disk.folders[path] = true })
+}
+
+// Returns each file below a folder as "path=contents", in order, apart from the mark.
+pub fn files_in(folder: Str) -> List<Text> {
+  main_host().edit_disk(disk => {
+    disk.files
+      .filter_map((path, bytes) => {
+        below = try path.strip_prefix("{folder}/")
+        if below == ".fanout-ready" { none } else { "{below}={bytes.utf8_lossy()}" }
+      })
+      .sorted()
+  })
+}
+
+// Text with no two chunks alike.
+pub fn long_map(size: Int) -> Text {
+  var text = ""
+  while text.size < size { text.add("{text.size} ") }
+  text[..size]
+}

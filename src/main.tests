@@ -1,0 +1,54 @@
+// These tests run the real main on a simulated machine.
+import server/scenarios { CommandResult, main_host, read_file, run_command, write_file }
+import ./machine { FakeCache, files_in, long_map, make_folders }
+import ./page_cache { PageCache }
+
+with scenarios, PageCache = FakeCache {}
+
+// The source has two maps. Drive a is empty, and b has an older set.
+fn with_drives(scene: fn()) {
+  scenarios.run(main, autostart: false, () => {
+    for (path, text) in [
+      ("maps/index", "new"),
+      ("maps/north/12", "feeder 12"),
+      ("b/index", "old"),
+      ("b/north/12", "feeder 12"),
+    ] {
+      write_file(path, text)
+    }
+
+    make_folders(["a"])
+    scene()
+  })
+}
+
+test "each drive gets the source's files" {
+  with_drives(() => {
+    expect run_command("maps a b").exit_code == 0
+    expect files_in(each("a", "b")) == ["index=new", "north/12=feeder 12"]
+  })
+}
+
+test "a file that differs in one byte is replaced, wherever the byte is" {
+  with_drives(() => {
+    map = long_map(10_000)
+    at = each(0, 4083, 4084, 9000, 9999)
+    write_file("maps/north/13", map)
+    write_file("b/north/13", "{map[..at]}x{map[at + 1..]}")
+    expect run_command("maps b --memory 48K").exit_code == 0
+    expect read_file("b/north/13") == map
+  })
+}
+
+test "what the source lacks is only removed with --delete" {
+  with_drives(() => {
+    write_file("b/south/7", "retired")
+    write_file("b/lost+found/1", "the system's")
+    before = files_in("b")
+    expect run_command("maps b").exit_code == 1
+    expect files_in("b") == before
+
+    expect run_command("maps b --delete").exit_code == 0
+    expect files_in("b") == ["index=new", "lost+found/1=the system's", "north/12=feeder 12"]
+  })
+}
