@@ -98,7 +98,7 @@ fn remove_outdated(top: io.Folder, listing: Listing, survey: Survey) {
 }
 
 // Follows the stream to its end, and writes each file that the drive doesn't already have.
-pub fn update(top: io.Folder, feed: Feed, survey: Survey, edit stream: Stream) {
+pub fn update(top: io.Folder, feed: Feed, survey: Survey, take stream: Stream) {
   for position, file in feed.listing.files {
     update_file(top, feed, file, survey.held[position], edit stream) catch e {
       watchdog.begin("removing {part_file}")

@@ -4,7 +4,8 @@ import semaphore
 import tasks
 import ./budget { Budget }
 import ./drive
-import ./feed { Buffers, CatchUpTurn, Feed, Progress, Reading, Stream, leave }
+import ./feed { Buffers, CatchUpTurn, Feed, Progress, Reading, Stream, leave, wait_for_edition }
+import ./ready
 import ./relay { Relay }
 import ./source
 import ./tally { Counts, Tally }
@@ -12,9 +13,19 @@ import ./watchdog { Pulse }
 
 pub data Settings { budget: Budget, patience: Duration, stall_timeout: Duration, may_delete: Bool }
 
-pub type Verdict = copied | set_aside(reason: Text)
+pub type Verdict = ready(ready.Certificate) | set_aside(reason: Text)
 
 pub data DriveResult { name: Text, verdict: Verdict, counts: Counts }
+
+pub data Run {
+  edition_id: Text?,  // none unless the shared read was completed
+  files: Size,
+  bytes: Size,
+  reread_bytes: Int,
+  drives: List<DriveResult>,
+}
+
+pub fn Run.ready_count(self) -> Int { @drives.count(result => result.verdict is :ready(_)) }
 
 // Lists the source. No drive has been touched if this fails.
 pub fn open_feed(path: Path, settings: Settings) -> Feed {
@@ -27,7 +38,7 @@ pub fn open_feed(path: Path, settings: Settings) -> Feed {
   }
 }
 
-pub fn load_all(feed: Feed, drives: [Path], settings: Settings) -> List<DriveResult> {
+pub fn load_all(feed: Feed, drives: [Path], settings: Settings) -> Run {
   with Buffers = Relay.new(settings.budget, drives.size, feed.listing.bytes),
       Reading = Progress.new(),
       CatchUpTurn = semaphore.Semaphore.new(1) {
@@ -36,7 +47,13 @@ pub fn load_all(feed: Feed, drives: [Path], settings: Settings) -> List<DriveRes
       () => tasks.map_index(drives.size, seat => load_watched(feed, seat, drives[seat], settings)),
     )
 
-    results
+    Run {
+      edition_id: if Reading.ending() is some(:complete(edition)) { edition.id } else { none },
+      files: feed.listing.files.size,
+      bytes: feed.listing.bytes,
+      reread_bytes: Reading.reread_bytes(),
+      drives: results,
+    }
   }
 }
 
@@ -47,7 +64,7 @@ fn load_watched(feed: Feed, seat: Size, path: Path, settings: Settings) -> Drive
   with Pulse = watchdog.new(settings.stall_timeout), Tally = Counts {} {
     verdict = watchdog.run(() => load_one(feed, seat, path, settings)) catch e {
       match e {
-        io.Error(f) => Verdict.set_aside(f.unquoted())
+        io.Error(f) => Verdict.set_aside(describe(f))
         else => :set_aside("{e}")
       }
     }
@@ -58,10 +75,16 @@ fn load_watched(feed: Feed, seat: Size, path: Path, settings: Settings) -> Drive
 }
 
 fn load_one(feed: Feed, seat: Size, path: Path, settings: Settings) -> Verdict {
+  claim before drive.prepare(_, _, _) { ready.remove_mark returned _ }
+
   watchdog.begin("opening the drive")
   top = io.Folder.open_to_edit(path)
+  ready.remove_mark(top)
   survey = drive.prepare(top, feed.listing, settings.may_delete)
-  var stream = Stream.new(seat)
-  drive.update(top, feed, survey, edit stream)
-  :copied
+  drive.update(top, feed, survey, Stream.new(seat))
+  :ready(ready.certify(top, feed.listing, wait_for_edition(), feed.chunk_bytes))
+}
+
+fn describe(error: io.Error) -> Text {
+  if error.reason is :full { "full: it ran out of space" } else { error.unquoted() }
 }

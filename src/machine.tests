@@ -6,12 +6,18 @@ import ./page_cache { PageCache }
 // Stands in for the C call. Every file that's compared or read back goes through it, so it's also
 // where a test makes one drive slow or faulty.
 pub data FakeCache {
+  forgetful: Text = "",  // a drive on which `index` turns out to hold these bytes
+  really_holds: Text = "",
   slow: Text = "",  // a drive that takes 10 s over each file
 }
 
 pub FakeCache is PageCache {
-  fn evict(self, top: [u8], _path: [u8], _device: Int, _inode: Int) -> PageCache.evict {
+  fn evict(self, top: [u8], path: [u8], _device: Int, _inode: Int) -> PageCache.evict {
     if top == @slow.bytes { _ = tasks.sleep(10s) }
+    if top == @forgetful.bytes and path == "index".bytes {
+      main_host().edit_disk(disk => disk.files["{@forgetful}/index"] = copy @really_holds.bytes)
+    }
+
     :ok
   }
 }
@@ -30,6 +36,12 @@ pub fn files_in(folder: Str) -> List<Text> {
       })
       .sorted()
   })
+}
+
+// Returns a drive's row of the table, with one space between its words.
+pub fn row_of(table_text: Str, drive: Str) -> Text {
+  row = table_text.lines().first_where(line => line.starts_with("{drive} ")) else return ""
+  row.words().list().join(" ")
 }
 
 // Text with no two chunks alike.

@@ -6,6 +6,7 @@ import settings
 import system
 import ./budget
 import ./load
+import ./report
 
 // Copies a tree to many drives at once, and says which of them are ready to hand out.
 data Options {
@@ -55,7 +56,10 @@ fn main() -> u8 {
     return io.report(2, "fanout: can't use the source: {system.unquoted_line("{e}")}")
   }
 
-  results = load.load_all(feed, options.drives.map(drive => drive.path()), chosen)
-  for result in results { Console.print("{result.name}: {result.verdict}") }
-  if results.all(result => result.verdict is :copied) { 0 } else { 1 }
+  run = load.load_all(feed, options.drives.map(drive => drive.path()), chosen)
+  io.write_stdout(report.render(run)) catch e {
+    return io.report(3, "fanout: the table was lost: {e}")
+  }
+
+  if run.ready_count() == run.drives.size { 0 } else { 1 }
 }

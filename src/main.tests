@@ -1,6 +1,6 @@
 // These tests run the real main on a simulated machine.
 import server/scenarios { CommandResult, main_host, read_file, run_command, write_file }
-import ./machine { FakeCache, files_in, long_map, make_folders }
+import ./machine { FakeCache, files_in, long_map, make_folders, row_of }
 import ./page_cache { PageCache }
 
 with scenarios, PageCache = FakeCache {}
@@ -24,7 +24,20 @@ fn with_drives(scene: fn()) {
 
 test "each drive gets the source's files" {
   with_drives(() => {
-    expect run_command("maps a b").exit_code == 0
+    expect run_command("maps a b") == CommandResult {
+      stdout: """
+        Edition be80874e4eaa6d7d: 2 files, 12 B
+
+        DRIVE  STATE  COPIED  BYTES  KEPT  REMOVED  NOTE
+        a      READY       2   12 B     0        0
+        b      READY       1    3 B     1        0
+
+        Ready to hand out: 2 of 2
+
+        """,
+    }
+
+    expect read_file("a/.fanout-ready") == "edition be80874e4eaa6d7d\n"
     expect files_in(each("a", "b")) == ["index=new", "north/12=feeder 12"]
   })
 }
@@ -50,5 +63,18 @@ test "what the source lacks is only removed with --delete" {
 
     expect run_command("maps b --delete").exit_code == 0
     expect files_in("b") == ["index=new", "lost+found/1=the system's", "north/12=feeder 12"]
+  })
+}
+
+test "a drive that doesn't give back what was written isn't ready"
+    with PageCache = FakeCache { forgetful: "a", really_holds: each("neW", "ne", "newer") } {
+  with_drives(() => {
+    write_file("a/.fanout-ready", "edition of last year\n")
+    result = run_command("maps a b")
+    expect result.exit_code == 1
+    expect row_of(result.stdout, "a")
+      == "a SET ASIDE 2 12 B 0 0 index didn't match when it was read back"
+    expect read_file("a/.fanout-ready") is none
+    expect row_of(result.stdout, "b") == "b READY 1 3 B 1 0"
   })
 }

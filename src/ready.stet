@@ -1,0 +1,115 @@
+// Decides whether a drive is ready, from what can be read off it and not from what was written.
+import cores
+import io
+import sha256 { Sha256 }
+import ./budget { ChunkBytes }
+import ./drive
+import ./edition { Digest, Edition }
+import ./listing { File, Listing }
+import ./page_cache
+import ./survey
+import ./tree { part_file, ready_mark }
+import ./watchdog { Stopped }
+
+// Only `certify` can make one.
+pub type Certificate { pub readonly edition_id: Text }
+
+pub data Mismatch { path: Text }
+
+pub Mismatch is Shown {
+  fn text(self) -> Text { "{@path} didn't match when it was read back" }
+}
+
+// This has to come before any change to the drive, so that a power cut can't leave a false mark.
+pub fn remove_mark(top: io.Folder) {
+  watchdog.begin("removing {ready_mark}")
+  top.remove(ready_mark)
+}
+
+pub fn certify(
+  top: io.Folder,
+  listing: Listing,
+  edition: Edition,
+  step: ChunkBytes,
+) -> Certificate {
+  claim before write_mark(_, id) { id == edition.id and read_back returned _ }
+  claim before read_back(_, wanted, digests, _) {
+    identical(wanted, listing) and digests == edition.digests and sync_all returned _
+  }
+
+  claim if succeeds { write_mark returned _ and result.edition_id == edition.id }
+
+  // Every write comes before every read, which catches a drive that overwrites one file with
+  // another.
+  sync_all(top, listing)
+  read_back(top, listing, edition.digests, step)
+  write_mark(top, edition.id)
+  Certificate { edition_id: edition.id }
+}
+
+// Files that were kept are synced too, since whoever put them there may not have.
+fn sync_all(top: io.Folder, listing: Listing) {
+  for file in listing.files { sync(top, file.path) }
+  for folder in listing.folders { sync(top, folder) }
+  sync(top, "")
+}
+
+fn sync(top: io.Folder, path: Str) {
+  watchdog.begin("syncing {top.name_of(path)}")
+  top.sync(path)
+}
+
+fn read_back(top: io.Folder, listing: Listing, digests: [Digest], step: ChunkBytes) {
+  claim if succeeds {
+    every i in 0..listing.files.size {
+      any digest_of(_, file, _) returned digest {
+        file == listing.files[i] and digest == digests[i]
+      }
+    }
+  }
+
+  claim if succeeds { survey.Survey.first_difference returned none }
+
+  for position, file in listing.files {
+    if digest_of(top, file, step) != digests[position] { fail Mismatch { path: file.path } }
+  }
+
+  if drive.take_survey(top, listing).first_difference(listing) is some(path) {
+    fail Mismatch { path }
+  }
+}
+
+fn digest_of(top: io.Folder, listed: File, step: ChunkBytes) -> Digest {
+  claim if succeeds { page_cache.open_uncached returned _ }
+
+  watchdog.begin("reading back {listed.path}")
+  file = page_cache.open_uncached(top, listed.path)
+  var hash = Sha256.new()
+  for at in 0..listed.size by step {
+    watchdog.begin("reading back {listed.path}")
+    bytes = file.read_exact(at, min(step, listed.size - at))
+      else fail Mismatch { path: listed.path }
+
+    // One core can't hash for dozens of drives.
+    watchdog.pause()
+    hash = cores.compute(() => extended(hash, bytes)) else fail Stopped.interrupted
+  }
+
+  watchdog.begin("closing {listed.path}")
+  hash.digest()
+}
+
+fn extended(take hash: Sha256, bytes: [u8]) -> Sha256 {
+  hash.add(bytes)
+  hash
+}
+
+// This goes by way of the part file, which is the one leftover that the next run knows to remove.
+fn write_mark(top: io.Folder, edition_id: Str) {
+  watchdog.begin("writing {ready_mark}")
+  file = top.create_new(part_file, replacing: none)
+  file.write_at(0, "edition {edition_id}\n")
+  file.sync()
+  file.close()
+  top.rename(part_file, ready_mark)
+}
