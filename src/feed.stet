@@ -19,7 +19,7 @@ pub locked port CatchUpTurn = semaphore.Semaphore
 const source_moved = tasks.Notify.new()
 const drive_moved = tasks.Notify.new()
 
-pub data Feed { top: io.Folder, listing: Listing, chunk_bytes: ChunkBytes }
+pub data Feed { top: io.Folder, real_path: Text, listing: Listing, chunk_bytes: ChunkBytes }
 
 // How the shared read ended.
 pub type Ending = complete(Frozen<Edition>) | failed(SourceFailed) | abandoned

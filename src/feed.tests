@@ -22,7 +22,7 @@ fn feed_drives(delays: [Duration]) -> Run {
   feed = with Pulse = watchdog.new(60s) {
     top = source.open("maps")
     listing = source.list(top)
-    Feed { top, listing, chunk_bytes: 4096 }
+    Feed { top, real_path: "/here/maps", listing, chunk_bytes: 4096 }
   }
 
   budget = Budget { chunk_bytes: 4096, window_chunks: 4, catch_up_chunks: 8 }

@@ -5,6 +5,7 @@ import tasks
 import ./budget { Budget }
 import ./drive
 import ./feed { Buffers, CatchUpTurn, Feed, Progress, Reading, Stream, leave, wait_for_edition }
+import ./places { Places }
 import ./ready
 import ./relay { Relay }
 import ./source
@@ -32,8 +33,9 @@ pub fn open_feed(path: Path, settings: Settings) -> Feed {
   with Pulse = watchdog.new(settings.stall_timeout) {
     watchdog.run(() => {
       top = source.open(path)
+      real_path = io.real_path(path)
       listing = source.list(top)
-      Feed { top, listing, chunk_bytes: settings.budget.chunk_bytes }
+      Feed { top, real_path, listing, chunk_bytes: settings.budget.chunk_bytes }
     })
   }
 }
@@ -41,6 +43,7 @@ pub fn open_feed(path: Path, settings: Settings) -> Feed {
 pub fn load_all(feed: Feed, drives: [Path], settings: Settings) -> Run {
   with Buffers = Relay.new(settings.budget, drives.size, feed.listing.bytes),
       Reading = Progress.new(),
+      Places = places.new(feed.real_path),
       CatchUpTurn = semaphore.Semaphore.new(1) {
     (_, results) = tasks.all(
       () => feed.broadcast(settings.patience, settings.stall_timeout),
@@ -75,10 +78,12 @@ fn load_watched(feed: Feed, seat: Size, path: Path, settings: Settings) -> Drive
 }
 
 fn load_one(feed: Feed, seat: Size, path: Path, settings: Settings) -> Verdict {
+  claim before ready.remove_mark(_) { places.take_over returned _ }
   claim before drive.prepare(_, _, _) { ready.remove_mark returned _ }
 
   watchdog.begin("opening the drive")
   top = io.Folder.open_to_edit(path)
+  _lock = places.take_over(path, top)
   ready.remove_mark(top)
   survey = drive.prepare(top, feed.listing, settings.may_delete)
   drive.update(top, feed, survey, Stream.new(seat))

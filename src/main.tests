@@ -1,5 +1,7 @@
 // These tests run the real main on a simulated machine.
-import server/scenarios { CommandResult, main_host, read_file, run_command, write_file }
+import server/scenarios {
+  CommandResult, main_host, read_file, run_command, start_command, wait, write_file,
+}
 import ./machine { FakeCache, files_in, long_map, make_folders, row_of }
 import ./page_cache { PageCache }
 
@@ -76,5 +78,35 @@ test "a drive that doesn't give back what was written isn't ready"
       == "a SET ASIDE 2 12 B 0 0 index didn't match when it was read back"
     expect read_file("a/.fanout-ready") is none
     expect row_of(result.stdout, "b") == "b READY 1 3 B 1 0"
+  })
+}
+
+test "the source is never taken for a drive" {
+  with_drives(() => {
+    drive = each("maps", "maps/north", ".", "./a/../maps")
+    before = files_in("maps")
+    result = run_command("maps {drive} b --delete")
+    expect row_of(result.stdout, drive) == "{drive} SET ASIDE 0 0 B 0 0 it overlaps the source"
+    expect row_of(result.stdout, "b").starts_with("b READY")
+    expect files_in("maps") == before
+  })
+}
+
+test "of two drives that overlap, only one is loaded" {
+  with_drives(() => {
+    result = run_command("maps {each("b b", "b b/north", "b/north b")} --delete")
+    expect result.stdout.count("it overlaps b") == 1
+    expect result.stdout.ends_with("Ready to hand out: 1 of 2\n")
+  })
+}
+
+test "a second run leaves a drive to the run that has it" with PageCache = FakeCache { slow: "b" } {
+  with_drives(() => {
+    first = start_command("maps b")
+    wait(1s)
+    second = run_command("maps a b")
+    expect row_of(second.stdout, "b") == "b SET ASIDE 0 0 B 0 0 another run is loading it"
+    expect row_of(second.stdout, "a").starts_with("a READY")
+    expect first.wait_for_exit(5m) == 0
   })
 }

@@ -1,0 +1,59 @@
+// Keeps two drives, or a drive and the source, from being the same folder or one inside the other.
+//
+// Each drive reserves its own place when it gets that far. Comparing them all beforehand would mean
+// waiting for one that has hung.
+import io
+import ./watchdog
+
+pub locked port Places = Reserved { reserve }
+
+data Place { real_path: Text, name: Text }
+
+pub type Reserved { places: List<Place> }
+
+pub type Conflict = overlaps(name: Text) | in_use
+
+pub Conflict is Shown {
+  fn text(self) -> Text {
+    match self {
+      :overlaps(name) => "it overlaps {name}"
+      :in_use => "another run is loading it"
+    }
+  }
+}
+
+pub fn new(source_real_path: Str) -> Reserved {
+  Reserved { places: [Place { real_path: source_real_path, name: "the source" }] }
+}
+
+// Returns the name of what's in the way, if the place can't be reserved.
+fn Reserved.reserve(edit self, real_path: Str, name: Str) -> Text? {
+  if @places.first_where(place => overlap(place.real_path, real_path)) is some(other) {
+    return other.name
+  }
+
+  @places.push(Place { real_path, name })
+  none
+}
+
+fn overlap(first: Str, second: Str) -> Bool { is_within(first, second) or is_within(second, first) }
+
+fn is_within(path: Str, folder: Str) -> Bool { "{path}/".starts_with("{folder.trim_suffix("/")}/") }
+
+test overlap {
+  "/media/a", "/media/a"      => true
+  "/media/a", "/media/a/maps" => true
+  "/media/a/maps", "/media"   => true
+  "/", "/media"               => true
+  "/media/a", "/media/ab"     => false
+}
+
+// Makes a drive this task's alone, until the lock is dropped.
+pub fn take_over(path: Path, top: io.Folder) -> io.Lock {
+  watchdog.begin("locking the drive")
+  if Places.reserve(io.real_path(path), path.display()) is some(other) {
+    fail Conflict.overlaps(other)
+  }
+
+  top.lock(wait: 0s) catch io.Error { reason: :busy, .. } { fail Conflict.in_use }
+}
