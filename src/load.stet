@@ -1,6 +1,7 @@
 // Runs the shared read and all the drives side by side.
 import io
 import semaphore
+import system
 import tasks
 import ./budget { Budget }
 import ./drive
@@ -73,6 +74,11 @@ fn load_watched(feed: Feed, seat: Size, path: Path, settings: Settings) -> Drive
     }
 
     leave(seat)
+    Log.line(match verdict {
+      :ready(_) => "fanout: {path} is ready"
+      :set_aside(reason) => "fanout: {path} is set aside: {system.unquoted_line(reason)}"
+    })
+
     DriveResult { name: path.display(), verdict, counts: Tally.so_far() }
   }
 }

@@ -3,6 +3,7 @@
 import cli
 import io
 import settings
+import sockets
 import system
 import ./budget
 import ./load
@@ -56,10 +57,14 @@ fn main() -> u8 {
     return io.report(2, "fanout: can't use the source: {system.unquoted_line("{e}")}")
   }
 
-  run = load.load_all(feed, options.drives.map(drive => drive.path()), chosen)
+  // After Ctrl-C, the table still says which drives had finished.
+  drives = options.drives.map(drive => drive.path())
+  (run, signal) =
+    sockets.until_signal([:int, :term, :hup], 5s, () => load.load_all(feed, drives, chosen))
   io.write_stdout(report.render(run)) catch e {
     return io.report(3, "fanout: the table was lost: {e}")
   }
 
+  if signal is some(received) { Signals.exit_with_signal(received) }
   if run.ready_count() == run.drives.size { 0 } else { 1 }
 }

@@ -26,8 +26,10 @@ fn with_drives(scene: fn()) {
 
 test "each drive gets the source's files" {
   with_drives(() => {
-    expect run_command("maps a b") == CommandResult {
-      stdout: """
+    result = run_command("maps a b")
+    expect result.exit_code == 0
+    expect result.stderr.lines().sorted() == ["fanout: a is ready", "fanout: b is ready"]
+    expect result.stdout == """
         Edition be80874e4eaa6d7d: 2 files, 12 B
 
         DRIVE  STATE  COPIED  BYTES  KEPT  REMOVED  NOTE
@@ -36,8 +38,7 @@ test "each drive gets the source's files" {
 
         Ready to hand out: 2 of 2
 
-        """,
-    }
+        """
 
     expect read_file("a/.fanout-ready") == "edition be80874e4eaa6d7d\n"
     expect files_in(each("a", "b")) == ["index=new", "north/12=feeder 12"]
@@ -108,5 +109,34 @@ test "a second run leaves a drive to the run that has it" with PageCache = FakeC
     expect row_of(second.stdout, "b") == "b SET ASIDE 0 0 B 0 0 another run is loading it"
     expect row_of(second.stdout, "a").starts_with("a READY")
     expect first.wait_for_exit(5m) == 0
+  })
+}
+
+test "Ctrl-C still prints the table" with PageCache = FakeCache { slow: "b" } {
+  with_drives(() => {
+    process = start_command("maps a b")
+    wait(5s)
+    process.signal(:int)
+    expect process.wait_for_exit(1s) == 130
+    expect row_of(process.stdout(), "a") == "a READY 2 12 B 0 0"
+    expect row_of(process.stdout(), "b") == "b SET ASIDE 0 0 B 0 0 interrupted"
+  })
+}
+
+test "a wrong option or an unusable source exits with 2, and changes nothing" {
+  with_drives(() => {
+    (arguments, message) = each(
+      ("maps", "DRIVE"),
+      ("maps b --memory 47K", "--memory must be at least 48K"),
+      ("maps b --memory lots", "--memory"),
+      ("maps b --stall-timeout 0s", "must be more than 0s"),
+      ("nowhere b", "can't use the source: \"nowhere\": no such file or folder"),
+      ("a b --delete", "can't use the source: it has no files"),
+    )
+
+    result = run_command(arguments)
+    expect result.exit_code == 2 and result.stdout == ""
+    expect result.stderr.contains(message)
+    expect files_in("b") == ["index=old", "north/12=feeder 12"]
   })
 }
