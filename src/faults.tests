@@ -1,0 +1,194 @@
+// The whole program, with drives and sources that misbehave.
+import sim
+import server/scenarios {
+  main_host, read_file, run_command, set_disk_fault, start_command, wait, write_file,
+}
+import ./machine { FakeCache, files_in, long_map, make_folders, row_of }
+import ./main
+import ./page_cache { PageCache }
+
+with scenarios, PageCache = FakeCache {}
+
+// With two drives, this leaves a window of 20K, which `zone` is too large for.
+const little_memory = "--memory 72K"
+
+// Drive a is empty, and b has an older set.
+fn with_drives(zone_size: Int, scene: fn()) {
+  scenarios.run(main.main, autostart: false, () => {
+    write_file("maps/index", "new")
+    write_file("maps/zone", long_map(zone_size))
+    write_file("b/index", "old")
+    write_file("b/zone", "old zone")
+    make_folders(["a"])
+    scene()
+  })
+}
+
+fn is_marked(drive: Str) -> Bool { read_file("{drive}/.fanout-ready") is not none }
+
+test "a stalled drive doesn't stop the other, and is set aside in time" {
+  with_drives(60_000, () => {
+    set_disk_fault(:stalled("b"))
+    process = start_command("maps {each("a b", "b a")} {little_memory}")
+    wait(5s)
+    expect is_marked("a") and files_in("a") == files_in("maps")
+
+    expect process.wait_for_exit(62s) == 1
+    expect row_of(process.stdout(), "b") == "b SET ASIDE 0 0 B 0 0 stalled while opening the drive"
+  })
+}
+
+test "a drive that comes back before the timeout catches up" {
+  with_drives(60_000, () => {
+    set_disk_fault(:stalled("b"))
+    process = start_command("maps a b {little_memory}")
+    wait(30s)
+    set_disk_fault(:ok)
+    expect process.wait_for_exit(30s) == 0
+    expect row_of(process.stdout(), "b").ends_with("fell behind, and caught up")
+    expect process.stdout().contains("40.0 KiB read again to catch up")
+    expect files_in("b") == files_in("maps")
+  })
+}
+
+test "a laggard isn't given a later edition than the others"
+    with PageCache = FakeCache { slow: "b" } {
+  with_drives(60_000, () => {
+    process = start_command("maps a b {little_memory}")
+    wait(5s)
+    write_file("maps/zone", "x".repeat(60_000))
+    expect process.wait_for_exit(5m) == 1
+    expect row_of(process.stdout(), "a").starts_with("a READY")
+    expect row_of(process.stdout(), "b").contains("SET ASIDE 0 0 B 0 0 the source failed")
+    expect files_in("b") == ["index=old", "zone=old zone"] and not is_marked("b")
+  })
+}
+
+test "no drive is ready if the source changes during the shared read"
+    with PageCache = FakeCache { slow: "b" } {
+  with_drives(60_000, () => {
+    process = start_command("maps a b {little_memory}")
+    wait(1s)
+    write_file(each("maps/index", "maps/zone", "maps/added"), "now")
+    expect process.wait_for_exit(5m) == 1
+    expect process.stdout().count("the source failed") == 2
+    expect not is_marked("a") and not is_marked("b")
+  })
+}
+
+test "a source that hangs ends the run" with PageCache = FakeCache { slow: "b" } {
+  with_drives(60_000, () => {
+    process = start_command("maps a b {little_memory}")
+    wait(1s)
+    set_disk_fault(:stalled("maps"))
+    expect process.wait_for_exit(3m) == 1
+    expect row_of(process.stdout(), "a")
+      .ends_with("the source failed: stalled while reading maps/zone")
+    expect not is_marked("a") and not is_marked("b")
+  })
+}
+
+test "a drive that's too small keeps its old maps" {
+  with_drives(60_000, () => {
+    main_host().edit_disk(disk => disk.free_bytes = 1000)
+    result = run_command("maps b")
+    expect row_of(result.stdout, "b").starts_with("b SET ASIDE 0 0 B 0 0 full: it needs")
+    expect files_in("b") == ["index=old", "zone=old zone"]
+  })
+}
+
+test "a drive with room for only one edition is loaded" {
+  with_drives(60_000, () => {
+    write_file("b/zone", long_map(59_000))
+    main_host().edit_disk(disk => disk.free_bytes = 5000)
+    expect run_command("maps b").exit_code == 0
+    expect files_in("b") == files_in("maps")
+  })
+}
+
+test "a missing drive isn't made, and a disk that's mounted inside one isn't emptied" {
+  with_drives(100, () => {
+    write_file("b/other/keep", "precious")
+    main_host().edit_disk(disk => disk.mount("b/other"))
+    result = run_command("maps a b gone --delete")
+    expect row_of(result.stdout, "a").starts_with("a READY")
+    expect row_of(result.stdout, "b").ends_with("another disk is mounted at other")
+    expect row_of(result.stdout, "gone").ends_with("no such file or folder")
+    expect read_file("b/other/keep") == "precious" and files_in("gone").is_empty()
+  })
+}
+
+test "whatever fails, each map is whole, a mark is true, and another run finishes the job" {
+  set_time_limit(300s)
+  with_drives(5000, () => {
+    write_file("b/retired", "gone")
+    write_file("b/.fanout-ready", "edition of last year\n")
+    (maps, old_set) = (files_in("maps"), files_in("b"))
+    result = simulate(() => run_command("maps a b --delete {little_memory}"))
+    scenarios.power_loss()
+
+    for drive in ["a", "b"] {
+      files = files_in(drive)
+      expect files.all(
+        file => maps.has(file) or old_set.has(file) or file.starts_with(".fanout-part=")
+      )
+      if row_of(result.stdout, drive).contains("READY") {
+        expect is_marked(drive) and files == maps
+      }
+
+      if read_file("{drive}/.fanout-ready") is some(mark) {
+        expect files == if mark.contains("last year") { old_set } else { maps }
+      }
+    }
+
+    expect files_in("maps") == maps
+    expect run_command("maps a b --delete").exit_code == 0
+    expect files_in("a") == maps and files_in("b") == maps
+  })
+}
+
+// With so few names, a file, a folder or nothing often meets each of the others.
+table Content | text: Str {
+  empty       | ""
+  one         | "1"
+  two         | "2"
+  long        | "12"
+}
+
+type Node = nothing | file(Content) | folder(Content?)
+type Tree = (Node, Node)
+
+fn plant(top: Str, tree: Tree) {
+  make_folders([top])
+  for (name, node) in [("x", tree.0), ("y", tree.1)] {
+    match node {
+      :nothing => {}
+      :file(content) => write_file("{top}/{name}", content.text)
+      :folder(none) => make_folders(["{top}/{name}"])
+      :folder(some(content)) => write_file("{top}/{name}/z", content.text)
+    }
+  }
+}
+
+fn folders_in(top: Str) -> List<Bool> {
+  main_host().edit_disk(disk => ["x", "y"].map(name => disk.is_folder("{top}/{name}")))
+}
+
+test "any older set becomes the source, and only what differs is copied" (
+  maps: Tree,
+  a: Tree,
+  b: Tree,
+) {
+  scenarios.run(main.main, autostart: false, () => {
+    for (top, tree) in [("maps", maps), ("a", a), ("b", b)] { plant(top, tree) }
+    write_file("maps/index", "new")
+    wanted = files_in("maps")
+    needs = ["a", "b"].map(drive => wanted.count(file => not files_in(drive).has(file)))
+
+    result = run_command("maps a b --delete")
+    for i, drive in ["a", "b"] {
+      expect row_of(result.stdout, drive).starts_with("{drive} READY {needs[i]} ")
+      expect files_in(drive) == wanted and folders_in(drive) == folders_in("maps")
+    }
+  })
+}
