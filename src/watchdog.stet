@@ -6,12 +6,16 @@ import cores
 import tasks
 
 // Each piece of watched work needs its own, as in `with Pulse = watchdog.new(60s) { … }`.
-pub locked port Pulse = Watchdog { start, stop, time_left, last_step }
+pub locked port Pulse = Watchdog { start, stop, tick, interval, last_step }
+
+// It counts ticks and doesn't read the clock, so that the time that the program spends suspended,
+// as by Ctrl-Z, counts as just one.
+const ticks_per_timeout = 10
 
 pub type Watchdog {
-  timeout: Duration,
+  tick_length: Duration,
   step: Text = "starting",
-  since: MonotonicTime? = none,  // none while the work is waiting for another task
+  ticks: Int? = 0,  // since the step began, or none while the work is waiting for another task
 }
 
 pub type Stopped = stalled(step: Text) | interrupted
@@ -25,35 +29,38 @@ pub Stopped is Shown {
   }
 }
 
-pub fn new(timeout: Duration) -> Watchdog { Watchdog { timeout } }
+pub fn new(timeout: Duration) -> Watchdog { Watchdog { tick_length: timeout / ticks_per_timeout } }
 
-fn Watchdog.start(edit self, step: Str, now: MonotonicTime) { (@step, @since) = (step, now) }
+fn Watchdog.start(edit self, step: Str) { (@step, @ticks) = (step, 0) }
 
-fn Watchdog.stop(edit self) { @since = none }
+fn Watchdog.stop(edit self) { @ticks = none }
 
-fn Watchdog.time_left(self, now: MonotonicTime) -> Duration {
-  if @since is some(since) { @timeout - (now - since) } else { @timeout }
+// Returns true if the step has stalled. Its first tick is only part of one, and doesn't count.
+fn Watchdog.tick(edit self) -> Bool {
+  edit ticks = @ticks else return false
+  ticks += 1
+  ticks > ticks_per_timeout
 }
+
+fn Watchdog.interval(self) -> Duration { @tick_length }
 
 fn Watchdog.last_step(self) -> Text { @step }
 
 // Starts the clock for the next step. Word it to follow "stalled while".
-pub fn begin(step: Str) { Pulse.start(step, Clock.monotonic()) }
+pub fn begin(step: Str) { Pulse.start(step) }
 
 // Stops the clock until the next `begin`, for a wait that isn't this disk's fault.
 pub fn pause() { Pulse.stop() }
 
 // `work` has to open and drop its own files, since closing one can hang too.
 pub fn run<R: Owned, E>(work: concurrent fn() -> R fails E | Stopped) -> R fails E | Stopped {
-  begin("starting")
   tasks.cancel_when(() => cores.without_blocking(work), wait_for_stall) catch cores.Interrupted(_) {
     fail if tasks.is_canceled() { Stopped.interrupted } else { Stopped.stalled(Pulse.last_step()) }
   }
 }
 
 fn wait_for_stall() {
-  loop {
-    left = Pulse.time_left(Clock.monotonic())
-    if left <= 0s or tasks.sleep(left) is not :woke { return }
+  while tasks.sleep(Pulse.interval()) is :woke {
+    if Pulse.tick() { return }
   }
 }

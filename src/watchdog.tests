@@ -14,11 +14,11 @@ test "a step that hangs is named, and given up on in time" with Pulse = new(10s)
   sim.set_max_delay(0ms)
   started = Clock.monotonic()
   expect run(() => {
-    take_step("opening", 3s)
+    take_step("opening", 3500ms)
     take_step("writing", 1h)
   }) fails Stopped.stalled("writing")
 
-  expect Clock.monotonic() - started == 13s
+  expect Clock.monotonic() - started == 14s  // the first tick that's 10 s into the step
 }
 
 test "waiting for another task isn't a stall" with Pulse = new(10s) {
