@@ -1,4 +1,6 @@
 // A simulated machine for the tests that run the whole program.
+import glue
+import sim
 import tasks
 import server/scenarios { main_host }
 import ./page_cache { PageCache }
@@ -13,6 +15,7 @@ pub data FakeCache {
 
 pub FakeCache is PageCache {
   fn evict(self, top: [u8], path: [u8], _device: Int, _inode: Int) -> PageCache.evict {
+    if sim.should_fail("evict") { return :failed(glue.LibraryError { message: "no" }) }
     if top == @slow.bytes { _ = tasks.sleep(10s) }
     if top == @forgetful.bytes and path == "index".bytes {
       main_host().edit_disk(disk => disk.files["{@forgetful}/index"] = copy @really_holds.bytes)

@@ -16,6 +16,7 @@ pub type Watchdog {
   tick_length: Duration,
   step: Text = "starting",
   ticks: Int? = 0,  // since the step began, or none while the work is waiting for another task
+  has_fired: Bool = false,
 }
 
 pub type Stopped = stalled(step: Text) | interrupted
@@ -31,7 +32,10 @@ pub Stopped is Shown {
 
 pub fn new(timeout: Duration) -> Watchdog { Watchdog { tick_length: timeout / ticks_per_timeout } }
 
-fn Watchdog.start(edit self, step: Str) { (@step, @ticks) = (step, 0) }
+// Work that's been abandoned may go on to clean up, but the step to report is the one that hung.
+fn Watchdog.start(edit self, step: Str) {
+  if not @has_fired { (@step, @ticks) = (step, 0) }
+}
 
 fn Watchdog.stop(edit self) { @ticks = none }
 
@@ -39,7 +43,8 @@ fn Watchdog.stop(edit self) { @ticks = none }
 fn Watchdog.tick(edit self) -> Bool {
   edit ticks = @ticks else return false
   ticks += 1
-  ticks > ticks_per_timeout
+  @has_fired = ticks > ticks_per_timeout
+  @has_fired
 }
 
 fn Watchdog.interval(self) -> Duration { @tick_length }

@@ -16,6 +16,7 @@ test "a step that hangs is named, and given up on in time" with Pulse = new(10s)
   expect run(() => {
     take_step("opening", 3500ms)
     take_step("writing", 1h)
+    take_step("cleaning up", 1s)
   }) fails Stopped.stalled("writing")
 
   expect Clock.monotonic() - started == 14s  // the first tick that's 10 s into the step
