@@ -1,13 +1,18 @@
-// fanout SOURCE DRIVE... [--delete] [--memory SIZE] [--patience DURATION] [--stall-timeout
-// DURATION]
+// fanout [options] SOURCE DRIVE...
 import cli
 import io
 import settings
 import sockets
 import system
 import ./budget
+import ./drive
 import ./load
+import ./ready
 import ./report
+
+// No other code can skip the checks that these two make first.
+claim never uses ready.write_mark except [ready.certify]
+claim never uses drive.remove_extras except [drive.prepare]
 
 // Copies a tree to many drives at once, and says which of them are ready to hand out.
 data Options {
@@ -58,7 +63,7 @@ fn main() -> u8 {
   }
 
   // After Ctrl-C, the table still says which drives had finished.
-  drives = options.drives.map(drive => drive.path())
+  drives = options.drives.map(folder => folder.path())
   (run, signal) =
     sockets.until_signal([:int, :term, :hup], 5s, () => load.load_all(feed, drives, chosen))
   io.write_stdout(report.render(run)) catch e {
