@@ -12,3 +12,17 @@
 5. Each file is read from the source once for all the drives that keep up.
 6. No map is left half written under its own name, whatever fails.
 7. The source is never changed, and nothing that it lacks is deleted from a drive without `--delete`.
+
+## Other rules
+- Only names and contents are copied, including empty folders. Times, owners and modes aren't, so a new file gets the umask's mode.
+- A source with a link, a special file, an unreadable file or no files at all is refused before any drive is touched.
+- `lost+found`, `System Volume Information`, `.fanout-ready` and `.fanout-part` are ignored at the top of the source and of each drive.
+- If anything in the source changes before the shared read ends, no drive is ready. After that, only a laggard that still has to read a changed file is set aside.
+- A source that stalls is given up on after the stall timeout too.
+- A drive loses its old mark as soon as it's locked, even if it's then set aside. So a read-only drive is never ready.
+- A drive is set aside if it overlaps the source, if another run is loading it, or if another disk is mounted inside it. Of two drives that overlap, the first to be opened is loaded.
+- An old map stays until its replacement is whole. But if room is tight, old maps of the wrong size are removed first, with or without `--delete`.
+- Replacing a map with one of the same size takes room for both, or the drive is set aside as full.
+- A drive that fails its read-back isn't tried again in that run.
+- A run that's cut off may leave `.fanout-part` on a drive, and the next run removes it.
+- Time that the program spends suspended doesn't count as a stall.
