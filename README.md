@@ -41,13 +41,13 @@ If the kernel is stuck on a dead drive, the table is still printed, but the proc
 Each drive's system calls run on other threads, under a watchdog. Dropping the cache takes 40 lines of C, in src/page_cache.c, which run inside the program.
 
 ## What's proved
-- The mark is only written after each of the source's files was hashed on the drive and gave the edition's digest, and a new survey found nothing missing or extra. Each file is opened for that only after the call that drops its cache has succeeded. The hashing, the walk, the C call and the table are only tested.
-- A drive's old mark is removed before its maps are touched, and a new file is synced before it gets its name.
+- The mark is only written after each of the source's files was hashed and gave the edition's digest, and a survey found nothing missing or extra. Hashing a file only succeeds if the call that drops its cache did. Reading and hashing the drive's bytes, walking its folders, the C call and the table are only tested.
+- A drive's old mark is removed before its maps are touched, and a new map is synced before it gets its name.
 - The memory is divided so that both shared buffers, and three chunks for each drive and for the source, fit the limit. The shared buffers never outgrow their parts. That a drive holds no more than three chunks is only measured.
 - When a drive is waiting for data, the rule never tells the shared read to wait for another drive without a time limit. That limit is at most the patience, and never takes the total beyond the patience plus a tenth of the time so far. The loop that follows the rule is only tested.
 - A drive is sent back to the source only for a chunk that has left the window.
 - One drive's failure isn't passed on to the others' tasks.
-- The step that removes what the source lacks runs only when deleting is allowed, and the survey never lists a file or a folder that the source has for it.
+- The step that removes what the source lacks runs only when deleting is allowed, and the survey never lists a file or a folder for it that was found in the source's list. Making and searching that list are only tested.
 
 ## What's only tested
 - **On a simulated machine:** stalled, slow, full and corrupting drives; a source that changes or hangs; overlapping folders and two runs at once; generated older sets; and a kill, a power cut or an error at each file operation.
