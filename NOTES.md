@@ -21,6 +21,7 @@
 - A source that stalls is given up on after the stall timeout too.
 - A drive loses its old mark as soon as it's locked, even if it's then set aside. So a read-only drive is never ready.
 - A drive is set aside if it overlaps the source, if another run is loading it, or if another disk is mounted inside it. Of two drives that overlap, the first to be opened is loaded.
+- The source is recognized even where it's mounted a second time. A drive inside another drive is only recognized by its real path, and only within one run.
 - An old map stays until its replacement is whole. But if room is tight, old maps of the wrong size are removed first, with or without `--delete`.
 - Replacing a map with one of the same size takes room for both, or the drive is set aside as full.
 - A drive that fails its read-back isn't tried again in that run.

@@ -6,6 +6,7 @@ import ./budget { ChunkBytes }
 import ./feed { Feed, Stream }
 import ./listing { File, Listing }
 import ./page_cache
+import ./places
 import ./survey { Found, Held, Survey }
 import ./tally { Tally }
 import ./tree { part_file }
@@ -36,7 +37,10 @@ pub fn take_survey(top: io.Folder, listing: Listing) -> Survey {
   device = file_details.metadata_of(top).device
   var survey = Survey.new(listing)
   tree.walk(top, (path, metadata) => {
-    if metadata.kind is :folder and metadata.device != device { fail Refusal.has_mount(path) }
+    if metadata.kind is :folder {
+      if metadata.device != device { fail Refusal.has_mount(path) }
+      places.keep_out_of_source(metadata, listing)
+    }
 
     // Some file systems don't count blocks.
     space =

@@ -1,10 +1,18 @@
 // What the source holds. Its files are laid end to end as one stream of bytes, so that thousands of
 // small files are buffered as cheaply as one large one.
 import system
+import unix
 
 // If these and the size are as they were, a file is taken to be unchanged. `changed` is the
 // kernel's own time, which `cp -p` and `touch` can't put back.
 pub data Stamp { modified: system.FileTime, changed: system.FileTime }
+
+// Which folder it is, by whatever path it was reached.
+pub data FolderId { device: Int, inode: Int }
+
+pub fn id_of(metadata: unix.Metadata) -> FolderId {
+  FolderId { device: metadata.device, inode: metadata.inode }
+}
 
 pub data File {
   path: Text,
@@ -14,19 +22,21 @@ pub data File {
 }
 
 pub type Listing {
-  pub readonly folders: Set<Text> = Set(),  // each comes before those inside it
+  pub readonly folders: Set<Text> = Set(),         // each comes before those inside it
+  pub readonly folder_ids: Set<FolderId> = Set(),  // of those, and of the top
   pub readonly files: List<File> = [],
   pub readonly bytes: Size = 0,
   positions: Map<Text, Size> = Map(),
 }
 
-pub Listing is Equal
-
 pub data TooLarge {}
 
-pub fn Listing.new() -> Listing { Listing {} }
+pub fn Listing.new(top: FolderId) -> Listing { Listing { folder_ids: Set.of([top]) } }
 
-pub fn Listing.add_folder(edit self, path: Str) { @folders.add(path) }
+pub fn Listing.add_folder(edit self, path: Str, id: FolderId) {
+  @folders.add(path)
+  @folder_ids.add(id)
+}
 
 pub fn Listing.add_file(edit self, path: Str, size: Int, stamp: Stamp) {
   file = File { path, start: @bytes, size: Size.of(size) else fail TooLarge {}, stamp }

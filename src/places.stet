@@ -2,7 +2,10 @@
 //
 // Each drive reserves its own place when it gets that far. Comparing them all beforehand would mean
 // waiting for one that has hung.
+import file_details
 import io
+import unix
+import ./listing { Listing, id_of }
 import ./watchdog
 
 pub locked port Places = Reserved { reserve }
@@ -48,9 +51,16 @@ test overlap {
   "/media/a", "/media/ab"     => false
 }
 
+// Fails if a folder on a drive is one of the source's. Real paths don't show that if the folder is
+// mounted in two places.
+pub fn keep_out_of_source(folder: unix.Metadata, listing: Listing) {
+  if listing.folder_ids.has(id_of(folder)) { fail Conflict.overlaps("the source") }
+}
+
 // Makes a drive this task's alone, until the lock is dropped.
-pub fn take_over(path: Path, top: io.Folder) -> io.Lock {
+pub fn take_over(path: Path, top: io.Folder, listing: Listing) -> io.Lock {
   watchdog.begin("locking the drive")
+  keep_out_of_source(file_details.metadata_of(top), listing)
   if Places.reserve(io.real_path(path), path.display()) is some(other) {
     fail Conflict.overlaps(other)
   }

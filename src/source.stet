@@ -3,7 +3,7 @@ import file_details
 import io
 import system
 import unix
-import ./listing { Listing, Piece, Stamp, TooLarge }
+import ./listing { Listing, Piece, Stamp, TooLarge, id_of }
 import ./tree
 import ./watchdog
 
@@ -26,9 +26,10 @@ pub fn open(path: Path) -> io.Folder {
 }
 
 pub fn list(top: io.Folder) -> Listing {
-  var found = Listing.new()
+  watchdog.begin("looking at {top.name}")
+  var found = Listing.new(id_of(file_details.metadata_of(top)))
   tree.walk(top, (path, metadata) => match metadata.kind {
-    :folder => found.add_folder(path)
+    :folder => found.add_folder(path, id_of(metadata))
     :file => {
       _ = top.open(path)  // An unreadable file is best found before any drive is changed.
       found.add_file(path, metadata.size, stamp_of(metadata)) catch TooLarge(_) {
@@ -62,7 +63,9 @@ pub fn read(top: io.Folder, listing: Listing, pieces: [Piece]) -> List<u8> {
 
 // Without this, an update to the source during the run could pass off a mix of two editions as one.
 pub fn check_unchanged(top: io.Folder, listing: Listing) {
-  if list(top) != listing { fail Unusable.changed }
+  // The folders' ids aren't compared, since FAT makes up new ones when they leave the cache.
+  now = list(top)
+  if now.files != listing.files or now.folders != listing.folders { fail Unusable.changed }
 }
 
 fn stamp_of(metadata: unix.Metadata) -> Stamp {

@@ -50,11 +50,11 @@ test "a file that has changed since it was listed isn't read" {
   expect read(top, found, found.pieces(0, 2)) fails io.Error { reason: :changed, .. }
 }
 
-test "a file that's added later is noticed" {
+test "a file or a folder that's added later is noticed" {
   Fs.write_file("maps/a", "12")
   top = open("maps")
   found = list(top)
   expect check_unchanged(top, found) succeeds
-  io.save("maps/b", "")
+  if each(true, false) { io.save("maps/b", "") } else { io.make_folders("maps/b") }
   expect check_unchanged(top, found) fails Unusable.changed
 }

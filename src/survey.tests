@@ -1,11 +1,11 @@
 import system { FileKind, FileTime }
-import ./listing { Listing, Stamp }
+import ./listing { FolderId, Listing, Stamp }
 
 // The source has the folder "north", and the files "a" and "north/b" of 100 bytes each.
 fn maps() -> Listing {
   stamp = Stamp { modified: FileTime.from_seconds(0), changed: FileTime.from_seconds(0) }
-  var listing = Listing.new()
-  listing.add_folder("north")
+  var listing = Listing.new(FolderId { device: 1, inode: 1 })
+  listing.add_folder("north", FolderId { device: 1, inode: 2 })
   for path in ["a", "north/b"] {
     listing.add_file(path, 100, stamp) catch _ { panic("it's small") }
   }

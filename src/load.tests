@@ -1,0 +1,26 @@
+import system { FakeDisk }
+import ./machine { FakeCache }
+import ./page_cache { PageCache }
+
+with Fs, Disk, FileInfo, FileControl = FakeDisk.new(), PageCache = FakeCache {}
+
+const usual = Settings {
+  budget: Budget { chunk_bytes: 4096, window_chunks: 4, catch_up_chunks: 4 },
+  patience: 2s,
+  stall_timeout: 60s,
+  may_delete: true,
+}
+
+// The fake disk has no bind mounts, so this gives the source the real path that it would have by
+// one.
+test "the source isn't taken for a drive when it's also mounted somewhere else" {
+  Fs.write_file("disk/maps/index", "new")
+  Fs.write_file("disk/maps/north/12", "feeder 12")
+  before = Fs.files
+  feed = Feed { ..open_feed("disk/maps", usual), real_path: "/mnt/maps" }
+  path: Path = each("disk", "disk/maps", "disk/maps/north")
+
+  run = load_all(feed, [path], usual)
+  expect Fs.files == before
+  expect run.drives[0].verdict is :set_aside("it overlaps the source")
+}
