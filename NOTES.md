@@ -17,6 +17,7 @@
 - Only names and contents are copied, including empty folders. Times, owners and modes aren't, so a new file gets the umask's mode.
 - A source with a link, a special file, an unreadable file or no files at all is refused before any drive is touched.
 - `lost+found`, `System Volume Information`, `.fanout-ready` and `.fanout-part` are ignored at the top of the source and of each drive.
+- A drive that can't tell a map's name from the mark's, as FAT can't with `.FANOUT-READY`, is set aside.
 - If anything in the source changes before the shared read ends, no drive is ready. After that, only a laggard that still has to read a changed file is set aside.
 - A source that stalls is given up on after the stall timeout too.
 - A drive loses its old mark as soon as it's locked, even if it's then set aside. So a read-only drive is never ready.

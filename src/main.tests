@@ -82,6 +82,16 @@ test "a drive that doesn't give back what was written isn't ready"
   })
 }
 
+test "the mark doesn't replace a map on a drive that ignores case" {
+  with_drives(() => {
+    main_host().edit_disk(disk => disk.ignores_case = true)
+    write_file("maps/.FANOUT-READY", "a map")
+    result = run_command("maps a")
+    expect row_of(result.stdout, "a") == "a SET ASIDE 3 17 B 0 0 a/.fanout-ready: it already exists"
+    expect files_in("a") == files_in("maps")
+  })
+}
+
 test "the source is never taken for a drive" {
   with_drives(() => {
     drive = each("maps", "maps/north", ".", "./a/../maps")

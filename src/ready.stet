@@ -107,6 +107,10 @@ fn extended(take hash: Sha256, bytes: [u8]) -> Sha256 {
 // This goes by way of the part file, which is the one leftover that the next run knows to remove.
 fn write_mark(top: io.Folder, edition_id: Str) {
   watchdog.begin("writing {ready_mark}")
+
+  // The old mark has gone, so this is a map whose name the drive can't tell from the mark's.
+  if top.exists(ready_mark) { fail top.error(ready_mark, :exists) }
+
   file = top.create_new(part_file, replacing: none)
   file.write_at(0, "edition {edition_id}\n")
   file.sync()
