@@ -1,3 +1,4 @@
+import io
 import system { FakeDisk }
 import ./machine { FakeCache }
 import ./page_cache { PageCache }
@@ -23,4 +24,16 @@ test "the source isn't taken for a drive when it's also mounted somewhere else" 
   run = load_all(feed, [path], usual)
   expect Fs.files == before
   expect run.drives[0].verdict is :set_aside("it overlaps the source")
+}
+
+test "maps that somebody had just copied to a ready drive survive a power cut" {
+  Fs.write_file("maps/north/12", "feeder 12")
+  io.make_folders("a")
+  io.make_folders("a/north", durable: false)
+  io.save("a/north/12", "feeder 12", durable: false)
+
+  run = load_all(open_feed("maps", usual), ["a"], usual)
+  expect run.ready_count() == 1 and run.drives[0].counts.kept == 1
+  Disk.restart(each(0..10))
+  expect io.read_text("a/north/12") == "feeder 12"
 }

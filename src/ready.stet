@@ -32,10 +32,16 @@ pub fn certify(
   edition: Edition,
   step: ChunkBytes,
 ) -> Certificate {
-  claim before write_mark(_, id) { id == edition.id and read_back returned _ }
-  claim before read_back(_, wanted, digests, _) {
-    identical(wanted, listing) and digests == edition.digests and sync_all returned _
+  claim before write_mark(marked, id) {
+    marked.name == top.name and id == edition.id and read_back returned _
   }
+
+  claim before read_back(checked, wanted, digests, _) {
+    checked.name == top.name and identical(wanted, listing) and digests == edition.digests
+  }
+
+  // The kernel won't drop what hasn't been synced, so it would be read back from the cache.
+  claim before read_back(_, _, _, _) { is_all_synced(top, listing) }
 
   claim if succeeds { write_mark returned _ and result.edition_id == edition.id }
 
@@ -47,8 +53,20 @@ pub fn certify(
   Certificate { edition_id: edition.id }
 }
 
+spec fn is_synced(top: io.Folder, path: Str) -> Bool {
+  any io.Folder.sync(folder, synced) returned _ { folder.name == top.name and synced == path }
+}
+
+spec fn is_all_synced(top: io.Folder, listing: Listing) -> Bool {
+  (every file in listing.files { is_synced(top, file.path) })
+    and (every folder in listing.folders { is_synced(top, folder) })
+    and is_synced(top, "")
+}
+
 // Files that were kept are synced too, since whoever put them there may not have.
 fn sync_all(top: io.Folder, listing: Listing) {
+  claim if succeeds { is_all_synced(top, listing) }
+
   for file in listing.files { sync(top, file.path) }
   for folder in listing.folders { sync(top, folder) }
   sync(top, "")
