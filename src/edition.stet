@@ -1,9 +1,8 @@
 // An edition is the exact contents of the source, as the shared read saw them.
 import codec
 import sha256 { Sha256 }
+import ./hasher { Digest }
 import ./listing { Listing, Piece }
-
-pub type Digest = [u8; 32]
 
 pub data Edition {
   id: Text,               // the same for the same names and contents, on any day or machine

@@ -18,9 +18,15 @@ pub StillCached is Shown {
   fn text(self) -> Text { "{@path} can't be read from the drive itself: {@reason}" }
 }
 
+pub spec fn is_evicted(top: io.Folder, path: Str) -> Bool {
+  any PageCache.evict(top_bytes, path_bytes, _, _) returned :ok {
+    top_bytes == system.raw_name_bytes(top.name) and path_bytes == system.raw_name_bytes(path)
+  }
+}
+
 // Opens a file so that reading it reads the drive, apart from anything that hasn't been synced.
 pub fn open_uncached(top: io.Folder, path: Str) -> io.File {
-  claim if succeeds { PageCache.evict returned :ok }
+  claim if succeeds { result.name == top.name_of(path) and is_evicted(top, path) }
 
   file = top.open(path)
   opened = file_details.metadata_of(file)

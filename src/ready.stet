@@ -1,10 +1,11 @@
 // Decides whether a drive is ready, from what can be read off it and not from what was written.
 import cores
 import io
-import sha256 { Sha256 }
+import sha256
 import ./budget { ChunkBytes }
 import ./drive
-import ./edition { Digest, Edition }
+import ./edition { Edition }
+import ./hasher { Digest, Hasher }
 import ./listing { File, Listing }
 import ./page_cache
 import ./survey
@@ -80,8 +81,8 @@ fn sync(top: io.Folder, path: Str) {
 fn read_back(top: io.Folder, listing: Listing, digests: [Digest], step: ChunkBytes) {
   claim if succeeds {
     every i in 0..listing.files.size {
-      any digest_of(_, file, _) returned digest {
-        file == listing.files[i] and digest == digests[i]
+      any digest_of(folder, file, _) returned digest {
+        folder.name == top.name and file == listing.files[i] and digest == digests[i]
       }
     }
   }
@@ -98,12 +99,30 @@ fn read_back(top: io.Folder, listing: Listing, digests: [Digest], step: ChunkByt
 }
 
 fn digest_of(top: io.Folder, listed: File, step: ChunkBytes) -> Digest {
-  claim if succeeds { page_cache.open_uncached returned _ }
+  claim never uses files except [files.read, page_cache.PageCache]
+  claim never uses files except [page_cache.open_uncached, io.File.read_exact]
+
+  // Nothing is read until its cache has been dropped.
+  claim before io.File.read_exact(file, _, _) {
+    file.name == top.name_of(listed.path) and page_cache.is_evicted(top, listed.path)
+  }
+
+  // Every byte is hashed, once and in order. The survey checks that the file has no more.
+  claim every contents: List<u8> {
+    if succeeds and io.holds(top.name_of(listed.path), contents) {
+      listed.size <= contents.size and result == sha256.sha256_of(contents[..listed.size])
+    }
+  }
 
   watchdog.begin("reading back {listed.path}")
   file = page_cache.open_uncached(top, listed.path)
-  var hash = Sha256.new()
-  for at in 0..listed.size by step {
+  var hash = Hasher.new(), at = 0
+  while at < listed.size {
+    invariant at == hash.input.size and at <= listed.size
+    invariant every contents: List<u8> {
+      if io.holds(file.name, contents) { at <= contents.size and hash.input == contents[..at] }
+    }
+
     watchdog.begin("reading back {listed.path}")
     bytes = file.read_exact(at, min(step, listed.size - at))
       else fail Mismatch { path: listed.path }
@@ -111,13 +130,14 @@ fn digest_of(top: io.Folder, listed: File, step: ChunkBytes) -> Digest {
     // One core can't hash for dozens of drives.
     watchdog.pause()
     hash = cores.compute(() => extended(hash, bytes)) else fail Stopped.interrupted
+    at += bytes.size
   }
 
   watchdog.begin("closing {listed.path}")
   hash.digest()
 }
 
-fn extended(take hash: Sha256, bytes: [u8]) -> Sha256 {
+fn extended(take hash: Hasher, bytes: [u8]) -> Hasher {
   hash.add(bytes)
   hash
 }
