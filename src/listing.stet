@@ -28,6 +28,10 @@ pub type Listing {
   pub readonly bytes: Size = 0,
   positions: Map<Text, Size> = Map(),
 }
+  claim every path, position in @positions {
+    position < @files.size and @files[position].path == path
+  }
+  claim every file in @files { @positions.has(file.path) }
 
 pub data TooLarge {}
 
@@ -46,7 +50,16 @@ pub fn Listing.add_file(edit self, path: Str, size: Int, stamp: Stamp) {
 }
 
 // Returns a file's position in `files`.
-pub fn Listing.find(self, path: Str) -> Size? { @positions.get(path) }
+pub fn Listing.find(self, path: Str) -> Size? {
+  claim (result is not none) == @has_file(path)
+  claim if result is some(position) { position < @files.size and @files[position].path == path }
+
+  @positions.get(path)
+}
+
+pub spec fn Listing.has_file(self, path: Str) -> Bool {
+  any file in @files { file.path == path }
+}
 
 // The part of one file that's in some range of the stream.
 pub data Piece { file: Size, offset: Size, size: Size }

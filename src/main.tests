@@ -82,6 +82,26 @@ test "a drive that doesn't give back what was written isn't ready"
   })
 }
 
+test "a drive that gains or loses a name while it's being loaded isn't ready"
+    with PageCache = FakeCache { slow: "b" } {
+  with_drives(() => {
+    make_folders(["maps/empty"])
+    process = start_command("maps b --delete")
+    wait(35s)  // Both files have been compared, and the second is being read back.
+    name = each("stray", "north/stray", "empty")
+    if name == "empty" {
+      main_host().edit_disk(disk => _ = disk.folders.swap_remove("b/empty"))
+    } else {
+      write_file("b/{name}", "")
+    }
+
+    expect process.wait_for_exit(1m) == 1
+    expect row_of(process.stdout(), "b")
+      == "b SET ASIDE 1 3 B 1 0 {name} didn't match when it was read back"
+    expect read_file("b/.fanout-ready") is none
+  })
+}
+
 test "the mark doesn't replace a map on a drive that ignores case" {
   with_drives(() => {
     main_host().edit_disk(disk => disk.ignores_case = true)

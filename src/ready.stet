@@ -8,7 +8,6 @@ import ./edition { Edition }
 import ./hasher { Digest, Hasher }
 import ./listing { File, Listing }
 import ./page_cache
-import ./survey
 import ./tree { part_file, ready_mark }
 import ./watchdog { Stopped }
 
@@ -87,7 +86,11 @@ fn read_back(top: io.Folder, listing: Listing, digests: [Digest], step: ChunkByt
     }
   }
 
-  claim if succeeds { survey.Survey.first_difference returned none }
+  claim if succeeds {
+    any drive.take_survey(folder, wanted) returned found {
+      folder.name == top.name and identical(wanted, listing) and found.is_exact()
+    }
+  }
 
   for position, file in listing.files {
     if digest_of(top, file, step) != digests[position] { fail Mismatch { path: file.path } }

@@ -14,6 +14,9 @@ pub type Survey {
 }
 
 pub fn Survey.new(listing: Listing) -> Survey {
+  claim result.held.size == listing.files.size and result.held.all(held => held is :nothing)
+  claim result.missing_folders == listing.folders and result.extras == []
+
   Survey { held: List.filled(listing.files.size, Held.nothing), missing_folders: listing.folders }
 }
 
@@ -22,9 +25,22 @@ pub data Found { kind: system.FileKind, size: Int, space: Size }
 
 pub fn Survey.add(edit self, listing: Listing, path: Str, found: Found) {
   // Nothing that the source has, as the same kind of thing, is ever put down for removal.
-  claim if found.kind is :file and listing.find(path) is not none { @extras == old @extras }
-  claim if found.kind is :folder and listing.folders.has(path) { @extras == old @extras }
-  claim @extras == old @extras or @extras == old @extras + [path]
+  // Everything else is.
+  spec is_wanted = (found.kind is :file and listing.has_file(path))
+    or (found.kind is :folder and listing.folders.has(path))
+  claim @extras == if is_wanted { old @extras } else { old @extras + [path] }
+
+  // A file or a folder is only ticked off by finding it, and a file only at the right size.
+  claim @held.size == old @held.size
+  claim every i in 0..min(@held.size, listing.files.size) {
+    if @held[i] is :same_size and (old @held)[i] is not :same_size {
+      found.kind is :file and path == listing.files[i].path and found.size == listing.files[i].size
+    }
+  }
+
+  claim every folder in old @missing_folders {
+    @missing_folders.has(folder) or (found.kind is :folder and path == folder)
+  }
 
   if found.kind is :folder and listing.folders.has(path) {
     @missing_folders.swap_remove(path)
@@ -37,10 +53,13 @@ pub fn Survey.add(edit self, listing: Listing, path: Str, found: Found) {
   }
 }
 
+pub spec fn Survey.is_exact(self) -> Bool {
+  @extras.is_empty() and @missing_folders.is_empty() and @held.all(it => it is :same_size)
+}
+
 // Returns a name that the drive and the source don't agree on, if there is one.
 pub fn Survey.first_difference(self, listing: Listing) -> Text? {
-  claim (result is none)
-    == (@extras.is_empty() and @missing_folders.is_empty() and @held.all(it => it is :same_size))
+  claim (result is none) == @is_exact()
 
   if @held.find_where(held => held is not :same_size) is some(position) {
     return listing.files[position].path
