@@ -17,7 +17,13 @@ pub data Settings { budget: Budget, patience: Duration, stall_timeout: Duration,
 
 pub type Verdict = ready(ready.Certificate) | set_aside(reason: Text)
 
-pub data DriveResult { name: Text, verdict: Verdict, counts: Counts }
+pub type DriveResult {
+  pub readonly name: Text,
+  pub readonly verdict: Verdict,
+  pub readonly counts: Counts,
+}
+  // No drive is ready on another's certificate.
+  claim if @verdict is :ready(certificate) { certificate.drive == @name }
 
 pub data Run {
   edition_id: Text?,  // none unless the shared read was completed
@@ -42,6 +48,9 @@ pub fn open_feed(path: Path, settings: Settings) -> Feed {
 }
 
 pub fn load_all(feed: Feed, drives: [Path], settings: Settings) -> Run {
+  claim result.drives.size == drives.size
+  claim every i in 0..drives.size { result.drives[i].name == drives[i].display() }
+
   with Buffers = Relay.new(settings.budget, drives.size, feed.listing.bytes),
       Reading = Progress.new(),
       Places = places.new(feed.real_path),
@@ -63,7 +72,7 @@ pub fn load_all(feed: Feed, drives: [Path], settings: Settings) -> Run {
 
 // This can't fail, since a failure would cancel the other drives.
 fn load_watched(feed: Feed, seat: Size, path: Path, settings: Settings) -> DriveResult {
-  claim succeeds
+  claim succeeds and result.name == path.display()
 
   with Pulse = watchdog.new(settings.stall_timeout), Tally = Counts {} {
     verdict = watchdog.run(() => load_one(feed, seat, path, settings)) catch e {
@@ -84,6 +93,10 @@ fn load_watched(feed: Feed, seat: Size, path: Path, settings: Settings) -> Drive
 }
 
 fn load_one(feed: Feed, seat: Size, path: Path, settings: Settings) -> Verdict {
+  claim if succeeds {
+    result is :ready(certificate) and certificate.drive == path.display()
+  }
+
   claim before ready.remove_mark(_) { places.take_over returned _ }
   claim before drive.prepare(_, _, _) { ready.remove_mark returned _ }
 

@@ -49,6 +49,11 @@ Memory is Shown, FromText {
 }
 
 fn main() -> u8 {
+  // A script can rely on the exit code, unless only the help was asked for.
+  claim every load.load_all returned run {
+    result != 0 or every drive in run.drives { drive.verdict is :ready(_) }
+  }
+
   options = cli.read<Options>("fanout") catch e { return cli.report(e) }
   drive_count = u32(options.drives.size)
   shares = budget.divide(options.memory.bytes, drive_count) else {

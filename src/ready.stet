@@ -12,7 +12,7 @@ import ./tree { part_file, ready_mark }
 import ./watchdog { Stopped }
 
 // Only `certify` can make one.
-pub type Certificate { pub readonly edition_id: Text }
+pub type Certificate { pub readonly drive: Text, pub readonly edition_id: Text }
 
 pub data Mismatch { path: Text }
 
@@ -43,14 +43,16 @@ pub fn certify(
   // The kernel won't drop what hasn't been synced, so it would be read back from the cache.
   claim before read_back(_, _, _, _) { is_all_synced(top, listing) }
 
-  claim if succeeds { write_mark returned _ and result.edition_id == edition.id }
+  claim if succeeds {
+    write_mark returned _ and result.drive == top.name and result.edition_id == edition.id
+  }
 
   // Every write comes before every read, which catches a drive that overwrites one file with
   // another.
   sync_all(top, listing)
   read_back(top, listing, edition.digests, step)
   write_mark(top, edition.id)
-  Certificate { edition_id: edition.id }
+  Certificate { drive: top.name, edition_id: edition.id }
 }
 
 spec fn is_synced(top: io.Folder, path: Str) -> Bool {

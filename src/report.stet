@@ -4,8 +4,14 @@ import unicode
 import ./load { DriveResult, Run }
 
 pub fn render(run: Run) -> Text {
+  // Below the heading, each drive has its own row.
+  claim before unicode.format_table(rows, _) {
+    rows.size == run.drives.size + 1
+      and every i in 0..run.drives.size { is_row_for(rows[i + 1], run.drives[i]) }
+  }
+
   var rows: List<List<Text>> = [["DRIVE", "STATE", "COPIED", "BYTES", "KEPT", "REMOVED", "NOTE"]]
-  for result in run.drives { rows.push(row(result)) }
+  for drive in run.drives { rows.push(row(drive)) }
   table_text = unicode.format_table(rows, [:left, :left, :right, :right, :right, :right])
 
   edition = if run.edition_id is some(id) { "Edition {id}" } else { "Unfinished edition" }
@@ -24,15 +30,23 @@ pub fn render(run: Run) -> Text {
     """
 }
 
-fn row(result: DriveResult) -> List<Text> {
-  counts = result.counts
-  (state, note) = match result.verdict {
+spec fn is_row_for(cells: [Text], drive: DriveResult) -> Bool {
+  cells.size >= 2
+    and cells[0] == drive.name
+    and cells[1] == if drive.verdict is :ready(_) { "READY" } else { "SET ASIDE" }
+}
+
+fn row(drive: DriveResult) -> List<Text> {
+  claim is_row_for(result, drive)
+
+  counts = drive.counts
+  (state, note) = match drive.verdict {
     :ready(_) => ("READY", if counts.has_lagged { "fell behind, and caught up" } else { "" })
     :set_aside(reason) => ("SET ASIDE", reason)
   }
 
   [
-    result.name,
+    drive.name,
     state,
     "{counts.copied}",
     size(counts.copied_bytes),
