@@ -113,6 +113,18 @@ pub fn update(top: io.Folder, feed: Feed, survey: Survey, take stream: Stream) {
 }
 
 fn update_file(top: io.Folder, feed: Feed, file: File, held: Held, edit stream: Stream) {
+  // Even after a power cut, a map's name never leads to part of a file.
+  claim before Part.install(part, _) { part.path == file.path and part.size == file.size }
+  claim before io.File.write_at(written, _, _) {
+    written.name == top.name_of(part_file) and io.Folder.rename never called
+  }
+
+  claim before io.Folder.rename(_, _, _, _, _) {
+    io.File.write_at never failed
+      and io.File.sync never failed
+      and after io.File.write_at returned _ { io.File.sync returned _ }
+  }
+
   watchdog.begin("opening {file.path}")
   if held is not :same_size {
     var part = Part.create(top, file.path)
@@ -152,16 +164,27 @@ fn Part.create_from(
   size: Size,
   step: ChunkBytes,
 ) -> Part {
+  claim if succeeds { result.path == path and result.size == size }
+
   var part = Part.create(top, path)
-  for at in 0..size by step {
+  while part.size < size {
     watchdog.begin("reading {path}")
-    part.add(kept.read_exact(at, min(step, size - at)) else fail kept.error(:changed))
+    part.add(kept.read_exact(part.size, min(step, size - part.size)) else fail kept.error(:changed))
   }
 
   part
 }
 
 fn Part.add(edit self, bytes: [u8]) {
+  // Each write begins where the last one ended, so `size` bytes have been written, with no gaps.
+  claim before io.File.write_at(file, at, data) {
+    file.name == old @file.name and at == old @size and data == bytes
+  }
+
+  claim if succeeds {
+    io.File.write_at returned _ and @size == old @size + bytes.size
+  }
+
   if @size + bytes.size - @synced > max_unsynced_bytes { @sync() }
   watchdog.begin("writing {@path}")
   @file.write_at(@size, bytes)
@@ -175,8 +198,11 @@ fn Part.sync(edit self) {
 }
 
 fn Part.install(take self, top: io.Folder) {
-  // Even after a power cut, a map's name never leads to part of a file.
-  claim before io.Folder.rename(_, _, _, _, _) { io.File.sync returned _ }
+  claim before io.Folder.rename(_, from, to, _, _) {
+    from == part_file
+      and to == old @path
+      and any io.File.sync(file) returned _ { file.name == old @file.name }
+  }
 
   @sync()
   Part { path, file, size, .. } = take self
