@@ -150,6 +150,7 @@ fn update_file(top: io.Folder, feed: Feed, file: File, held: Held, edit stream: 
 
 // A file that's being written under the part file's name, until it's whole.
 type Part { path: Text, file: io.File, size: Size = 0, synced: Size = 0 }
+  claim @synced <= @size <= @synced + 8 * 1024 * 1024
 
 fn Part.create(top: io.Folder, path: Str) -> Part {
   watchdog.begin("creating {path}")
@@ -176,6 +177,8 @@ fn Part.create_from(
 }
 
 fn Part.add(edit self, bytes: [u8]) {
+  require bytes.size <= max_unsynced_bytes
+
   // Each write begins where the last one ended, so `size` bytes have been written, with no gaps.
   claim before io.File.write_at(file, at, data) {
     file.name == old @file.name and at == old @size and data == bytes
@@ -185,10 +188,21 @@ fn Part.add(edit self, bytes: [u8]) {
     io.File.write_at returned _ and @size == old @size + bytes.size
   }
 
+  // No write takes the unsynced bytes past 8 MiB, and only a sync brings them down.
+  claim before io.File.write_at(_, at, data) {
+    at + data.size - old @synced <= 8 * 1024 * 1024 or is_synced(old @file)
+  }
+
+  claim @synced == old @synced or (@synced == old @size and is_synced(old @file))
+
   if @size + bytes.size - @synced > max_unsynced_bytes { @sync() }
   watchdog.begin("writing {@path}")
   @file.write_at(@size, bytes)
   @size += bytes.size
+}
+
+spec fn is_synced(file: io.File) -> Bool {
+  any io.File.sync(synced) returned _ { synced.name == file.name }
 }
 
 fn Part.sync(edit self) {
@@ -199,9 +213,7 @@ fn Part.sync(edit self) {
 
 fn Part.install(take self, top: io.Folder) {
   claim before io.Folder.rename(_, from, to, _, _) {
-    from == part_file
-      and to == old @path
-      and any io.File.sync(file) returned _ { file.name == old @file.name }
+    from == part_file and to == old @path and is_synced(old @file)
   }
 
   @sync()
