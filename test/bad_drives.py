@@ -1,15 +1,13 @@
 #!/usr/bin/env python3
 """Has strace hang or fail one kind of system call on some drives, beside a drive that works."""
 import os
-import shutil
 import signal
 import subprocess
 from concurrent.futures import ThreadPoolExecutor
 
-from helpers import MIB, PROGRAM, assert_loaded, is_marked, make_drives, noise, row, skip, write
+from helpers import MIB, PROGRAM, assert_loaded, is_marked, make_drives, need_strace, noise, row, write
 
-if not shutil.which("strace") or subprocess.run(["strace", "-o", "/dev/null", "true"]).returncode:
-    skip("strace isn't installed, or may not trace")
+need_strace()
 
 HANG = "delay_enter=300s"
 CASES = [

@@ -1,6 +1,7 @@
 """What the scripts share. Each runs the built program, $PROGRAM, in an empty folder."""
 import os
 import random
+import shutil
 import subprocess
 import sys
 
@@ -42,3 +43,8 @@ def skip(reason):
     with open(os.environ["SKIP_FILE"], "w") as file:
         file.write(reason)
     sys.exit(0)
+
+
+def need_strace():
+    if not shutil.which("strace") or subprocess.run(["strace", "-o", "/dev/null", "true"]).returncode:
+        skip("strace isn't installed, or may not trace")
