@@ -33,6 +33,20 @@ pub type Listing {
   }
   claim every file in @files { @positions.has(file.path) }
 
+  // The files fill the stream, with no gaps and no overlaps.
+  claim every i in 0..@files.size { @files[i].start == end_of(@files, i) }
+  claim @bytes == end_of(@files, @files.size)
+  claim every i in 0..@files.size {
+    every j in i..@files.size {
+      @files[i].start + @files[i].size <= @files[j].start + @files[j].size
+    }
+  }
+
+// Where the first `count` files end.
+spec fn end_of(files: [File], count: Int) -> Int {
+  if 0 < count <= files.size { files[count - 1].start + files[count - 1].size } else { 0 }
+}
+
 pub data TooLarge {}
 
 pub fn Listing.new(top: FolderId) -> Listing { Listing { folder_ids: Set.of([top]) } }
@@ -64,11 +78,27 @@ pub spec fn Listing.has_file(self, path: Str) -> Bool {
 // The part of one file that's in some range of the stream.
 pub data Piece { file: Size, offset: Size, size: Size }
 
+// Whether the pieces are exactly this range of the stream, in order.
+pub spec fn Listing.is_range(self, pieces: [Piece], from: Int, to: Int) -> Bool {
+  (every i in 0..pieces.size {
+    pieces[i].file < @files.size
+      and pieces[i].offset + pieces[i].size <= @files[pieces[i].file].size
+      and @files[pieces[i].file].start + pieces[i].offset == from + total_size(pieces[..i])
+  }) and from + total_size(pieces) == to
+}
+
+pub spec fn total_size(pieces: [Piece]) -> Int { pieces.sum(piece => piece.size) }
+
 // Cuts a range of the stream where one file ends and the next begins. Empty files have no piece.
 pub fn Listing.pieces(self, from: Size, to: Size) -> List<Piece> {
+  require from <= to <= @bytes
+  claim @is_range(result, from, to)
+
   var pieces = List<Piece>()
   first = @files.partition_point(file => file.start + file.size <= from)
   for position in first..@files.size {
+    invariant @is_range(pieces, from, end_of(@files, position).clamp(from, to))
+
     file = @files[position]
     if file.start >= to { break }
     start = max(from, file.start)

@@ -3,7 +3,7 @@ import file_details
 import io
 import system
 import unix
-import ./listing { Listing, Piece, Stamp, TooLarge, id_of }
+import ./listing { File, Listing, Piece, Stamp, TooLarge, id_of, total_size }
 import ./tree
 import ./watchdog
 
@@ -46,19 +46,56 @@ pub fn list(top: io.Folder) -> Listing {
 
 // Reads part of the stream. It fails if a file is no longer the one that was listed.
 pub fn read(top: io.Folder, listing: Listing, pieces: [Piece]) -> List<u8> {
+  proved require every piece in pieces { piece.file < listing.files.size }
+  claim never uses files except [files.read]
+
+  // Each piece is read once, and the result is what those reads gave, in order.
+  claim before io.File.read_exact(file, at, size) {
+    pieces.get(io.File.read_exact.calls.size) is some(piece)
+      and file.name == top.name_of(listing.files[piece.file].path)
+      and at == piece.offset
+      and size == piece.size
+  }
+
+  claim if succeeds {
+    result.size == total_size(pieces) and every i in 0..pieces.size {
+      was_read(top, listing, pieces[i], result[total_size(pieces[..i])..][..pieces[i].size])
+    }
+  }
+
+  // A write during a read would go unseen if the file were checked first.
+  claim if succeeds {
+    after io.File.read_exact returned _ { check_as_listed returned _ }
+  }
+
   var bytes = List<u8>()
   bytes.reserve(pieces.sum(piece => piece.size))
-  for piece in pieces {
+  for done, piece in pieces {
+    invariant io.File.read_exact.calls.size == done and bytes.size == total_size(pieces[..done])
+    invariant every i in 0..done {
+      total_size(pieces[..i]) + pieces[i].size <= bytes.size
+        and was_read(top, listing, pieces[i], bytes[total_size(pieces[..i])..][..pieces[i].size])
+    }
+
     listed = listing.files[piece.file]
     watchdog.begin("reading {top.name_of(listed.path)}")
     file = top.open(listed.path)
     bytes.extend(file.read_exact(piece.offset, piece.size) else fail file.error(:changed))
-
-    now = file_details.metadata_of(file)
-    if now.size != listed.size or stamp_of(now) != listed.stamp { fail file.error(:changed) }
+    check_as_listed(file, listed)
   }
 
   bytes
+}
+
+spec fn was_read(top: io.Folder, listing: Listing, piece: Piece, bytes: [u8]) -> Bool {
+  any io.File.read_exact(file, at, _) returned some(got) {
+    file.name == top.name_of(listing.files[piece.file].path) and at == piece.offset and got == bytes
+  }
+}
+
+fn check_as_listed(file: io.File, listed: File) {
+  now = file_details.metadata_of(file)
+  if now.size != listed.size or stamp_of(now) != listed.stamp { fail file.error(:changed) }
 }
 
 // Without this, an update to the source during the run could pass off a mix of two editions as one.

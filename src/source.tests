@@ -58,3 +58,17 @@ test "a file or a folder that's added later is noticed" {
   if each(true, false) { io.save("maps/b", "") } else { io.make_folders("maps/b") }
   expect check_unchanged(top, found) fails Unusable.changed
 }
+
+test "a change is noticed even if the file's time is put back, as by cp -p" {
+  Fs.write_file("maps/a", "12")
+  top = open("maps")
+  found = list(top)
+  Fs.time += 1_000_000_000
+  io.open_to_write("maps/a").write_at(0, "xy")
+  was = found.files[0].stamp.modified
+  file_details.set_times("maps/a", was, was)
+
+  expect list(top).files[0].stamp.modified == was
+  expect read(top, found, found.pieces(0, 2)) fails io.Error { reason: :changed, .. }
+  expect check_unchanged(top, found) fails Unusable.changed
+}
