@@ -4,9 +4,10 @@ import sha256 { Sha256 }
 import ./hasher { Digest }
 import ./listing { Listing, Piece }
 
-pub data Edition {
-  id: Text,               // the same for the same names and contents, on any day or machine
-  digests: List<Digest>,  // one for each of the listing's files
+// Only `Recorder.finish` can make one.
+pub type Edition {
+  pub readonly id: Text,  // the same for the same names and contents, on any day or machine
+  pub readonly digests: List<Digest>,  // one for each of the listing's files
 }
 
 // Works out the edition from the stream, which it has to be given once and in order.

@@ -42,7 +42,13 @@ fn Progress.count_reread(edit self, bytes: Size) { @reread += bytes }
 
 pub fn Progress.reread_bytes(self) -> Int { @reread }
 
+spec fn Feed.is_chunk(self, pieces: [Piece], number: Int) -> Bool {
+  @listing.is_range(pieces, number * @chunk_bytes, min((number + 1) * @chunk_bytes, @listing.bytes))
+}
+
 fn Feed.pieces(self, number: Size) -> List<Piece> {
+  claim @is_chunk(result, number)
+
   from = number * @chunk_bytes
   @listing.pieces(from, min(from + @chunk_bytes, @listing.bytes))
 }
@@ -64,9 +70,39 @@ pub fn Feed.broadcast(self, patience: Duration, stall_timeout: Duration) {
 }
 
 fn Feed.publish_all(self, patience: Duration) -> Ending {
+  // Each chunk is read once and in order, and is hashed and published as it was read.
+  claim never uses files except [source.read, source.check_unchanged]
+  claim before source.read(_, _, pieces) { @is_chunk(pieces, source.read.calls.size) }
+  claim before Recorder.add(_, _, _, bytes) {
+    Recorder.add.calls.size + 1 == source.read.calls.size and last source.read returned bytes
+  }
+
+  claim before Buffers.publish(chunk) {
+    Buffers.publish.calls.size + 1 == source.read.calls.size
+      and last source.read returned bytes
+      and chunk == bytes
+  }
+
+  // There's no edition until the last chunk has been read, and the source then found unchanged.
+  claim before Recorder.finish(_, _) {
+    spec chunks = @listing.bytes.ceil_div(@chunk_bytes)
+    source.read.calls.size == chunks
+      and Recorder.add.calls.size == chunks
+      and Buffers.publish.calls.size == chunks
+      and source.check_unchanged returned _
+  }
+
+  claim before source.check_unchanged(top, listing) {
+    top.name == @top.name and identical(listing, @listing)
+  }
+
+  claim before source.read(_, _, _) { source.check_unchanged never called }
+
   started = Clock.monotonic()
   var recorder = Recorder.new(@listing), waited = 0s
   for number in 0..@listing.bytes.ceil_div(@chunk_bytes) {
+    invariant source.read.calls.size == number
+
     pieces = @pieces(number)
     bytes = source.read(@top, @listing, pieces)
     recorder.add(@listing, pieces, bytes)
@@ -133,6 +169,13 @@ pub fn Stream.read<E>(
 }
 
 fn Stream.next_chunk(edit self, feed: Feed) -> Chunk {
+  claim never uses files except [Feed.catch_up]
+  claim before Feed.catch_up(_, number) {
+    any Buffers.advance(drive) returned some(:behind(missed)) {
+      drive == old @drive and missed == number
+    }
+  }
+
   watchdog.pause()
   :ok(answer) =
     source_moved.wait_for_item(() => try_to_advance(@drive)) else fail Stopped.interrupted
@@ -153,6 +196,10 @@ fn try_to_advance(drive: Size) -> relay.Answer? {
 }
 
 fn Feed.catch_up(self, number: Size) -> Chunk {
+  claim before source.read(_, _, pieces) {
+    @is_chunk(pieces, number) and last Buffers.find_reread(number) returned none
+  }
+
   if Buffers.find_reread(number) is some(chunk) { return chunk }
 
   // Another drive may read it while this one waits for its turn.

@@ -6,13 +6,24 @@ import sockets
 import system
 import ./budget
 import ./drive
+import ./edition
+import ./feed
 import ./load
 import ./ready
 import ./report
+import ./source
 
 // No other code can skip the checks that these two make first.
 claim never uses ready.write_mark except [ready.certify]
 claim never uses drive.remove_extras except [drive.prepare]
+
+// A run makes at most one edition, so every drive is checked against the same one.
+claim never uses edition.Recorder.finish except [feed.Feed.publish_all]
+claim before edition.Recorder.finish(_, _) { edition.Recorder.finish never called }
+
+// Drives only go back to the source by way of the rule for laggards.
+claim before feed.Feed.publish_all(_, _) { feed.Feed.publish_all never called }
+claim never uses source.read except [feed.Feed.publish_all, feed.Stream.next_chunk]
 
 // Copies a tree to many drives at once, and says which of them are ready to hand out.
 data Options {

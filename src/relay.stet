@@ -40,7 +40,8 @@ pub fn Relay.advance(edit self, drive: Size) -> Answer? {
   require drive < @seats.size
 
   // A drive is only sent back to the source for a chunk that has left the window.
-  claim (result is some(:behind(_))) == (old @seats[drive].next < old @oldest())
+  claim (result is some(:behind(_))) == (old @seats[drive].next < old @published - old @window.size)
+  claim if result is some(:behind(number)) { number == old @seats[drive].next }
   claim (result is none) == (old @seats[drive].next >= old @published)
 
   number = @seats[drive].next

@@ -100,6 +100,12 @@ fn check_as_listed(file: io.File, listed: File) {
 
 // Without this, an update to the source during the run could pass off a mix of two editions as one.
 pub fn check_unchanged(top: io.Folder, listing: Listing) {
+  claim if succeeds {
+    any list(folder) returned now {
+      folder.name == top.name and now.files == listing.files and now.folders == listing.folders
+    }
+  }
+
   // The folders' ids aren't compared, since FAT makes up new ones when they leave the cache.
   now = list(top)
   if now.files != listing.files or now.folders != listing.folders { fail Unusable.changed }
