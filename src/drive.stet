@@ -4,7 +4,7 @@ import io
 import system
 import ./budget { ChunkBytes }
 import ./feed { Feed, Stream }
-import ./listing { File, Listing }
+import ./listing { File, Listing, id_of }
 import ./page_cache
 import ./places
 import ./survey { Found, Held, Survey }
@@ -37,6 +37,13 @@ pub fn take_survey(top: io.Folder, listing: Listing) -> Survey {
   device = file_details.metadata_of(top).device
   var survey = Survey.new(listing)
   tree.walk(top, (path, metadata) => {
+    claim if succeeds and metadata.kind is :folder { not listing.folder_ids.has(id_of(metadata)) }
+    claim if succeeds {
+      any Survey.add(_, _, added, found) returned _ {
+        added == path and found.kind == metadata.kind and found.size == metadata.size
+      }
+    }
+
     if metadata.kind is :folder {
       if metadata.device != device { fail Refusal.has_mount(path) }
       places.keep_out_of_source(metadata, listing)
@@ -86,6 +93,8 @@ fn measure_fit(top: io.Folder, listing: Listing, survey: Survey) -> survey.Fit {
 }
 
 fn remove_extras(top: io.Folder, survey: Survey) {
+  claim before io.Folder.remove(_, path, _) { survey.extras.has(path) }
+
   for path in reverse survey.extras {
     watchdog.begin("removing {path}")
     top.remove(path, durable: false)

@@ -6,11 +6,13 @@ import tasks
 import ./budget { Budget }
 import ./drive
 import ./feed { Buffers, CatchUpTurn, Feed, Progress, Reading, Stream, leave, wait_for_edition }
+import ./page_cache
 import ./places { Places }
 import ./ready
 import ./relay { Relay }
 import ./source
 import ./tally { Counts, Tally }
+import ./tree { part_file, ready_mark }
 import ./watchdog { Pulse }
 
 pub data Settings { budget: Budget, patience: Duration, stall_timeout: Duration, may_delete: Bool }
@@ -97,7 +99,45 @@ fn load_one(feed: Feed, seat: Size, path: Path, settings: Settings) -> Verdict {
     result is :ready(certificate) and certificate.drive == path.display()
   }
 
-  claim before ready.remove_mark(_) { places.take_over returned _ }
+  // Nothing is changed but this drive, and only once it's known to be apart from the source.
+  claim never uses files except [
+    files.read,
+    page_cache.PageCache,
+    io.Folder.open_to_edit,
+    io.Folder.lock,
+    io.Folder.remove,
+    io.Folder.make_folders,
+    io.Folder.create_new,
+    io.Folder.rename,
+    io.Folder.sync,
+    io.File.write_at,
+    io.File.sync,
+    io.File.close,
+  ]
+
+  claim before io.Folder.remove(top, name, _) {
+    if name == ready_mark or name == part_file {
+      is_taken(top, feed)
+    } else {
+      is_surveyed(top, feed)
+    }
+  }
+
+  claim before io.Folder.make_folders(top, _, _, _) { is_surveyed(top, feed) }
+  claim before io.Folder.create_new(top, name, _, _, _) {
+    is_surveyed(top, feed) and name == part_file
+  }
+
+  claim before io.Folder.rename(top, _, _, _, into) { is_surveyed(top, feed) and into is none }
+  claim before io.File.write_at(file, _, _) {
+    any io.Folder.create_new returned created { created.name == file.name }
+  }
+
+  // Without --delete, all that's removed is the program's own files, or an old copy of a map.
+  claim before io.Folder.remove(_, name, _) {
+    settings.may_delete or name == ready_mark or name == part_file or feed.listing.has_file(name)
+  }
+
   claim before drive.prepare(_, _, _) { ready.remove_mark returned _ }
 
   watchdog.begin("opening the drive")
@@ -107,6 +147,19 @@ fn load_one(feed: Feed, seat: Size, path: Path, settings: Settings) -> Verdict {
   survey = drive.prepare(top, feed.listing, settings.may_delete)
   drive.update(top, feed, survey, Stream.new(seat))
   :ready(ready.certify(top, feed.listing, wait_for_edition(), feed.chunk_bytes))
+}
+
+spec fn is_taken(top: io.Folder, feed: Feed) -> Bool {
+  any places.take_over(_, taken, listing) returned _ {
+    taken.name == top.name and identical(listing, feed.listing)
+  }
+}
+
+// The survey would have failed if it had come across any of the source's folders.
+spec fn is_surveyed(top: io.Folder, feed: Feed) -> Bool {
+  is_taken(top, feed) and any drive.take_survey(surveyed, listing) returned _ {
+    surveyed.name == top.name and identical(listing, feed.listing)
+  }
 }
 
 fn describe(error: io.Error) -> Text {

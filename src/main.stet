@@ -17,6 +17,9 @@ import ./source
 claim never uses ready.write_mark except [ready.certify]
 claim never uses drive.remove_extras except [drive.prepare]
 
+// Only `load_one` changes files, and its claims keep it to its own drive.
+claim never uses files except [files.read, load.load_one]
+
 // A run makes at most one edition, so every drive is checked against the same one.
 claim never uses edition.Recorder.finish except [feed.Feed.publish_all]
 claim before edition.Recorder.finish(_, _) { edition.Recorder.finish never called }
@@ -63,6 +66,11 @@ fn main() -> u8 {
   // A script can rely on the exit code, unless only the help was asked for.
   claim every load.load_all returned run {
     result != 0 or every drive in run.drives { drive.verdict is :ready(_) }
+  }
+
+  // Deleting is allowed only by --delete.
+  claim before load.load_one(_, _, _, given) {
+    any cli.read<Options> returned options { given.may_delete == options.delete }
   }
 
   options = cli.read<Options>("fanout") catch e { return cli.report(e) }

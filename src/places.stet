@@ -13,6 +13,9 @@ pub locked port Places = Reserved { reserve }
 data Place { real_path: Text, name: Text }
 
 pub type Reserved { places: List<Place> }
+  claim every i in 0..@places.size {
+    every j in 0..i { not overlap(@places[j].real_path, @places[i].real_path) }
+  }
 
 pub type Conflict = overlaps(name: Text) | in_use
 
@@ -31,6 +34,9 @@ pub fn new(source_real_path: Str) -> Reserved {
 
 // Returns the name of what's in the way, if the place can't be reserved.
 fn Reserved.reserve(edit self, real_path: Str, name: Str) -> Text? {
+  claim @places
+    == if result is none { old @places + [Place { real_path, name }] } else { old @places }
+
   if @places.first_where(place => overlap(place.real_path, real_path)) is some(other) {
     return other.name
   }
@@ -59,6 +65,24 @@ pub fn keep_out_of_source(folder: unix.Metadata, listing: Listing) {
 
 // Makes a drive this task's alone, until the lock is dropped.
 pub fn take_over(path: Path, top: io.Folder, listing: Listing) -> io.Lock {
+  claim if succeeds {
+    any file_details.metadata_of<io.Folder>(folder) returned found {
+      folder.name == top.name and not listing.folder_ids.has(id_of(found))
+    }
+  }
+
+  claim if succeeds {
+    any io.real_path(asked) returned real_path {
+      asked == path and Places.reserve(real_path) returned none
+    }
+  }
+
+  claim if succeeds {
+    any io.Folder.lock(locked, _, is_shared) returned _ {
+      locked.name == top.name and not is_shared
+    }
+  }
+
   watchdog.begin("locking the drive")
   keep_out_of_source(file_details.metadata_of(top), listing)
   if Places.reserve(io.real_path(path), path.display()) is some(other) {
