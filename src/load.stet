@@ -39,6 +39,8 @@ pub fn Run.ready_count(self) -> Int { @drives.count(result => result.verdict is 
 
 // Lists the source. No drive has been touched if this fails.
 pub fn open_feed(path: Path, settings: Settings) -> Feed {
+  claim if succeeds { result.chunk_bytes == settings.budget.chunk_bytes }
+
   with Pulse = watchdog.new(settings.stall_timeout) {
     watchdog.run(() => {
       top = source.open(path)
@@ -50,6 +52,7 @@ pub fn open_feed(path: Path, settings: Settings) -> Feed {
 }
 
 pub fn load_all(feed: Feed, drives: [Path], settings: Settings) -> Run {
+  claim before Relay.new(shares, _, _) { shares == settings.budget }
   claim result.drives.size == drives.size
   claim every i in 0..drives.size { result.drives[i].name == drives[i].display() }
 
@@ -138,7 +141,21 @@ fn load_one(feed: Feed, seat: Size, path: Path, settings: Settings) -> Verdict {
     settings.may_delete or name == ready_mark or name == part_file or feed.listing.has_file(name)
   }
 
-  claim before drive.prepare(_, _, _) { ready.remove_mark returned _ }
+  // The old mark is gone for good before the maps change, and they don't change after the
+  // read-back.
+  claim before drive.prepare(top, _, _) {
+    any io.Folder.remove(folder, name, durable) returned _ {
+      folder.name == top.name and name == ready_mark and durable
+    }
+  }
+
+  claim before io.Folder.remove(_, _, _) { ready.read_back never called }
+  claim before io.Folder.make_folders(_, _, _, _) { ready.read_back never called }
+  claim before io.Folder.rename(_, _, to, _, _) {
+    if ready.read_back called { to == ready_mark } else { feed.listing.has_file(to) }
+  }
+
+  claim before ready.certify(_, listing, _, _) { identical(listing, feed.listing) }
 
   watchdog.begin("opening the drive")
   top = io.Folder.open_to_edit(path)

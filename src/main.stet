@@ -68,6 +68,15 @@ fn main() -> u8 {
     result != 0 or every drive in run.drives { drive.verdict is :ready(_) }
   }
 
+  // The buffers and their chunks are the ones that --memory was divided into.
+  claim before load.load_all(opened, drives, given) {
+    opened.chunk_bytes == given.budget.chunk_bytes and any cli.read<Options> returned options {
+      any budget.divide(limit, count) returned some(shares) {
+        limit == options.memory.bytes and count == drives.size and shares == given.budget
+      }
+    }
+  }
+
   // Deleting is allowed only by --delete.
   claim before load.load_one(_, _, _, given) {
     any cli.read<Options> returned options { given.may_delete == options.delete }

@@ -149,6 +149,11 @@ fn extended(take hash: Hasher, bytes: [u8]) -> Hasher {
 
 // This goes by way of the part file, which is the one leftover that the next run knows to remove.
 fn write_mark(top: io.Folder, edition_id: Str) {
+  claim before io.File.write_at(_, at, text) { at == 0 and text == "edition {edition_id}\n".bytes }
+  claim if succeeds {
+    io.File.write_at returned _ and io.Folder.rename(to: ready_mark, durable: true) returned _
+  }
+
   watchdog.begin("writing {ready_mark}")
 
   // The old mark has gone, so this is a map whose name the drive can't tell from the mark's.

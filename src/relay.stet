@@ -20,6 +20,7 @@ pub type Relay {
   rereads: List<Reread?>,  // a chunk's slot is its number modulo the size
 }
   claim @window.size <= @budget.window_chunks and @window.size <= @published
+  claim every method { @budget == old @budget }
   claim 1 <= @rereads.size <= @budget.catch_up_chunks
   claim every chunk in @window { chunk.size <= @budget.chunk_bytes }
   claim every slot in @rereads {
@@ -27,6 +28,8 @@ pub type Relay {
   }
 
 pub fn Relay.new(budget: Budget, drives: Size, stream_bytes: Size) -> Relay {
+  claim result.budget == budget
+
   slots = min(budget.catch_up_chunks, stream_bytes / budget.chunk_bytes + 1)
   Relay { budget, seats: List.filled(drives, Seat {}), rereads: List<Reread?>.filled(slots, none) }
 }
