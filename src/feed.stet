@@ -107,15 +107,7 @@ fn Feed.publish_all(self, patience: Duration) -> Ending {
     bytes = source.read(@top, @listing, pieces)
     recorder.add(@listing, pieces, bytes)
 
-    watchdog.pause()
-    _ = drive_moved.wait_until(() => Buffers.room() is not :not_yet)
-    if Buffers.room() is :contested {
-      now = Clock.monotonic()
-      limit = grace(patience, now - started, waited)
-      _ = drive_moved.wait_until(limit, () => Buffers.room() is not :contested)
-      waited += Clock.monotonic() - now
-    }
-
+    waited += watchdog.paused(() => wait_for_room(patience, started, waited))
     if tasks.is_canceled() or Buffers.room() is :deserted { return :abandoned }
     Buffers.publish(Frozen.of(bytes))
     source_moved.wake_all()
@@ -125,10 +117,20 @@ fn Feed.publish_all(self, patience: Duration) -> Ending {
   :complete(Frozen.of(recorder.finish(@listing)))
 }
 
+// Returns how much of the wait was at another drive's expense.
+fn wait_for_room(patience: Duration, started: MonotonicTime, waited: Duration) -> Duration {
+  _ = drive_moved.wait_until(() => Buffers.room() is not :not_yet)
+  if Buffers.room() is not :contested { return 0s }
+
+  now = Clock.monotonic()
+  limit = grace(patience, now - started, waited)
+  _ = drive_moved.wait_until(limit, () => Buffers.room() is not :contested)
+  Clock.monotonic() - now
+}
+
 // Waits until the whole source has been read, and found unchanged.
 pub fn wait_for_edition() -> Frozen<Edition> {
-  watchdog.pause()
-  _ = source_moved.wait_until(() => Reading.ending() is not none)
+  _ = watchdog.paused(() => source_moved.wait_until(() => Reading.ending() is not none))
   match Reading.ending() {
     some(:complete(edition)) => edition
     some(:failed(failure)) => fail failure
@@ -158,7 +160,7 @@ pub fn Stream.read<E>(
   while offset < size {
     if @at == @chunk.size {
       (@chunk, @at) = (Frozen.of([]), 0)  // The budget doesn't allow for holding two.
-      @chunk = @next_chunk(feed)
+      @chunk = watchdog.paused(() => @next_chunk(feed))
     }
 
     count = min(size - offset, @chunk.size - @at)
@@ -176,7 +178,6 @@ fn Stream.next_chunk(edit self, feed: Feed) -> Chunk {
     }
   }
 
-  watchdog.pause()
   :ok(answer) =
     source_moved.wait_for_item(() => try_to_advance(@drive)) else fail Stopped.interrupted
   match answer {

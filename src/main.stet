@@ -12,6 +12,7 @@ import ./load
 import ./ready
 import ./report
 import ./source
+import ./watchdog
 
 // No other code can skip the checks that these two make first.
 claim never uses ready.write_mark except [ready.certify]
@@ -19,6 +20,9 @@ claim never uses drive.remove_extras except [drive.prepare]
 
 // Only `load_one` changes files, and its claims keep it to its own drive.
 claim never uses files except [files.read, load.load_one]
+
+// A watchdog's clock is only stopped for the length of a wait.
+claim never uses watchdog.Pulse.stop except [watchdog.paused]
 
 // A run makes at most one edition, so every drive is checked against the same one.
 claim never uses edition.Recorder.finish except [feed.Feed.publish_all]

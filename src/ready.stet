@@ -133,8 +133,8 @@ fn digest_of(top: io.Folder, listed: File, step: ChunkBytes) -> Digest {
       else fail Mismatch { path: listed.path }
 
     // One core can't hash for dozens of drives.
-    watchdog.pause()
-    hash = cores.compute(() => extended(hash, bytes)) else fail Stopped.interrupted
+    hash = watchdog.paused(() => cores.compute(() => extended(hash, bytes)))
+      else fail Stopped.interrupted
     at += bytes.size
   }
 

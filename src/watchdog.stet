@@ -6,7 +6,7 @@ import cores
 import tasks
 
 // Each piece of watched work needs its own, as in `with Pulse = watchdog.new(60s) { … }`.
-pub locked port Pulse = Watchdog { start, stop, tick, interval, last_step }
+pub locked port Pulse = Watchdog { start, stop, resume, tick, interval, last_step }
 
 // It counts ticks and doesn't read the clock, so that the time that the program spends suspended,
 // as by Ctrl-Z, counts as just one.
@@ -39,6 +39,8 @@ fn Watchdog.start(edit self, step: Str) {
 
 fn Watchdog.stop(edit self) { @ticks = none }
 
+fn Watchdog.resume(edit self) { @ticks = 0 }
+
 // Returns true if the step has stalled. Its first tick is only part of one, and doesn't count.
 fn Watchdog.tick(edit self) -> Bool {
   edit ticks = @ticks else return false
@@ -51,11 +53,23 @@ fn Watchdog.interval(self) -> Duration { @tick_length }
 
 fn Watchdog.last_step(self) -> Text { @step }
 
-// Starts the clock for the next step. Word it to follow "stalled while".
+// Restarts the clock for the next step. Word it to follow "stalled while".
 pub fn begin(step: Str) { Pulse.start(step) }
 
-// Stops the clock until the next `begin`, for a wait that isn't this disk's fault.
-pub fn pause() { Pulse.stop() }
+// Stops the clock for a wait that isn't this disk's fault, unless that begins a step of its own.
+pub fn paused<R: Owned, E>(wait: fn() -> R fails E) -> R fails E {
+  // However the wait ends, what follows it is watched, even if that's only unlocking the drive.
+  claim after Pulse.stop returned _ { Pulse.resume called } except [wait]
+
+  Pulse.stop()
+  answer = wait() catch e {
+    Pulse.resume()
+    fail e
+  }
+
+  Pulse.resume()
+  answer
+}
 
 // `work` has to open and drop its own files, since closing one can hang too.
 pub fn run<R: Owned, E>(work: concurrent fn() -> R fails E | Stopped) -> R fails E | Stopped {

@@ -24,10 +24,20 @@ test "a step that hangs is named, and given up on in time" with Pulse = new(10s)
 
 test "waiting for another task isn't a stall" with Pulse = new(10s) {
   expect run(() => {
-    pause()
-    _ = tasks.sleep(1h)
+    _ = paused(() => tasks.sleep(1h))
     take_step("writing", 9s)
   }) succeeds
+}
+
+data GaveUp {}
+
+test "the clock runs again after a wait, even one that fails" with Pulse = new(10s) {
+  gives_up = each(true, false)
+  expect run(() => {
+    begin("writing")
+    paused(() => if gives_up { fail GaveUp {} }) catch _ {}
+    _ = tasks.sleep(1h)
+  }) fails Stopped.stalled("writing")
 }
 
 test "a cancel isn't blamed on the disk" with Pulse = new(10s) {
