@@ -51,6 +51,42 @@ test "a drive that comes back before the timeout catches up" {
   })
 }
 
+test "sixty stalled drives don't stop the last one" {
+  with_drives(100, () => {
+    laggards = List.filled_by(60, i => "hub/{i}")
+    for drive in laggards { make_folders([drive]) }
+    set_disk_fault(:stalled("hub"))
+    process = start_command("maps {laggards.join(" ")} a")
+    wait(5s)
+    expect is_marked("a")
+
+    set_disk_fault(:ok)
+    expect process.wait_for_exit(30s) == 0
+  })
+}
+
+test "laggards that come back together share one second read" {
+  with_drives(100_000, () => {
+    make_folders(["hub/1", "hub/2", "hub/3"])
+    set_disk_fault(:stalled("hub"))
+    process = start_command("maps hub/1 hub/2 hub/3 a --memory 200K")
+    wait(5s)
+    set_disk_fault(:ok)
+    expect process.wait_for_exit(30s) == 0
+
+    // The window has the last 18 of the 25 chunks.
+    expect process.stdout().contains("28.0 KiB read again to catch up")
+  })
+}
+
+test "the run ends at once if every drive is set aside" {
+  with_drives(60_000, () => {
+    process = start_command("maps gone lost {little_memory}")
+    expect process.wait_for_exit(1s) == 1
+    expect process.stdout().starts_with("Unfinished edition")
+  })
+}
+
 test "a laggard isn't given a later edition than the others"
     with PageCache = FakeCache { slow: "b" } {
   with_drives(60_000, () => {

@@ -156,10 +156,13 @@ pub fn Stream.read<E>(
   size: Size,
   use: fn(Size, [u8]) fails E | SourceFailed | Stopped,
 ) {
+  // The budget doesn't allow for holding two chunks.
+  claim before Stream.next_chunk(stream, _) { stream.chunk.size == 0 }
+
   var offset = 0
   while offset < size {
     if @at == @chunk.size {
-      (@chunk, @at) = (Frozen.of([]), 0)  // The budget doesn't allow for holding two.
+      (@chunk, @at) = (Frozen.of([]), 0)
       @chunk = watchdog.paused(() => @next_chunk(feed))
     }
 

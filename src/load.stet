@@ -79,6 +79,9 @@ pub fn load_all(feed: Feed, drives: [Path], settings: Settings) -> Run {
 fn load_watched(feed: Feed, seat: Size, path: Path, settings: Settings) -> DriveResult {
   claim succeeds and result.name == path.display()
 
+  // However it ends, the shared read is told not to wait for it.
+  claim Buffers.leave(seat) called
+
   with Pulse = watchdog.new(settings.stall_timeout), Tally = Counts {} {
     verdict = watchdog.run(() => load_one(feed, seat, path, settings)) catch e {
       match e {
