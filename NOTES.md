@@ -25,6 +25,7 @@
 - The source is recognized even where it's mounted a second time. A drive inside another drive is only recognized by its real path, and only within one run.
 - An old map stays until its replacement is whole. But if room is tight, old maps of the wrong size are removed first, with or without `--delete`.
 - Replacing a map with one of the same size takes room for both, or the drive is set aside as full.
+- A drive is set aside if it's unmounted or swapped for another before its files have been read back.
 - A drive that fails its read-back isn't tried again in that run.
 - A run that's cut off may leave `.fanout-part` on a drive, and the next run removes it.
 - Time that the program spends suspended doesn't count as a stall.

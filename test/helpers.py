@@ -1,7 +1,9 @@
 """What the scripts share. Each runs the built program, $PROGRAM, in an empty folder."""
+import fcntl
 import os
 import random
 import shutil
+import signal
 import subprocess
 import sys
 
@@ -37,6 +39,14 @@ def assert_loaded(source, drive):
 def row(table, drive):
     """Returns a drive's row without its name, and with one space between its words."""
     return next(" ".join(line.split()[1:]) for line in table.splitlines() if line.startswith(drive + " "))
+
+
+def lease(path):
+    """Makes any other open of the file hang until the result is closed."""
+    signal.signal(signal.SIGIO, signal.SIG_IGN)
+    file = open(path, "r+b")
+    fcntl.fcntl(file, fcntl.F_SETLEASE, fcntl.F_WRLCK)
+    return file
 
 
 def skip(reason):

@@ -1,12 +1,10 @@
 #!/usr/bin/env python3
 """Loads three dozen drives, and asks the kernel what was read and how much memory it took."""
-import fcntl
 import os
-import signal
 import subprocess
 import time
 
-from helpers import MIB, PROGRAM, assert_loaded, is_marked, make_drives, noise, row, write
+from helpers import MIB, PROGRAM, assert_loaded, is_marked, lease, make_drives, noise, row, write
 
 SIZE = 32 * MIB
 LIMIT = 16 * MIB
@@ -36,13 +34,6 @@ def run(drives, options, meanwhile=lambda: None):
     return table, peak, counts
 
 
-def lease(path):
-    """Makes any other open of the file hang until the result is closed."""
-    file = open(path, "r+b")
-    fcntl.fcntl(file, fcntl.F_SETLEASE, fcntl.F_WRLCK)
-    return file
-
-
 write("maps/index", b"2027")
 write("maps/zone", noise(SIZE))
 drives = make_drives(*(f"crew{number}" for number in range(36)))
@@ -59,7 +50,6 @@ write("maps/zone", noise(SIZE))
 laggards, others = drives[:12], drives[12:]
 for drive in drives:
     os.remove(f"{drive}/.fanout-ready")
-signal.signal(signal.SIGIO, signal.SIG_IGN)
 leases = [lease(f"{drive}/index") for drive in laggards]
 
 
