@@ -32,6 +32,7 @@ pub fn certify(
   edition: Edition,
   step: ChunkBytes,
 ) -> Certificate {
+  claim never uses files except [files.read, page_cache.PageCache, io.Folder.sync, write_mark]
   claim before write_mark(marked, id) {
     marked.name == top.name and id == edition.id and read_back returned _
   }
