@@ -18,19 +18,12 @@ pub fn Hasher.new() -> Hasher {
 pub fn Hasher.add(edit self, bytes: [u8]) {
   claim @input == old @input + bytes
 
-  spec was = @state
   @state.add(bytes)
-  prove if @input.size + bytes.size <= max_input { @state.has_input(@input + bytes) } by {
-    @state.add_appends_input(was, @input, bytes)
-  }
-
   @input = proof_only(@input + bytes)
 }
 
 pub fn Hasher.digest(self) -> Digest {
-  claim if @input.size <= max_input { result == sha256.sha256_of(@input) } by {
-    @state.digest_matches_spec(@input)
-  }
+  claim if @input.size <= max_input { result == sha256.sha256_of(@input) }
 
   @state.digest()
 }

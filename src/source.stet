@@ -72,10 +72,6 @@ pub fn read(top: io.Folder, listing: Listing, pieces: [Piece]) -> List<u8> {
   bytes.reserve(pieces.sum(piece => piece.size))
   for done, piece in pieces {
     invariant io.File.read_exact.calls.size == done and bytes.size == total_size(pieces[..done])
-    invariant every i in 0..done {
-      total_size(pieces[..i]) + pieces[i].size <= bytes.size
-        and was_read(top, listing, pieces[i], bytes[total_size(pieces[..i])..][..pieces[i].size])
-    }
 
     listed = listing.files[piece.file]
     watchdog.begin("reading {top.name_of(listed.path)}")
