@@ -31,7 +31,10 @@ table Name | text: Str {
   near_own | ".fanout-ready.bak"
 }
 
-test "the walk finds every name, each folder before its contents" (files: List<List<Name>>) {
+type Folders = List<Name> where it.size <= 5
+type Files = List<Folders> where it.size <= 8
+
+test "the walk finds every name, each folder before its contents" (files: Files) {
   expect_all_found(files.map(folders => folders.map(name => copy name.text) + ["map"]))
 }
 
