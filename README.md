@@ -41,16 +41,29 @@ If the kernel is stuck on a dead drive, the table is still printed, but the proc
 Each drive's system calls run on other threads, under a watchdog. Dropping the cache takes 40 lines of C, in src/page_cache.c, which run inside the program.
 
 ## What's proved
-- The mark is only written after each of the source's files was hashed and gave the edition's digest, and a survey found nothing missing or extra. Hashing a file only succeeds if the call that drops its cache did. Reading and hashing the drive's bytes, walking its folders, the C call and the table are only tested.
-- A drive's old mark is removed before its maps are touched, and a new map is synced before it gets its name.
-- The memory is divided so that both shared buffers, and three chunks for each drive and for the source, fit the limit. The shared buffers never outgrow their parts. That a drive holds no more than three chunks is only measured.
-- When a drive is waiting for data, the rule never tells the shared read to wait for another drive without a time limit. That limit is at most the patience, and never takes the total beyond the patience plus a tenth of the time so far. The loop that follows the rule is only tested.
-- A drive is sent back to the source only for a chunk that has left the window.
-- One drive's failure isn't passed on to the others' tasks.
-- The step that removes what the source lacks runs only when deleting is allowed, and the survey never lists a file or a folder for it that was found in the source's list. Making and searching that list are only tested.
+The numbers are those of the rules in NOTES.md. The proofs are about the calls that the program makes. They tell files and folders apart by name, and trust the kernel and the C call to do as they're asked. They say what can't happen, so that a good drive does become ready is only tested.
+
+1. **A ready drive has been read back.**
+   - Before the mark is written, each of the source's files and folders is synced on that drive. Then each file's cache is dropped, and its bytes are read and give the edition's SHA-256, up to the size that the source lists. That's the digest of what the file holds, unless something changes it between two reads.
+   - A survey of that drive must also have found each file at that size, each folder, and nothing else. The walk that finds the names, in the source and on the drives, is only tested.
+   - The program changes no map after the read-back, and none before the old mark's removal has been synced.
+   - Each drive has its own row, which says READY only if that drive was marked in this run. A run that loads drives returns 0 only if they all were. Laying out the rows, and their other columns, are only tested.
+2. **A run has at most one edition.** It's only made once every chunk has been read, and the source has then been listed again with the same names, sizes and times. The bytes that are hashed for it are the ones that are published to the drives. Splitting them into a digest for each file is only tested.
+3. **One drive doesn't hold up the rest.**
+   - A drive's failure isn't passed on to the others' tasks, and the shared read is always told when a drive has gone. A panic, which only a bug should cause, would still end the whole run.
+   - When a drive is waiting for data, the rule never tells the shared read to wait for another drive without a time limit. That limit is at most the patience, and never takes the total beyond the patience plus a tenth of the time so far. The loop that follows the rule is only tested.
+   - A watchdog's clock is restarted after every wait that stops it. That it then fires in time is only tested.
+4. **The buffers fit.**
+   - `--memory` is divided so that both shared buffers, and three chunks for each drive and for the source, fit the limit. The shared buffers never outgrow their parts, and a drive lets go of one chunk of the stream before it takes the next. That it holds no more than three chunks in all is only measured.
+   - A map that's being written never has more than 8 MiB unsynced. That no single write is larger than that is checked on every call, as is the size of each chunk that's buffered.
+5. **The source is read once.** The shared read reads each byte of each listed file at most once, in order. A drive only reads the source itself for a chunk that has left the window, and that it didn't find in the catch-up group's buffer. How much that group manages to share is only tested.
+6. **No map is half written.** A map is written under the temporary name, with no gaps. It gets its own name only when it has the source's size, no write or sync of it has failed, and it has been synced since its last write. That they're the right bytes is checked by the read-back, on every run.
+7. **The source is left alone.**
+   - Files are only changed through a drive's own folder, once its real path has been checked against the source's, and the folder itself against each of the source's. Only the old mark and the temporary file are removed before every folder that's found on the drive has been checked too. Comparing two paths, and listing the source's folders, are only tested.
+   - Without `--delete`, all that's removed or replaced is the program's own two files, and files whose names the source has. With it, the step that removes the rest takes only what the survey lists, and the survey never lists a file or a folder that the source has.
 
 ## What's only tested
-- **On a simulated machine:** stalled, slow, full and corrupting drives; a source that changes or hangs; overlapping folders and two runs at once; generated older sets; and a kill, a power cut or an error at each file operation.
-- **On the built program,** in test/: each kind of system call hanging or failing, by way of strace; and 36 drives, with the kernel's own counts of peak memory, of bytes read, and of bytes that came from the disk.
+- **On a simulated machine:** stalled, slow, full and corrupting drives; a drive that ignores case, or that somebody changes during the run; a source that changes or hangs; overlapping folders and two runs at once; generated trees and older sets; and a kill, a power cut or an error at each file operation.
+- **On the built program,** in test/: each kind of system call hanging or failing, and the order of the real writes, syncs, reads and renames, both by way of strace; a drive that's swapped during the run; and 36 drives, with the kernel's own counts of peak memory, of bytes read, and of bytes that came from the disk. The two scripts that need strace skip themselves without it.
 
-It hasn't been tried on real USB drives, FAT or exFAT. A cache inside the drive itself is beyond its reach.
+It hasn't been tried on real USB drives, FAT, exFAT or a real bind mount. A cache inside the drive itself is beyond its reach.
