@@ -71,6 +71,8 @@ test "laggards that come back together share one second read" {
     set_disk_fault(:stalled("hub"))
     process = start_command("maps hub/1 hub/2 hub/3 a --memory 200K")
     wait(5s)
+    set_disk_fault(:stalled("maps"))  // They all want the first chunk before any has read it.
+    wait(5s)
     set_disk_fault(:ok)
     expect process.wait_for_exit(30s) == 0
 
