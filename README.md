@@ -47,7 +47,7 @@ The numbers are those of the rules in NOTES.md. The proofs are about the calls t
    - Before the mark is written, each of the source's files and folders is synced on that drive. Then each file's cache is dropped, and its bytes are read and give the edition's SHA-256, up to the size that the source lists. That's the digest of what the file holds, unless something changes it between two reads.
    - A survey of that drive must also have found each file at that size, each folder, and nothing else. The walk that finds the names, in the source and on the drives, is only tested.
    - The program changes no map after the read-back, and none before the old mark's removal has been synced.
-   - Each drive has its own row, which says READY only if that drive was marked in this run. A run that loads drives returns 0 only if they all were. Laying out the rows, and their other columns, are only tested.
+   - Each drive has its own row, which says READY only if that drive was marked in this run. A run that loads drives returns 0 only if they all were. The other columns, and laying out and printing the table, are only tested.
 2. **A run has at most one edition.** It's only made once every chunk has been read, and the source has then been listed again with the same names, sizes and times. The bytes that are hashed for it are the ones that are published to the drives. Splitting them into a digest for each file is only tested.
 3. **One drive doesn't hold up the rest.**
    - A drive's failure isn't passed on to the others' tasks, and the shared read is always told when a drive has gone. A panic, which only a bug should cause, would still end the whole run.

@@ -112,6 +112,10 @@ fn remove_outdated(top: io.Folder, listing: Listing, survey: Survey) {
 
 // Follows the stream to its end, and writes each file that the drive doesn't already have.
 pub fn update(top: io.Folder, feed: Feed, survey: Survey, take stream: Stream) {
+  claim before io.Folder.rename(folder, _, to, _, _) {
+    folder.name == top.name and feed.listing.has_file(to)
+  }
+
   for position, file in feed.listing.files {
     update_file(top, feed, file, survey.held[position], edit stream) catch e {
       watchdog.begin("removing {part_file}")

@@ -144,18 +144,15 @@ fn load_one(feed: Feed, seat: Size, path: Path, settings: Settings) -> Verdict {
     settings.may_delete or name == ready_mark or name == part_file or feed.listing.has_file(name)
   }
 
-  // The old mark is gone for good before the maps change, and they don't change after the
-  // read-back.
-  claim before drive.prepare(top, _, _) {
-    any io.Folder.remove(folder, name, durable) returned _ {
-      folder.name == top.name and name == ready_mark and durable
+  // The maps only change between the old mark's removal and the read-back.
+  claim before io.Folder.remove(top, name, _) { name == ready_mark or is_being_loaded(top) }
+  claim before io.Folder.make_folders(top, _, _, _) { is_being_loaded(top) }
+  claim before io.Folder.rename(top, _, to, _, _) {
+    if is_being_loaded(top) {
+      feed.listing.has_file(to)
+    } else {
+      to == ready_mark and ready.read_back returned _
     }
-  }
-
-  claim before io.Folder.remove(_, _, _) { ready.read_back never called }
-  claim before io.Folder.make_folders(_, _, _, _) { ready.read_back never called }
-  claim before io.Folder.rename(_, _, to, _, _) {
-    if ready.read_back called { to == ready_mark } else { feed.listing.has_file(to) }
   }
 
   claim before ready.certify(_, listing, _, _) { identical(listing, feed.listing) }
@@ -179,6 +176,12 @@ spec fn is_taken(top: io.Folder, feed: Feed) -> Bool {
 spec fn is_surveyed(top: io.Folder, feed: Feed) -> Bool {
   is_taken(top, feed) and any drive.take_survey(surveyed, listing) returned _ {
     surveyed.name == top.name and identical(listing, feed.listing)
+  }
+}
+
+spec fn is_being_loaded(top: io.Folder) -> Bool {
+  ready.read_back never called and any io.Folder.remove(folder, name, durable) returned _ {
+    folder.name == top.name and name == ready_mark and durable
   }
 }
 
