@@ -126,6 +126,19 @@ test "a source that hangs ends the run" with PageCache = FakeCache { slow: "b" }
   })
 }
 
+test "a source that hangs on the catch-up group is given up on just once" {
+  with_drives(100_000, () => {
+    make_folders(["hub/1", "hub/2", "hub/3"])
+    set_disk_fault(:stalled("hub"))
+    process = start_command("maps hub/1 hub/2 hub/3 a --memory 200K")
+    wait(5s)
+    set_disk_fault(:stalled("maps"))
+    expect process.wait_for_exit(70s) == 1
+    expect row_of(process.stdout(), "a").starts_with("a READY")
+    expect process.stdout().count("the source failed: stalled while reading maps/index") == 3
+  })
+}
+
 test "a drive that's too small keeps its old maps" {
   with_drives(60_000, () => {
     main_host().edit_disk(disk => disk.free_bytes = 1000)
