@@ -139,6 +139,31 @@ test "a source that hangs on the catch-up group is given up on just once" {
   })
 }
 
+type Laggards = Int where 1 <= it <= 6
+type Seconds = Int where 1 <= it <= 12
+
+test "whenever the source hangs, the run ends in one timeout, and no drive is blamed" (
+  count: Laggards,
+  hangs_after: Seconds,
+  has_leader: Bool,
+) with PageCache = FakeCache { slow: "b" } {
+  with_drives(120_000, () => {
+    drives = List.filled_by(count, i => "hub/{i}") + ["b"] + if has_leader { ["a"] } else { [] }
+    for drive in drives { make_folders([drive]) }
+    set_disk_fault(:stalled("hub"))
+    process = start_command("maps {drives.join(" ")} --memory 216K")
+    wait(1s * hangs_after)
+    set_disk_fault(:stalled("maps"))
+
+    // The watchdog may be a tenth late, and b may take 10 s to come to its next chunk.
+    expect process.wait_for_exit(77s) == 1
+    for drive in drives {
+      outcome = if is_marked(drive) { "READY" } else { "the source failed" }
+      expect row_of(process.stdout(), drive).contains(outcome)
+    }
+  })
+}
+
 test "a drive that's too small keeps its old maps" {
   with_drives(60_000, () => {
     main_host().edit_disk(disk => disk.free_bytes = 1000)
