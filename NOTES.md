@@ -19,7 +19,7 @@
 - `lost+found`, `System Volume Information`, `.fanout-ready` and `.fanout-part` are ignored at the top of the source and of each drive.
 - A drive that can't tell a map's name from the mark's, as FAT can't with `.FANOUT-READY`, is set aside.
 - If anything in the source changes before the shared read ends, no drive is ready. After that, only a laggard that still has to read a changed file is set aside.
-- A source that stalls is given up on after the stall timeout too.
+- A source that stalls is given up on after the stall timeout too. If it stalls on one laggard, every drive that still has to read it again is set aside.
 - A drive loses its old mark as soon as it's locked, even if it's then set aside. So a read-only drive is never ready.
 - A drive is set aside if it overlaps the source, if another run is loading it, or if another disk is mounted inside it. Of two drives that overlap, the first to be opened is loaded.
 - The source is recognized even where it's mounted a second time. A drive inside another drive is only recognized by its real path, and only within one run.

@@ -11,7 +11,7 @@ import ./tally { Tally }
 import ./watchdog { Pulse, Stopped }
 
 pub locked port Buffers = Relay { advance, leave, room, publish, find_reread, keep_reread }
-pub locked port Reading = Progress { end, ending, count_reread, reread_bytes }
+pub locked port Reading = Progress { end, ending, count_reread, reread_bytes, give_up, given_up }
 
 // The catch-up group reads one chunk at a time, so it can't crowd the shared read off the source.
 pub locked port CatchUpTurn = semaphore.Semaphore
@@ -19,7 +19,13 @@ pub locked port CatchUpTurn = semaphore.Semaphore
 const source_moved = tasks.Notify.new()
 const drive_moved = tasks.Notify.new()
 
-pub data Feed { top: io.Folder, real_path: Text, listing: Listing, chunk_bytes: ChunkBytes }
+pub data Feed {
+  top: io.Folder,
+  real_path: Text,
+  listing: Listing,
+  chunk_bytes: ChunkBytes,
+  stall_timeout: Duration,
+}
 
 // How the shared read ended.
 pub type Ending = complete(Frozen<Edition>) | failed(SourceFailed) | abandoned
@@ -30,7 +36,11 @@ pub SourceFailed is Shown {
   fn text(self) -> Text { "the source failed: {@reason}" }
 }
 
-pub type Progress { outcome: Ending? = none, reread: Int = 0 }
+pub type Progress {
+  outcome: Ending? = none,
+  reread: Int = 0,
+  stall: SourceFailed? = none,  // set once the catch-up group has given up on the source
+}
 
 pub fn Progress.new() -> Progress { Progress {} }
 
@@ -41,6 +51,10 @@ pub fn Progress.ending(self) -> Ending? { @outcome }
 fn Progress.count_reread(edit self, bytes: Size) { @reread += bytes }
 
 pub fn Progress.reread_bytes(self) -> Int { @reread }
+
+fn Progress.give_up(edit self, take stall: SourceFailed) { @stall = stall }
+
+fn Progress.given_up(self) -> SourceFailed? { @stall }
 
 spec fn Feed.is_chunk(self, pieces: [Piece], number: Int) -> Bool {
   @listing.is_range(pieces, number * @chunk_bytes, min((number + 1) * @chunk_bytes, @listing.bytes))
@@ -54,8 +68,8 @@ fn Feed.pieces(self, number: Size) -> List<Piece> {
 }
 
 // Makes the shared read. `patience` is the longest that it waits for a slow drive at one time.
-pub fn Feed.broadcast(self, patience: Duration, stall_timeout: Duration) {
-  with Pulse = watchdog.new(stall_timeout) {
+pub fn Feed.broadcast(self, patience: Duration) {
+  with Pulse = watchdog.new(@stall_timeout) {
     ending = watchdog.run(() => @publish_all(patience)) catch e {
       if e is Stopped(:interrupted) {
         Ending.abandoned
@@ -216,8 +230,16 @@ fn Feed.catch_up(self, number: Size) -> Chunk {
 }
 
 fn Feed.reread(self, number: Size) -> Chunk {
-  bytes = source.read(@top, @listing, @pieces(number)) catch e {
-    fail SourceFailed { reason: "{e}" }
+  // Otherwise each drive that's waiting for its turn would sit out the whole timeout again.
+  if Reading.given_up() is some(stall) { fail stall }
+
+  // The source has a watchdog of its own, so that the drive isn't blamed if it hangs.
+  bytes = with Pulse = watchdog.new(@stall_timeout) {
+    watchdog.run(() => source.read(@top, @listing, @pieces(number))) catch e {
+      failure = SourceFailed { reason: "{e}" }
+      if e is Stopped(:stalled(_)) { Reading.give_up(failure) }
+      fail failure
+    }
   }
 
   Reading.count_reread(bytes.size)

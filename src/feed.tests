@@ -22,7 +22,7 @@ fn feed_drives(delays: [Duration]) -> Run {
   feed = with Pulse = watchdog.new(60s) {
     top = source.open("maps")
     listing = source.list(top)
-    Feed { top, real_path: "/here/maps", listing, chunk_bytes: 4096 }
+    Feed { top, real_path: "/here/maps", listing, chunk_bytes: 4096, stall_timeout: 60s }
   }
 
   budget = Budget { chunk_bytes: 4096, window_chunks: 4, catch_up_chunks: 8 }
@@ -30,7 +30,7 @@ fn feed_drives(delays: [Duration]) -> Run {
       Reading = Progress.new(),
       CatchUpTurn = semaphore.Semaphore.new(1) {
     (_, ends) = tasks.all(
-      () => feed.broadcast(2s, 60s),
+      () => feed.broadcast(2s),
       () => tasks.map_index(delays.size, drive => follow(feed, drive, delays[drive])),
     )
 

@@ -46,7 +46,13 @@ pub fn open_feed(path: Path, settings: Settings) -> Feed {
       top = source.open(path)
       real_path = io.real_path(path)
       listing = source.list(top)
-      Feed { top, real_path, listing, chunk_bytes: settings.budget.chunk_bytes }
+      Feed {
+        top,
+        real_path,
+        listing,
+        chunk_bytes: settings.budget.chunk_bytes,
+        stall_timeout: settings.stall_timeout,
+      }
     })
   }
 }
@@ -61,7 +67,7 @@ pub fn load_all(feed: Feed, drives: [Path], settings: Settings) -> Run {
       Places = places.new(feed.real_path),
       CatchUpTurn = semaphore.Semaphore.new(1) {
     (_, results) = tasks.all(
-      () => feed.broadcast(settings.patience, settings.stall_timeout),
+      () => feed.broadcast(settings.patience),
       () => tasks.map_index(drives.size, seat => load_watched(feed, seat, drives[seat], settings)),
     )
 
