@@ -41,6 +41,10 @@ def row(table, drive):
     return next(" ".join(line.split()[1:]) for line in table.splitlines() if line.startswith(drive + " "))
 
 
+def is_in_memory():
+    return subprocess.check_output(["stat", "-f", "-c", "%T", "."], text=True).strip() == "tmpfs"
+
+
 def lease(path):
     """Makes any other open of the file hang until the result is closed."""
     signal.signal(signal.SIGIO, signal.SIG_IGN)

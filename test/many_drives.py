@@ -4,7 +4,7 @@ import os
 import subprocess
 import time
 
-from helpers import MIB, PROGRAM, assert_loaded, is_marked, lease, make_drives, noise, row, write
+from helpers import MIB, PROGRAM, assert_loaded, is_in_memory, is_marked, lease, make_drives, noise, row, write
 
 SIZE = 32 * MIB
 LIMIT = 16 * MIB
@@ -41,8 +41,7 @@ drives = make_drives(*(f"crew{number}" for number in range(36)))
 # The source is read once, and each drive once. The drives' bytes come from the disk, if there is one.
 table, peak, counts = run(drives, ["--patience", "1h"])
 assert 37 * SIZE <= counts["rchar"] < 38 * SIZE, counts
-file_system = subprocess.check_output(["stat", "-f", "-c", "%T", "."], text=True).strip()
-assert file_system == "tmpfs" or counts["read_bytes"] >= 36 * SIZE, counts
+assert is_in_memory() or counts["read_bytes"] >= 36 * SIZE, counts
 assert peak <= LIMIT + OVERHEAD, peak
 
 # A third of the drives hang until all the others are ready, and then catch up.
