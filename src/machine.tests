@@ -21,7 +21,7 @@ pub FakeCache is PageCache {
       main_host().edit_disk(disk => disk.files["{@forgetful}/index"] = copy @really_holds.bytes)
     }
 
-    :ok
+    :ok(0)
   }
 }
 

@@ -1,10 +1,16 @@
 // The C side of page_cache.stet. It opens files only to read them, and reads nothing.
-#define _GNU_SOURCE
 #include <errno.h>
 #include <fcntl.h>
+#include <linux/magic.h>
 #include <sys/stat.h>
+#include <sys/syscall.h>
+#include <sys/vfs.h>
 #include <unistd.h>
 #include "stet.h"
+
+#ifndef SYS_cachestat
+#define SYS_cachestat 451
+#endif
 
 static const char *terminated(Bytes name) {
   return stet_text((const char *)name.data, name.size).data;
@@ -29,12 +35,26 @@ static int evict(int file, int64_t device, int64_t inode) {
   return posix_fadvise(file, 0, 0, POSIX_FADV_DONTNEED);
 }
 
+// This is 0 if the kernel won't say, as before Linux 6.5, or for a file that this user can't change.
+// mincore would need an mmap, which could hang on the drive while it locks the whole process.
+static int64_t kept_pages(int file) {
+  struct { uint64_t offset, size; } whole = {0, 0};
+  struct { uint64_t cached, others[4]; } pages;
+  if (syscall(SYS_cachestat, file, &whole, &pages, 0) != 0 || pages.cached == 0) return 0;
+
+  // These have no drive below their cache.
+  struct statfs disk;
+  if (fstatfs(file, &disk) == 0 && (disk.f_type == TMPFS_MAGIC || disk.f_type == RAMFS_MAGIC)) return 0;
+  return (int64_t)pages.cached;
+}
+
 static StetOutcome page_cache_evict(Bytes top, Bytes path, int64_t device, int64_t inode,
-                                    StetOutcome ok(void)) {
+                                    StetOutcome ok(int64_t)) {
   int file = open_below(top, path);
   if (file < 0) return stet_fail("%m");
   int error = evict(file, device, inode);
+  int64_t kept = error == 0 ? kept_pages(file) : 0;
   close(file);
   errno = error;
-  return error == 0 ? ok() : stet_fail("%m");
+  return error == 0 ? ok(kept) : stet_fail("%m");
 }

@@ -7,9 +7,10 @@ import system
 
 pub port PageCache {
   // Drops the synced pages of the file at `path` below `top`. It fails unless that file has this
-  // device and inode, as it won't if the drive has been unmounted or swapped.
+  // device and inode, as it won't if the drive has been unmounted or swapped. It returns how many
+  // pages the kernel says that it has kept, such as those that another program has mapped.
   evict(top: [u8], path: [u8], device: Int, inode: Int) readonly within forever
-    -> ok | failed(glue.LibraryError)
+    -> ok(kept_pages: Int) | failed(glue.LibraryError)
 }
 
 pub data StillCached { path: Text, reason: Text }
@@ -19,7 +20,7 @@ pub StillCached is Shown {
 }
 
 pub spec fn is_evicted(top: io.Folder, path: Str) -> Bool {
-  any PageCache.evict(top_bytes, path_bytes, _, _) returned :ok {
+  any PageCache.evict(top_bytes, path_bytes, _, _) returned :ok(0) {
     top_bytes == system.raw_name_bytes(top.name) and path_bytes == system.raw_name_bytes(path)
   }
 }
@@ -32,7 +33,7 @@ pub fn open_uncached(top: io.Folder, path: Str) -> io.File {
   opened = file_details.metadata_of(file)
   (top_bytes, path_bytes) = (system.raw_name_bytes(top.name), system.raw_name_bytes(path))
   match PageCache.evict(top_bytes, path_bytes, opened.device, opened.inode) {
-    :ok => file
+    :ok(_) => file
     :failed(e) => fail StillCached { path, reason: e.message }
     :timed_out | :canceled | :malformed => fail StillCached { path, reason: "no answer" }
   }
