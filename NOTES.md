@@ -26,6 +26,7 @@
 - An old map stays until its replacement is whole. But if room is tight, old maps of the wrong size are removed first, with or without `--delete`.
 - Replacing a map with one of the same size takes room for both, or the drive is set aside as full.
 - A drive is set aside if it's unmounted or swapped for another before its files have been read back.
+- A drive is set aside if one of its maps stays in the kernel's cache for a few seconds, as it does while a map viewer has it mapped. A folder on tmpfs has nothing but the cache, and is read back from that.
 - A drive that fails its read-back isn't tried again in that run.
 - A run that's cut off may leave `.fanout-part` on a drive, and the next run removes it.
 - Time that the program spends suspended doesn't count as a stall.

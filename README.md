@@ -38,13 +38,13 @@ If the kernel is stuck on a dead drive, the table is still printed, but the proc
 3. **Catch-up.** A drive that's a whole window behind, while another waits for data, is left behind once the patience runs out. Such drives read the source again, share those reads, and rejoin if they reach the window.
 4. **Read-back.** Every file is synced, dropped from the kernel's cache, and read from the drive. If they all match, the drive gets a file `.fanout-ready` that names the edition.
 
-Each drive's system calls run on other threads, under a watchdog. Dropping the cache takes 40 lines of C, in src/page_cache.c, which run inside the program.
+Each drive's system calls run on other threads, under a watchdog. Dropping the cache takes a little C, in src/page_cache.c, which run inside the program.
 
 ## What's proved
 The numbers are those of the rules in NOTES.md. The proofs are about the calls that the program makes. They tell files and folders apart by name, and trust the kernel and the C call to do as they're asked. They say what can't happen, so that a good drive does become ready is only tested.
 
 1. **A ready drive has been read back.**
-   - Before the mark is written, each of the source's files and folders is synced on that drive. Then each file's cache is dropped, and its bytes are read and give the edition's SHA-256, up to the size that the source lists. That's the digest of what the file holds, unless something changes it between two reads.
+   - Before the mark is written, each of the source's files and folders is synced on that drive. Then each file's cache is dropped, with the kernel reporting no page left, and its bytes are read and give the edition's SHA-256, up to the size that the source lists. That's the digest of what the file holds, unless something changes it between two reads.
    - A survey of that drive must also have found each file at that size, each folder, and nothing else. The walk that finds the names, in the source and on the drives, is only tested.
    - The program changes no map after the read-back, and none before the old mark's removal has been synced.
    - Each drive has its own row, which says READY only if that drive was marked in this run. A run that loads drives returns 0 only if they all were. The other columns, and laying out and printing the table, are only tested.
@@ -64,6 +64,8 @@ The numbers are those of the rules in NOTES.md. The proofs are about the calls t
 
 ## What's only tested
 - **On a simulated machine:** stalled, slow, full and corrupting drives; a drive that ignores case, or that somebody changes during the run; a source that changes or hangs; overlapping folders and two runs at once; generated trees and older sets; and a kill, a power cut or an error at each file operation.
-- **On the built program,** in test/: each kind of system call hanging or failing, and the order of the real writes, syncs, reads and renames, both by way of strace; a drive that's swapped during the run; and 36 drives, with the kernel's own counts of peak memory, of bytes read, and of bytes that came from the disk. The two scripts that need strace skip themselves without it.
+- **On the built program,** in test/: each kind of system call hanging or failing, and the order of the real writes, syncs, reads and renames, both by way of strace; a drive that's swapped during the run; a map that another program has mapped; and 36 drives, with the kernel's own counts of peak memory, of bytes read, and of bytes that came from the disk. The two scripts that need strace skip themselves without it, as does the one that needs Linux 6.5.
 
-It hasn't been tried on real USB drives, FAT, exFAT or a real bind mount. A cache inside the drive itself is beyond its reach.
+It hasn't been tried on real USB drives, FAT, exFAT or a real bind mount. Only the files' contents are dropped from the kernel's cache, and not the folders. A cache inside the drive itself, or below a FUSE file system, is beyond its reach.
+
+Before Linux 6.5, or for a file that the user neither owns nor may write, the kernel doesn't say whether it has dropped a file's cache. A map that another program has mapped is then read back from memory, so close any map viewer first.

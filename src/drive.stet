@@ -145,8 +145,12 @@ fn update_file(top: io.Folder, feed: Feed, file: File, held: Held, edit stream: 
     return part.install(top)
   }
 
+  // The cache could hide damage that a new copy would mend. What stays in it is left to the
+  // read-back.
+  kept = top.open(file.path)
+  _ = page_cache.try_to_evict(top, file.path, kept)
+
   // Nothing is written until the drive's copy first differs from the stream.
-  kept = page_cache.open_uncached(top, file.path)
   var replacement: Part? = none
   stream.read(feed, file.size, (offset, bytes) => {
     if replacement is none {

@@ -1,5 +1,6 @@
 // A file that was just written reads back from the kernel's cache, whatever is on the drive. Stet
 // has no call to drop it from there, so page_cache.c makes that one.
+import backoff
 import file_details
 import glue
 import io
@@ -25,15 +26,31 @@ pub spec fn is_evicted(top: io.Folder, path: Str) -> Bool {
   }
 }
 
-// Opens a file so that reading it reads the drive, apart from anything that hasn't been synced.
+// Opens a synced file so that reading it reads the drive.
 pub fn open_uncached(top: io.Folder, path: Str) -> io.File {
   claim if succeeds { result.name == top.name_of(path) and is_evicted(top, path) }
 
   file = top.open(path)
+
+  // The file system, or another reader, may hold a page for a moment.
+  var retries = backoff.Backoff.new(max_attempts: 7, first_delay: 50ms)
+  while not try_to_evict(top, path, file) {
+    if not retries.wait() {
+      fail StillCached { path, reason: "it stays in the cache, as if another program has it open" }
+    }
+  }
+
+  file
+}
+
+// Returns false if the kernel has kept some of the file, as it does with what hasn't been synced.
+pub fn try_to_evict(top: io.Folder, path: Str, file: io.File) -> Bool {
+  claim if succeeds and result { is_evicted(top, path) }
+
   opened = file_details.metadata_of(file)
   (top_bytes, path_bytes) = (system.raw_name_bytes(top.name), system.raw_name_bytes(path))
   match PageCache.evict(top_bytes, path_bytes, opened.device, opened.inode) {
-    :ok(_) => file
+    :ok(kept_pages) => kept_pages == 0
     :failed(e) => fail StillCached { path, reason: e.message }
     :timed_out | :canceled | :malformed => fail StillCached { path, reason: "no answer" }
   }

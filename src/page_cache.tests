@@ -14,3 +14,13 @@ test "a file is only handed over once its cache has been dropped" {
   PageCache.evict.answer_next(each(:failed(glue.LibraryError { message: "no" }), :malformed))
   expect open_uncached(top, "north/a") fails StillCached { path: "north/a", .. }
 }
+
+test "a file whose pages linger is tried again, but not for ever" {
+  Fs.write_file("drive/a", "map")
+  top = io.Folder.open_to_read("drive")
+  for kept_pages in [9, 1, 0] { PageCache.evict.answer_next(:ok(kept_pages)) }
+  expect open_uncached(top, "a") succeeds
+
+  for _ in 0..7 { PageCache.evict.answer_next(:ok(1)) }
+  expect open_uncached(top, "a") fails StillCached { path: "a", .. }
+}

@@ -29,6 +29,8 @@ def trace(*arguments):
     calls = []
     with open("trace") as file:
         for name, operands, result in re.findall(r"^\d+ +(\w+)\((.*)\) += (\d+)$", file.read(), re.M):
+            if name == "syscall_0x1c3":  # An strace that doesn't know cachestat prints it unasked.
+                continue
             folder, below = re.findall(r'\d+<(.*?)>(?:, "(.*?)")?', operands)[-1]
             calls.append(Call(KIND_OF[name], os.path.relpath(os.path.join(folder, below)), int(result)))
     return calls
