@@ -142,6 +142,31 @@ test "a second run leaves a drive to the run that has it" with PageCache = FakeC
   })
 }
 
+test "a second run leaves alone a folder that's inside or around the first run's drive"
+    with PageCache = FakeCache { slow: each("b", "b/north") } {
+  with_drives(() => {
+    busy = PageCache.slow
+    wanted = if busy == "b" { "b/north" } else { "b" }
+    first = start_command("maps {busy} --delete")
+    wait(1s)
+    before = files_in("b")
+    second = run_command("maps {wanted} --delete")
+    expect row_of(second.stdout, wanted) == "{wanted} SET ASIDE 0 0 B 0 0 another run is loading it"
+    expect files_in("b") == before
+    expect first.wait_for_exit(5m) == 0
+  })
+}
+
+test "a folder inside a ready drive isn't changed" {
+  with_drives(() => {
+    expect run_command("maps b").exit_code == 0
+    result = run_command("maps b/north --delete")
+    expect row_of(result.stdout, "b/north")
+      == "b/north SET ASIDE 0 0 B 0 0 it's inside /here/b, which is marked ready"
+    expect files_in("b") == files_in("maps")
+  })
+}
+
 test "Ctrl-C still prints the table" with PageCache = FakeCache { slow: "b" } {
   with_drives(() => {
     process = start_command("maps a b")
