@@ -268,3 +268,37 @@ test "any older set becomes the source, and only what differs is copied" (
     }
   })
 }
+
+table Place   | path: Str {
+  top         | "b"
+  inside      | "b/x"
+  deep_inside | "b/x/y"
+  beside      | "a"
+}
+
+type Job { place: Place, may_delete: Bool, after: Wait }
+type Wait = Int where 0 <= it <= 45
+type Jobs = List<Job> where 2 <= it.size <= 3
+
+// Each run has an edition of its own, with the folders that the others need.
+test "wherever and whenever several runs load, each mark is true" (jobs: Jobs, slow: Place)
+    with PageCache = FakeCache { slow: slow.path } {
+  scenarios.run(main.main, autostart: false, () => {
+    make_folders(["a", "b/x/y"])
+    var runs = List<scenarios.HostProcess>()
+    for i, job in jobs {
+      for name in ["index", "y/index", "x/y/index"] { write_file("maps{i}/{name}", "edition {i}") }
+      wait(1s * job.after)
+      options = if job.may_delete { " --delete" } else { "" }
+      runs.push(start_command("maps{i} {job.place.path}{options}"))
+    }
+
+    expect runs.count(run => run.wait_for_exit(5m) == 0) >= 1
+    for place in Place.all {
+      mark = read_file("{place.path}/.fanout-ready") else continue
+      id = mark.trim().trim_prefix("edition ")
+      owner = runs.find_where(run => run.stdout().starts_with("Edition {id}"))
+      expect owner is some(i) and files_in(place.path) == files_in("maps{i}")
+    }
+  })
+}
