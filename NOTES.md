@@ -21,8 +21,9 @@
 - If anything in the source changes before the shared read ends, no drive is ready. After that, only a laggard that still has to read a changed file is set aside.
 - A source that stalls is given up on after the stall timeout too. If it stalls on one laggard, every drive that still has to read it again is set aside.
 - A drive loses its old mark as soon as it's locked, even if it's then set aside. So a read-only drive is never ready.
-- A drive is set aside if it overlaps the source, if another run is loading it, or if another disk is mounted inside it. Of two drives that overlap, the first to be opened is loaded.
-- The source is recognized even where it's mounted a second time. A drive inside another drive is only recognized by its real path, and only within one run.
+- A drive is set aside if it overlaps the source, if another run is loading it or a folder inside or above it, or if another disk is mounted inside it. Of two drives that overlap, only the first to be opened can be loaded.
+- A folder inside a drive that's marked ready is set aside, since loading it would make that mark false. Remove the mark to allow it.
+- The source is recognized even where it's mounted a second time. A drive inside another drive isn't recognized if it's named by way of a second mount.
 - An old map stays until its replacement is whole. But if room is tight, old maps of the wrong size are removed first, with or without `--delete`.
 - Replacing a map with one of the same size takes room for both, or the drive is set aside as full.
 - A drive is set aside if it's unmounted or swapped for another before its files have been read back.

@@ -165,7 +165,7 @@ fn load_one(feed: Feed, seat: Size, path: Path, settings: Settings) -> Verdict {
 
   watchdog.begin("opening the drive")
   top = io.Folder.open_to_edit(path)
-  _lock = places.take_over(path, top, feed.listing)
+  _locks = places.take_over(path, top, feed.listing)
   ready.remove_mark(top)
   survey = drive.prepare(top, feed.listing, settings.may_delete)
   drive.update(top, feed, survey, Stream.new(seat))

@@ -1,3 +1,4 @@
+import file_details
 import io
 import system { FakeDisk }
 import ./machine { FakeCache }
@@ -36,4 +37,11 @@ test "maps that somebody had just copied to a ready drive survive a power cut" {
   expect run.ready_count() == 1 and run.drives[0].counts.kept == 1
   Disk.restart(each(0..10))
   expect io.read_text("a/north/12") == "feeder 12"
+}
+
+test "a drive is loaded even if the folder above it can't be read" {
+  Fs.write_file("maps/index", "new")
+  io.make_folders("private/a")
+  file_details.chmod("private", 0o100)
+  expect load_all(open_feed("maps", usual), ["private/a"], usual).ready_count() == 1
 }

@@ -6,6 +6,7 @@ import file_details
 import io
 import unix
 import ./listing { Listing, id_of }
+import ./tree { ready_mark }
 import ./watchdog
 
 pub locked port Places = Reserved { reserve }
@@ -17,13 +18,14 @@ pub type Reserved { places: List<Place> }
     every j in 0..i { not overlap(@places[j].real_path, @places[i].real_path) }
   }
 
-pub type Conflict = overlaps(name: Text) | in_use
+pub type Conflict = overlaps(name: Text) | in_use | inside_ready(real_path: Text)
 
 pub Conflict is Shown {
   fn text(self) -> Text {
     match self {
       :overlaps(name) => "it overlaps {name}"
       :in_use => "another run is loading it"
+      :inside_ready(real_path) => "it's inside {real_path}, which is marked ready"
     }
   }
 }
@@ -63,8 +65,8 @@ pub fn keep_out_of_source(folder: unix.Metadata, listing: Listing) {
   if listing.folder_ids.has(id_of(folder)) { fail Conflict.overlaps("the source") }
 }
 
-// Makes a drive this task's alone, until the lock is dropped.
-pub fn take_over(path: Path, top: io.Folder, listing: Listing) -> io.Lock {
+// Makes a drive this task's alone, until the locks are dropped.
+pub fn take_over(path: Path, top: io.Folder, listing: Listing) -> List<io.Lock> {
   claim if succeeds {
     any file_details.metadata_of<io.Folder>(folder) returned found {
       folder.name == top.name and not listing.folder_ids.has(id_of(found))
@@ -89,5 +91,30 @@ pub fn take_over(path: Path, top: io.Folder, listing: Listing) -> io.Lock {
     fail Conflict.overlaps(other)
   }
 
-  top.lock(wait: 0s) catch io.Error { reason: :busy, .. } { fail Conflict.in_use }
+  var locks: List<io.Lock> = [lock(top, shared: false)]
+  locks.append(lock_folders_above(path, top))
+  locks
+}
+
+// A change to this drive is also a change to each folder above it, so none of those may be another
+// run's drive, or be marked ready. The locks are shared with other drives in the same folders.
+fn lock_folders_above(path: Path, top: io.Folder) -> List<io.Lock> {
+  var locks = List<io.Lock>(), above = path, below = id_of(file_details.metadata_of(top))
+  loop {
+    // No drive can hold a folder that can't be read, or another disk.
+    above = "{above}/.."
+    folder = io.Folder.open_to_read(above) catch io.Error { reason: :denied, .. } { return locks }
+    id = id_of(file_details.metadata_of(folder))
+    if id == below or id.device != below.device { return locks }
+
+    locks.push(lock(folder, shared: true))
+    if folder.exists(ready_mark) { fail Conflict.inside_ready(io.real_path(above)) }
+    below = id
+  }
+}
+
+fn lock(folder: io.Folder, shared: Bool) -> io.Lock {
+  folder.lock(wait: 0s, shared: shared) catch io.Error { reason: :busy, .. } {
+    fail Conflict.in_use
+  }
 }

@@ -46,6 +46,10 @@ ln -s third link
 expect_exit 0 new link
 cmp new/.fanout-ready third/.fanout-ready
 
+ln -s third/north inner
+expect_exit 1 maps inner --delete
+expect_row "it's inside .*/third, which is marked ready"
+
 ln -s maps alias
 expect_exit 1 maps alias --delete
 expect_row 'it overlaps the source'
