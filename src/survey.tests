@@ -43,3 +43,10 @@ test "a drive with no free space isn't refused if it may need nothing" {
   survey = survey_of([("a", :file, 100), ("north", :folder, 0), ("north/b", :file, 100)])
   expect survey.fit(maps(), 0, 4096) == :tight
 }
+
+test "small maps don't fit if the blocks that they'd take don't" {
+  var survey = Survey.new(maps())
+  survey.add(maps(), "north", Found { kind: :folder, size: 0, space: 32_768 })
+  survey.add(maps(), "a", Found { kind: :file, size: 90, space: 32_768 })
+  expect survey.fit(maps(), 1000, 32_768) == :short(31_768)
+}
