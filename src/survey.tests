@@ -1,9 +1,10 @@
 import system { FileKind, FileTime }
 import ./listing { FolderId, Listing, Stamp }
 
+const stamp = Stamp { modified: FileTime.from_seconds(0), changed: FileTime.from_seconds(0) }
+
 // The source has the folder "north", and the files "a" and "north/b" of 100 bytes each.
 fn maps() -> Listing {
-  stamp = Stamp { modified: FileTime.from_seconds(0), changed: FileTime.from_seconds(0) }
   var listing = Listing.new(FolderId { device: 1, inode: 1 })
   listing.add_folder("north", FolderId { device: 1, inode: 2 })
   for path in ["a", "north/b"] {
@@ -49,4 +50,34 @@ test "small maps don't fit if the blocks that they'd take don't" {
   survey.add(maps(), "north", Found { kind: :folder, size: 0, space: 32_768 })
   survey.add(maps(), "a", Found { kind: :file, size: 90, space: 32_768 })
   expect survey.fit(maps(), 1000, 32_768) == :short(31_768)
+}
+
+type MapSize = Int where 0 <= it <= 40
+type Spare = Int where 0 <= it <= 200
+
+// Each pair is a map's size in the edition and on the drive. Some file systems give each file whole
+// blocks, and others report a block size but pack their files.
+test "a drive with old maps is refused exactly when the edition is larger than it" (
+  sizes: List<(MapSize?, MapSize?)>,
+  free: Spare,
+  is_packed: Bool,
+) {
+  block = 16
+  unit = if is_packed { 1 } else { block }
+  named = [(some(7), some(3))] + sizes
+  var listing = Listing.new(FolderId { device: 1, inode: 1 }), needed = 0, capacity: Int = free
+  for name, (wanted, _) in named {
+    size = wanted else continue
+    listing.add_file("{name}", size, stamp)
+    needed += size.round_up(unit)
+  }
+
+  var survey = Survey.new(listing)
+  for name, (_, held) in named {
+    size = held else continue
+    survey.add(listing, "{name}", Found { kind: :file, size, space: size.round_up(unit) })
+    capacity += size.round_up(unit)
+  }
+
+  expect (survey.fit(listing, free, block) is :short(_)) == (needed > capacity)
 }
