@@ -33,7 +33,7 @@ Name a folder on each drive, such as /media/crew1/maps, and not its mount point.
 If the kernel is stuck on a dead drive, the table is still printed, but the process may not end until that drive is unplugged.
 
 ## How it works
-1. **Survey.** Each drive's names and sizes are compared with the source's. One that can't hold the edition is set aside with its old maps intact.
+1. **Survey.** Each drive's names and sizes are compared with the source's. One that can't hold the edition's files is set aside with its old maps intact. One that only just lacks the room may find out as it's written, after some old maps have gone.
 2. **Shared read.** The source is read once, into a window of recent chunks, and the SHA-256 of each file defines the edition. A drive compares the files that it may already have with the stream, and writes the others under a temporary name.
 3. **Catch-up.** A drive that's a whole window behind, while another waits for data, is left behind once the patience runs out. Such drives read the source again, share those reads, and rejoin if they reach the window.
 4. **Read-back.** Every file is synced, dropped from the kernel's cache, and read from the drive. If they all match, the drive gets a file `.fanout-ready` that names the edition.

@@ -11,6 +11,7 @@ pub type Survey {
   pub readonly missing_folders: Set<Text>,
   pub readonly extras: List<Text> = [],  // each folder comes before its contents
   extra_space: i128 = 0,
+  space_unit: Int = 0,  // the largest number that divides the space of every file, or 0
 }
 
 pub fn Survey.new(listing: Listing) -> Survey {
@@ -42,6 +43,7 @@ pub fn Survey.add(edit self, listing: Listing, path: Str, found: Found) {
     @missing_folders.has(folder) or (found.kind is :folder and path == folder)
   }
 
+  if found.kind is :file { @space_unit = @space_unit.gcd(found.space) }
   if found.kind is :folder and listing.folders.has(path) {
     @missing_folders.swap_remove(path)
   } else if found.kind is :file and listing.find(path) is some(position) {
@@ -80,17 +82,25 @@ pub type Fit =
 // written.
 pub fn Survey.fit(self, listing: Listing, free: Int, block_size: Int) -> Fit {
   available = @extra_space + free
-  var growth: i128 = 0, peak: i128 = 0
+
+  // A share may report blocks of a megabyte and still pack its files, so this goes by those it has.
+  has_whole_blocks = block_size > 0 and @space_unit > 0 and @space_unit % block_size == 0
+
+  var growth: i128 = 0, peak: i128 = 0, padding: i128 = 0
   var slack = i128(block_size) * @missing_folders.size  // at most what's lost to part-filled blocks
   for position, held in @held {
     size = listing.files[position].size
     peak = max(peak, growth + size + slack + block_size)
-    if held is not :same_size { (growth, slack) = (growth + size, slack + block_size) }
+    if held is not :same_size {
+      (growth, slack) = (growth + size, slack + block_size)
+      if has_whole_blocks { padding += (-size).floor_mod(block_size) }
+    }
+
     if held is :other_size(space) { growth -= space }
   }
 
-  if growth > available {
-    :short(growth - available)
+  if growth + padding > available {
+    :short(growth + padding - available)
   } else if peak > available {
     :tight
   } else {
