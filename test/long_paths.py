@@ -19,7 +19,10 @@ def plant(top, names):
 
 
 make_drives("maps", "drive")
-branches = [["x" * 200] * 21]
+
+# Paths of every length around the kernel's limit, and far beyond it with names of all sizes.
+branches = [[f"{size:x>200}"] + ["x" * 200] * 19 + ["x" * size] for size in range(66, 77)]
+branches.append(["x" * size for size in range(255, 0, -2)])
 for names in branches:
     plant("maps", names)
 
