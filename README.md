@@ -64,7 +64,7 @@ The numbers are those of the rules in NOTES.md. The proofs are about the calls t
 
 ## What's only tested
 - **On a simulated machine:** stalled, slow, full and corrupting drives; a drive that ignores case, or that somebody changes during the run; a source that changes or hangs; overlapping folders, and several runs at once on folders inside each other; generated trees and older sets; and a kill, a power cut or an error at each file operation.
-- **On the built program,** in test/: each kind of system call hanging or failing, and the order of the real writes, syncs, reads and renames, both by way of strace; a drive that's swapped during the run; a map that another program has mapped; and 36 drives, with the kernel's own counts of peak memory, of bytes read, and of bytes that came from the disk. The two scripts that need strace skip themselves without it, as does the one that needs Linux 6.5.
+- **On the built program,** in test/: each kind of system call hanging or failing, and the order of the real writes, syncs, reads and renames, both by way of strace; a drive that's swapped during the run; a map that another program has mapped; paths too long for one call; and 36 drives, with the kernel's own counts of peak memory, of bytes read, and of bytes that came from the disk. The two scripts that need strace skip themselves without it, as does the one that needs Linux 6.5.
 
 It hasn't been tried on real USB drives, FAT, exFAT or a real bind mount. Only the files' contents are dropped from the kernel's cache, and not the folders. A cache inside the drive itself, or below a FUSE file system, is beyond its reach.
 

@@ -2,6 +2,7 @@
 #include <errno.h>
 #include <fcntl.h>
 #include <linux/magic.h>
+#include <string.h>
 #include <sys/stat.h>
 #include <sys/syscall.h>
 #include <sys/vfs.h>
@@ -12,19 +13,23 @@
 #define SYS_cachestat 451
 #endif
 
-static const char *terminated(Bytes name) {
-  return stet_text((const char *)name.data, name.size).data;
-}
-
-// Returns a descriptor, or -1 with errno set. The two paths together may be too long for one call.
+// Returns a descriptor, or -1 with errno set. It opens one name at a time, since the whole path may
+// be too long for one call.
 static int open_below(Bytes top, Bytes path) {
-  int folder = open(terminated(top), O_PATH | O_DIRECTORY | O_CLOEXEC);
-  if (folder < 0) return -1;
-  int file = openat(folder, terminated(path), O_RDONLY | O_NOFOLLOW | O_NONBLOCK | O_CLOEXEC);
-  int error = errno;
-  close(folder);
-  errno = error;
-  return file;
+  int at = open(stet_text((const char *)top.data, top.size).data, O_PATH | O_DIRECTORY | O_CLOEXEC);
+  const char *name = (const char *)path.data, *end = name + path.size;
+  while (at >= 0) {
+    const char *slash = memchr(name, '/', end - name);
+    int flags = (slash ? O_PATH | O_DIRECTORY : O_RDONLY | O_NONBLOCK) | O_NOFOLLOW | O_CLOEXEC;
+    int next = openat(at, stet_text(name, (slash ? slash : end) - name).data, flags);
+    int error = errno;
+    close(at);
+    errno = error;
+    if (!slash) return next;
+    at = next;
+    name = slash + 1;
+  }
+  return -1;
 }
 
 // Returns 0 or an error number.
@@ -35,8 +40,8 @@ static int evict(int file, int64_t device, int64_t inode) {
   return posix_fadvise(file, 0, 0, POSIX_FADV_DONTNEED);
 }
 
-// This is 0 if the kernel won't say, as before Linux 6.5, or for a file that this user can't change.
-// mincore would need an mmap, which could hang on the drive while it locks the whole process.
+// This is 0 if the kernel won't say, as before Linux 6.5, or for a file that this user can't
+// change. mincore would need an mmap, which could hang on the drive with the whole process locked.
 static int64_t kept_pages(int file) {
   struct { uint64_t offset, size; } whole = {0, 0};
   struct { uint64_t cached, others[4]; } pages;
@@ -44,7 +49,8 @@ static int64_t kept_pages(int file) {
 
   // These have no drive below their cache.
   struct statfs disk;
-  if (fstatfs(file, &disk) == 0 && (disk.f_type == TMPFS_MAGIC || disk.f_type == RAMFS_MAGIC)) return 0;
+  if (fstatfs(file, &disk) == 0 && (disk.f_type == TMPFS_MAGIC || disk.f_type == RAMFS_MAGIC))
+    return 0;
   return (int64_t)pages.cached;
 }
 
