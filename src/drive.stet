@@ -61,6 +61,9 @@ pub fn take_survey(top: io.Folder, listing: Listing) -> Survey {
 // Makes room for the edition, and makes its folders. A drive that's refused keeps all its maps.
 pub fn prepare(top: io.Folder, listing: Listing, may_delete: Bool) -> Survey {
   claim if not may_delete { remove_extras never called }
+  claim before io.Folder.remove(_, name, _) {
+    name == part_file or any measure_fit returned fit { fit is not :short(_) }
+  }
 
   watchdog.begin("removing {part_file}")
   top.remove(part_file, durable: false)  // A run that was cut off may have left it.

@@ -51,6 +51,28 @@ test "a drive that comes back before the timeout catches up" {
   })
 }
 
+test "a stalled drive is waited for as long as --patience says" {
+  with_drives(60_000, () => {
+    set_disk_fault(:stalled("b"))
+    process = start_command("maps a b {little_memory} --patience 20s")
+    wait(19s)
+    expect not is_marked("a")
+    wait(3s)
+    expect is_marked("a")
+    expect process.wait_for_exit(1m) == 1
+  })
+}
+
+test "--stall-timeout holds for the source too" {
+  with_drives(60_000, () => {
+    set_disk_fault(:stalled("b"))
+    process = start_command("maps a b {little_memory} --stall-timeout 10s")
+    wait(each(1s, 5s))  // during the shared read, or after it
+    set_disk_fault(:stalled("maps"))
+    expect process.wait_for_exit(13s) == 1
+  })
+}
+
 test "sixty stalled drives don't stop the last one" {
   with_drives(100, () => {
     laggards = List.filled_by(60, i => "hub/{i}")
@@ -170,6 +192,26 @@ test "a drive that's too small keeps its old maps" {
     result = run_command("maps b")
     expect row_of(result.stdout, "b").starts_with("b SET ASIDE 0 0 B 0 0 full: it needs")
     expect files_in("b") == ["index=old", "zone=old zone"]
+  })
+}
+
+test "a drive that's too small loses nothing, even with --delete" {
+  with_drives(60_000, () => {
+    write_file("b/retired", "gone")
+    before = files_in("b")
+    main_host().edit_disk(disk => disk.free_bytes = 1000)
+    result = run_command("maps b --delete")
+    expect row_of(result.stdout, "b").starts_with("b SET ASIDE 0 0 B 0 0 full: it needs")
+    expect files_in("b") == before
+  })
+}
+
+test "a map of the same size isn't replaced unless there's room for both" {
+  with_drives(60_000, () => {
+    write_file("b/zone", "x".repeat(60_000))
+    main_host().edit_disk(disk => disk.free_bytes = 5000)
+    expect row_of(run_command("maps b --delete").stdout, "b").ends_with("full: it ran out of space")
+    expect files_in("b") == ["index=new", "zone={"x".repeat(60_000)}"]
   })
 }
 

@@ -167,6 +167,14 @@ test "a folder inside a ready drive isn't changed" {
   })
 }
 
+test "a mark on the disk that a drive is mounted on doesn't matter" {
+  with_drives(() => {
+    write_file("b/.fanout-ready", "edition of last year\n")
+    main_host().edit_disk(disk => disk.mount("b/north"))
+    expect run_command("maps b/north --delete").exit_code == 0
+  })
+}
+
 test "Ctrl-C still prints the table" with PageCache = FakeCache { slow: "b" } {
   with_drives(() => {
     process = start_command("maps a b")

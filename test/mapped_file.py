@@ -3,7 +3,9 @@
 import ctypes
 import errno
 import mmap
+import os
 import subprocess
+import tempfile
 
 from helpers import MIB, PROGRAM, assert_loaded, is_in_memory, is_marked, noise, row, skip, write
 
@@ -41,3 +43,8 @@ for drive in ["closed", "older"]:
     assert_loaded("maps", drive)
 
 subprocess.run(command, check=True)
+
+# A folder in memory never leaves the cache, and is loaded all the same.
+if os.access("/dev/shm", os.W_OK):
+    with tempfile.TemporaryDirectory(dir="/dev/shm") as drive:
+        subprocess.run([PROGRAM, "maps", drive], check=True)
