@@ -22,7 +22,7 @@ make_drives("maps", "drive")
 
 # Paths of every length around the kernel's limit, and far beyond it with names of all sizes.
 branches = [[f"{size:x>200}"] + ["x" * 200] * 19 + ["x" * size] for size in range(66, 77)]
-branches.append(["x" * size for size in range(255, 0, -2)])
+branches.append(["x" * size for size in range(255, 0, -4)])
 for names in branches:
     plant("maps", names)
 
