@@ -3,6 +3,9 @@
 - **May a drive's retired maps be deleted?** A drive that still has them doesn't match the edition, but a mistyped destination could be somebody's home folder. For now they're deleted only with `--delete`, and without it that drive is set aside.
 - **What does the memory limit cover?** It's taken to mean the file data that the program holds. The list of files and the program itself come on top. So does the kernel's cache, where each drive has at most 8 MiB that isn't yet synced.
 - **Must a destination be a mount point?** Any existing folder is accepted, so an empty mount point with no drive in it is loaded like any other folder. README.md says how to avoid that.
+- **May an old map go before a replacement of the same size is whole?** For now it may not, so a drive without room for a second copy of that map is set aside as full on every run, though it could hold the edition. Overwriting it in place would load the drive, but a failure would lose that map.
+- **Should a destination that shares files with the source be refused?** If it has hard links to them, as after `cp -al`, removing or replacing one changes the source file's link count. That counts as a change to the source, so no drive may be ready until the next run. Refusing it would spare the others, but it could then never be loaded.
+- **Should a drive be ready if the kernel won't say that its cache was dropped?** That's so before Linux 6.5, and for another user's files. For now it's ready. Refusing it would rule out those machines, unless the read-back were rewritten to use direct I/O.
 
 ## Rules that must always hold
 1. A drive is marked ready only when every file has been read back from it and matches the edition, and it holds nothing else.

@@ -26,7 +26,7 @@ It logs each drive as it finishes, and then prints:
 | `--patience DURATION` | 2s | How long to wait for slow drives before leaving them behind. |
 | `--stall-timeout DURATION` | 60s | Sets a drive aside if one step, such as a write or a sync, takes this long. |
 
-The exit code is 0 if every drive is ready, 1 if any is set aside, 2 for a wrong option or a source that can't be used, and 3 if the table couldn't be printed. Ctrl-C still prints the table. It's always safe to run it again, and that writes only the files that still differ.
+The exit code is 0 if every drive is ready, 1 if any is set aside, 2 for a wrong option or a source that can't be used, and 3 if the table couldn't be printed. Once the source has been listed, Ctrl-C still prints the table. It's always safe to run it again, and that writes only the files that still differ.
 
 Name a folder on each drive, such as /media/crew1/maps, and not its mount point. Then a drive that isn't mounted is set aside as missing.
 
@@ -46,7 +46,7 @@ The numbers are those of the rules in NOTES.md. The proofs are about the calls t
 1. **A ready drive has been read back.**
    - Before the mark is written, each of the source's files and folders is synced on that drive. Then each file's cache is dropped, with the kernel reporting no page left, and its bytes are read and give the edition's SHA-256, up to the size that the source lists. That's the digest of what the file holds, unless something changes it between two reads.
    - A survey of that drive must also have found each file at that size, each folder, and nothing else. The walk that finds the names, in the source and on the drives, is only tested.
-   - The program changes no map after the read-back, and none before the old mark's removal has been synced.
+   - A run changes no map after the read-back, and none before the old mark's removal has been synced. Keeping other runs out of the drive is only tested. If another program changes a map after it has been read back, and keeps its size, that isn't noticed.
    - Each drive has its own row, which says READY only if that drive was marked in this run. A run that loads drives returns 0 only if they all were. The other columns, and laying out and printing the table, are only tested.
 2. **A run has at most one edition.** It's only made once every chunk has been read, and the source has then been listed again with the same names, sizes and times. The bytes that are hashed for it are the ones that are published to the drives. Splitting them into a digest for each file is only tested.
 3. **One drive doesn't hold up the rest.**
@@ -61,10 +61,11 @@ The numbers are those of the rules in NOTES.md. The proofs are about the calls t
 7. **The source is left alone.**
    - Files are only changed through a drive's own folder, once its real path has been checked against the source's, and the folder itself against each of the source's. Only the old mark and the temporary file are removed before every folder that's found on the drive has been checked too. Comparing two paths, and listing the source's folders, are only tested.
    - Without `--delete`, all that's removed or replaced is the program's own two files, and files whose names the source has. With it, the step that removes the rest takes only what the survey lists, and the survey never lists a file or a folder that the source has.
+   - Nothing is removed to make room on a drive that's been judged too small. Judging that is only tested.
 
 ## What's only tested
 - **On a simulated machine:** stalled, slow, full and corrupting drives; a drive that ignores case, or that somebody changes during the run; a source that changes or hangs; overlapping folders, and several runs at once on folders inside each other; generated trees and older sets; and a kill, a power cut or an error at each file operation.
-- **On the built program,** in test/: each kind of system call hanging or failing, and the order of the real writes, syncs, reads and renames, both by way of strace; a drive that's swapped during the run; a map that another program has mapped; paths too long for one call; and 36 drives, with the kernel's own counts of peak memory, of bytes read, and of bytes that came from the disk. The two scripts that need strace skip themselves without it, as does the one that needs Linux 6.5.
+- **On the built program,** in test/: each kind of system call hanging or failing, and the order of the real writes, syncs, reads and renames, both by way of strace; a drive that's swapped during the run; a map that another program has mapped; paths too long for one call; a drive with too few blocks; and 36 drives, with the kernel's own counts of peak memory, of bytes read, and of bytes that came from the disk. A script skips itself if the machine lacks what it needs, such as strace or Linux 6.5.
 
 It hasn't been tried on real USB drives, FAT, exFAT or a real bind mount. Only the files' contents are dropped from the kernel's cache, and not the folders. A cache inside the drive itself, or below a FUSE file system, is beyond its reach.
 
