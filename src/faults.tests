@@ -175,10 +175,15 @@ test "whenever the source hangs, the run ends in one timeout, and no drive is bl
     set_disk_fault(:stalled("hub"))
     process = start_command("maps {drives.join(" ")} --memory 216K")
     wait(1s * hangs_after)
-    set_disk_fault(:stalled("maps"))
+
+    // Once b has caught up, what it read may be all that the others need.
+    may_be_spared = has_leader and hangs_after > 10
+    set_disk_fault(:stalled("maps"), optional: may_be_spared)
 
     // The watchdog may be a tenth late, and b may take 10 s to come to its next chunk.
-    expect process.wait_for_exit(77s) == 1
+    exit_code = process.wait_for_exit(77s)
+    is_all_loaded = drives.all(drive => files_in(drive) == files_in("maps"))
+    expect exit_code == if may_be_spared and is_all_loaded { 0 } else { 1 }
     for drive in drives {
       outcome = if is_marked(drive) { "READY" } else { "the source failed" }
       expect row_of(process.stdout(), drive).contains(outcome)
