@@ -1,6 +1,9 @@
 // A simulated machine for the tests that run the whole program.
+import file_details
 import glue
+import io
 import sim
+import system
 import tasks
 import server/scenarios { main_host }
 import ./page_cache { PageCache }
@@ -27,6 +30,14 @@ pub FakeCache is PageCache {
 
 pub fn make_folders(paths: [Str]) {
   main_host().edit_disk(disk => for path in paths { disk.folders[path] = true })
+}
+
+// Gives a file a second name, as ln does.
+pub fn link(from: Str, at: Str) {
+  make_folders([at.cut_last('/').0])
+  main_host().edit_disk(disk => with Fs, Disk, FileInfo, FileControl = edit disk {
+    file_details.make_hard_link_in(io.Folder.open_to_edit("."), from, at) catch e { panic("{e}") }
+  })
 }
 
 // Returns each file below a folder as "path=contents", in order, apart from the mark.
