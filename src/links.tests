@@ -1,6 +1,6 @@
 // The whole program, with files that have more than one name.
-import server/scenarios { read_file, run_command, wait, write_file }
-import ./machine { FakeCache, files_in, link, make_folders, row_of }
+import server/scenarios { run_command, wait, write_file }
+import ./machine { FakeCache, contents, link, make_folders, metadata, row_of }
 import ./main
 import ./page_cache { PageCache }
 
@@ -17,6 +17,79 @@ test "a linked copy of the source is set aside, and the other drives are loaded"
     expect row_of(result.stdout, "archive")
       == "archive SET ASIDE 0 0 B 0 0 it shares m7 with the source (a hard link)"
     expect result.exit_code == 1 and result.stdout.ends_with("Ready to hand out: 2 of 3\n")
-    expect read_file("archive/m7") == "feeder 7"
+    expect contents("archive/m7") == "feeder 7"
+  })
+}
+
+table Name | path: Str       | is_ignored: Bool {
+  index    | "index"         | false
+  deep     | "north/12"      | false
+  deeper   | "south/7/old"   | false
+  mark     | ".fanout-ready" | true
+  part     | ".fanout-part"  | true
+  lost     | "lost+found/1"  | true
+}
+
+type Top = maps | a | b
+type Link { from: (Top, Name), at: (Top, Name) }
+type Links = List<Link> where it.size <= 8
+
+fn Top.path(self, name: Name) -> Text { "{@name}/{name.path}" }
+
+fn Top.names(self) -> List<Name> {
+  Name.all.filter(name => not name.is_ignored and metadata(@path(name)) is not none)
+}
+
+// The drive's names for the source's maps. No run has a reason to touch lost+found.
+fn Top.shared_names(self) -> List<Name> {
+  Name.all.filter(name => {
+    found = metadata(@path(name)) else return false
+    name is not :lost
+      and Top.maps.names().any(map => metadata(Top.maps.path(map))?.inode == found.inode)
+  })
+}
+
+// A file is changed even if it only gains or loses a name.
+fn Top.state(self) -> List<Text> {
+  @names().filter_map(name => {
+    found = try metadata(@path(name))
+    "{name.path} {found.inode} {found.links} {try contents(@path(name))}"
+  })
+}
+
+fn Top.texts(self) -> List<(Name, Text?)> { @names().map(name => (name, contents(@path(name)))) }
+
+test "however files are linked, the source is left alone, and a drive that shares it is refused" (
+  links: Links,
+  may_delete: Bool,
+) {
+  scenarios.run(main.main, autostart: false, () => {
+    write_file("maps/index", "feeder 12")
+    make_folders(["a", "b"])
+    for Link { from, at } in links {
+      (target, name) = (from.0.path(from.1), at.0.path(at.1))
+      if metadata(target) is none { write_file(target, "feeder {target.size}") }
+      if metadata(name) is none { link(target, name) }
+    }
+
+    source = Top.maps.state()
+    before = [Top.a, Top.b].map(drive => (drive, drive.shared_names(), drive.texts()))
+    table_text = run_command("maps a b{if may_delete { " --delete" } else { "" }}").stdout
+    expect Top.maps.state() == source
+
+    for (drive, shared, texts) in before {
+      row = row_of(table_text, drive.name)
+      if not shared.is_empty() {
+        expect shared.any(
+          name => row.ends_with("it shares {name.path} with the source (a hard link)")
+        )
+        expect row.contains("SET ASIDE") and drive.texts() == texts
+        expect (metadata(drive.path(:mark)) is not none) == shared.has(:mark)
+      } else if may_delete or texts.all(((name, _)) => Top.maps.names().has(name)) {
+        expect row.contains("READY") and drive.texts() == Top.maps.texts()
+      } else {
+        expect row.contains("the source doesn't have") and drive.texts() == texts
+      }
+    }
   })
 }

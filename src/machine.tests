@@ -5,7 +5,8 @@ import io
 import sim
 import system
 import tasks
-import server/scenarios { main_host }
+import unix
+import server/scenarios { main_host, read_file }
 import ./page_cache { PageCache }
 
 // Stands in for the C call. Every file that's compared or read back goes through it, so it's also
@@ -38,6 +39,19 @@ pub fn link(from: Str, at: Str) {
   main_host().edit_disk(disk => with Fs, Disk, FileInfo, FileControl = edit disk {
     file_details.make_hard_link_in(io.Folder.open_to_edit("."), from, at) catch e { panic("{e}") }
   })
+}
+
+pub fn metadata(path: Str) -> unix.Metadata? {
+  main_host().edit_disk(disk => with Fs, Disk, FileInfo, FileControl = edit disk {
+    file_details.metadata_in(io.Folder.open_to_read("."), path) catch e { panic("{e}") }
+  })
+}
+
+// Unlike `read_file`, this finds a file by any of its names.
+pub fn contents(path: Str) -> Text? {
+  inode = (try metadata(path)).inode
+  names = main_host().edit_disk(disk => disk.files.keys())
+  read_file(try names.first_where(name => metadata(name)?.inode == inode))
 }
 
 // Returns each file below a folder as "path=contents", in order, apart from the mark.
