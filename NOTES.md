@@ -4,7 +4,6 @@
 - **What does the memory limit cover?** It's taken to mean the file data that the program holds. The list of files and the program itself come on top. So does the kernel's cache, where each drive has at most 8 MiB that isn't yet synced.
 - **Must a destination be a mount point?** Any existing folder is accepted, so an empty mount point with no drive in it is loaded like any other folder. README.md says how to avoid that.
 - **May an old map go before a replacement of the same size is whole?** For now it may not, so a drive without room for a second copy of that map is set aside as full on every run, though it could hold the edition. Overwriting it in place would load the drive, but a failure would lose that map.
-- **Should a destination that shares files with the source be refused?** If it has hard links to them, as after `cp -al`, removing or replacing one changes the source file's link count. That counts as a change to the source, so no drive may be ready until the next run. Refusing it would spare the others, but it could then never be loaded.
 - **Should a drive be ready if the kernel won't say that its cache was dropped?** That's so before Linux 6.5, and for another user's files. For now it's ready. Refusing it would rule out those machines, unless the read-back were rewritten to use direct I/O.
 
 ## Rules that must always hold
@@ -14,7 +13,7 @@
 4. Buffered data stays within the memory limit.
 5. Each file is read from the source once for all the drives that keep up.
 6. No map is left half written under its own name, whatever fails.
-7. The source is never changed, and nothing that it lacks is deleted from a drive without `--delete`.
+7. No file of the source is ever changed, not even in its count of links, and nothing that the source lacks is deleted from a drive without `--delete`.
 
 ## Other rules
 - Only names and contents are copied, including empty folders. Times, owners and modes aren't, so a new file gets the umask's mode.
@@ -25,6 +24,8 @@
 - A source that stalls is given up on after the stall timeout too. If it stalls on one laggard, every drive that still has to read it again is set aside.
 - A drive loses its old mark as soon as it's locked, even if it's then set aside. So a read-only drive is never ready.
 - A drive is set aside if it overlaps the source, if another run is loading it or a folder inside or above it, or if another disk is mounted inside it. Of two drives that overlap, only the first to be opened can be loaded.
+- A drive that holds a hard link to one of the source's files is set aside with all its maps, with or without `--delete`. Its note names one such file, in place of any about retired maps or room. Other hard links, and those to or from an ignored name, don't count.
+- But if a drive's `.fanout-ready` or `.fanout-part` is itself a hard link to one of the source's maps, removing it would break rule 7. So it stays, and the drive is set aside with that same note.
 - A folder inside a drive that's marked ready is set aside, since loading it would make that mark false. Remove the mark to allow it.
 - The source is recognized even where it's mounted a second time. A drive inside another drive isn't recognized if it's named by way of a second mount.
 - An old map stays until its replacement is whole. But if room is tight, old maps of the wrong size are removed first, with or without `--delete`.

@@ -33,7 +33,7 @@ Name a folder on each drive, such as /media/crew1/maps, and not its mount point.
 If the kernel is stuck on a dead drive, the table is still printed, but the process may not end until that drive is unplugged.
 
 ## How it works
-1. **Survey.** Each drive's names and sizes are compared with the source's. One that can't hold the edition's files is set aside with its old maps intact. One that only just lacks the room may find out as it's written, after some old maps have gone.
+1. **Survey.** Each drive's names and sizes are compared with the source's. One that has a hard link to a file of the source, as after `cp -al`, isn't a copy, and is set aside. One that can't hold the edition's files is set aside with its old maps intact. One that only just lacks the room may find out as it's written, after some old maps have gone.
 2. **Shared read.** The source is read once, into a window of recent chunks, and the SHA-256 of each file defines the edition. A drive compares the files that it may already have with the stream, and writes the others under a temporary name.
 3. **Catch-up.** A drive that's a whole window behind, while another waits for data, is left behind once the patience runs out. Such drives read the source again, share those reads, and rejoin if they reach the window.
 4. **Read-back.** Every file is synced, dropped from the kernel's cache, and read from the drive. If they all match, the drive gets a file `.fanout-ready` that names the edition.
@@ -60,12 +60,13 @@ The numbers are those of the rules in NOTES.md. The proofs are about the calls t
 6. **No map is half written.** A map is written under the temporary name, with no gaps. It gets its own name only when it has the source's size, no write or sync of it has failed, and it has been synced since its last write. That they're the right bytes is checked by the read-back, on every run.
 7. **The source is left alone.**
    - Files are only changed through a drive's own folder, once its real path has been checked against the source's, and the folder itself against each of the source's. Only the old mark and the temporary file are removed before every folder that's found on the drive has been checked too. Comparing two paths, and listing the source's folders, are only tested.
+   - Those two files are each checked for being a hard link to a file of the source before they're removed, and so is every file that's found on the drive before anything else is changed. Listing the source's files, and the rule that recognizes a link, are only tested.
    - Without `--delete`, all that's removed or replaced is the program's own two files, and files whose names the source has. With it, the step that removes the rest takes only what the survey lists, and the survey never lists a file or a folder that the source has.
    - Nothing is removed to make room on a drive that's been judged too small. Judging that is only tested.
 
 ## What's only tested
-- **On a simulated machine:** stalled, slow, full and corrupting drives; a drive that ignores case, or that somebody changes during the run; a source that changes or hangs; overlapping folders, and several runs at once on folders inside each other; generated trees and older sets; and a kill, a power cut or an error at each file operation.
-- **On the built program,** in test/: each kind of system call hanging or failing, and the order of the real writes, syncs, reads and renames, both by way of strace; a drive that's swapped during the run; a map that another program has mapped; paths too long for one call; a drive with too few blocks; and 36 drives, with the kernel's own counts of peak memory, of bytes read, and of bytes that came from the disk. A script skips itself if the machine lacks what it needs, such as strace or Linux 6.5.
+- **On a simulated machine:** stalled, slow, full and corrupting drives; a drive that ignores case, or that somebody changes during the run; a source that changes or hangs; hard links among the source and the drives; overlapping folders, and several runs at once on folders inside each other; generated trees and older sets; and a kill, a power cut or an error at each file operation.
+- **On the built program,** in test/: each kind of system call hanging or failing, and the order of the real writes, syncs, reads and renames, both by way of strace; a drive that's swapped during the run; a linked copy of the source; a map that another program has mapped; paths too long for one call; a drive with too few blocks; and 36 drives, with the kernel's own counts of peak memory, of bytes read, and of bytes that came from the disk. A script skips itself if the machine lacks what it needs, such as strace or Linux 6.5.
 
 It hasn't been tried on real USB drives, FAT, exFAT or a real bind mount. Only the files' contents are dropped from the kernel's cache, and not the folders. A cache inside the drive itself, or below a FUSE file system, is beyond its reach.
 

@@ -38,6 +38,7 @@ pub fn take_survey(top: io.Folder, listing: Listing) -> Survey {
   var survey = Survey.new(listing)
   tree.walk(top, (path, metadata) => {
     claim if succeeds and metadata.kind is :folder { not listing.folder_ids.has(id_of(metadata)) }
+    claim if succeeds { not listing.shares(metadata) }
     claim if succeeds {
       any Survey.add(_, _, added, found) returned _ {
         added == path and found.kind == metadata.kind and found.size == metadata.size
@@ -48,6 +49,8 @@ pub fn take_survey(top: io.Folder, listing: Listing) -> Survey {
       if metadata.device != device { fail Refusal.has_mount(path) }
       places.keep_out_of_source(metadata, listing)
     }
+
+    if listing.shares(metadata) { fail places.Conflict.shares(path) }
 
     // Some file systems don't count blocks.
     space =
@@ -66,6 +69,7 @@ pub fn prepare(top: io.Folder, listing: Listing, may_delete: Bool) -> Survey {
   }
 
   watchdog.begin("removing {part_file}")
+  places.check_own_name(top, part_file, listing)
   top.remove(part_file, durable: false)  // A run that was cut off may have left it.
 
   survey = take_survey(top, listing)

@@ -1,12 +1,12 @@
 import sha256
 import system { FileTime }
-import ./listing { FolderId, Listing, Stamp }
+import ./listing { FileId, Listing, Stamp }
 
 fn record(files: [(Text, List<u8>)], chunk_bytes: Int) -> Edition {
   stamp = Stamp { modified: FileTime.from_seconds(0), changed: FileTime.from_seconds(0) }
-  var listing = Listing.new(FolderId { device: 1, inode: 1 }), stream = List<u8>()
+  var listing = Listing.new(FileId { device: 1, inode: 1 }), stream = List<u8>()
   for (path, bytes) in files {
-    listing.add_file(path, bytes.size, stamp)
+    listing.add_file(path, FileId { device: 1, inode: 2 + listing.files.size }, bytes.size, stamp)
     stream.extend(bytes)
   }
 

@@ -1,5 +1,5 @@
 // The whole program, with files that have more than one name.
-import server/scenarios { run_command, wait, write_file }
+import server/scenarios { main_host, run_command, wait, write_file }
 import ./machine { FakeCache, contents, link, make_folders, metadata, row_of }
 import ./main
 import ./page_cache { PageCache }
@@ -18,6 +18,37 @@ test "a linked copy of the source is set aside, and the other drives are loaded"
       == "archive SET ASIDE 0 0 B 0 0 it shares m7 with the source (a hard link)"
     expect result.exit_code == 1 and result.stdout.ends_with("Ready to hand out: 2 of 3\n")
     expect contents("archive/m7") == "feeder 7"
+  })
+}
+
+test "a link is reported in place of retired maps or a lack of room" {
+  scenarios.run(main.main, autostart: false, () => {
+    write_file("maps/index", "new")
+    write_file("maps/zone", "feeder 12")
+    write_file("b/a-retired", "")
+    link("maps/index", "b/north/12")
+    main_host().edit_disk(disk => disk.free_bytes = 0)
+    expect row_of(run_command("maps b{each(" --delete", "")}").stdout, "b")
+      == "b SET ASIDE 0 0 B 0 0 it shares north/12 with the source (a hard link)"
+  })
+}
+
+test "a link under an ignored name only counts if the run would have to remove it from a map" {
+  scenarios.run(main.main, autostart: false, () => {
+    (from, at, is_refused) = each(
+      (".fanout-ready", ".fanout-ready", false),
+      ("lost+found/1", "index", false),
+      ("index", "lost+found/1", false),
+      ("index", ".fanout-ready", true),
+      ("index", ".fanout-part", true),
+    )
+
+    for name in ["index", from] { write_file("maps/{name}", "new") }
+    link("maps/{from}", "b/{at}")
+    links = metadata("maps/index")?.links
+    row = row_of(run_command("maps b").stdout, "b")
+    expect row.contains(if is_refused { "it shares {at} with the source" } else { "READY" })
+    expect metadata("maps/index")?.links == links
   })
 }
 

@@ -7,11 +7,11 @@ import unix
 // kernel's own time, which `cp -p` and `touch` can't put back.
 pub data Stamp { modified: system.FileTime, changed: system.FileTime }
 
-// Which folder it is, by whatever path it was reached.
-pub data FolderId { device: Int, inode: Int }
+// Which file or folder it is, by whatever path it was reached.
+pub data FileId { device: Int, inode: Int }
 
-pub fn id_of(metadata: unix.Metadata) -> FolderId {
-  FolderId { device: metadata.device, inode: metadata.inode }
+pub fn id_of(metadata: unix.Metadata) -> FileId {
+  FileId { device: metadata.device, inode: metadata.inode }
 }
 
 pub data File {
@@ -22,8 +22,9 @@ pub data File {
 }
 
 pub type Listing {
-  pub readonly folders: Set<Text> = Set(),         // each comes before those inside it
-  pub readonly folder_ids: Set<FolderId> = Set(),  // of those, and of the top
+  pub readonly folders: Set<Text> = Set(),       // each comes before those inside it
+  pub readonly folder_ids: Set<FileId> = Set(),  // of those, and of the top
+  pub readonly file_ids: Set<FileId> = Set(),
   pub readonly files: List<File> = [],
   pub readonly bytes: Size = 0,
   positions: Map<Text, Size> = Map(),
@@ -49,18 +50,25 @@ spec fn end_of(files: [File], count: Int) -> Int {
 
 pub data TooLarge {}
 
-pub fn Listing.new(top: FolderId) -> Listing { Listing { folder_ids: Set.of([top]) } }
+pub fn Listing.new(top: FileId) -> Listing { Listing { folder_ids: Set.of([top]) } }
 
-pub fn Listing.add_folder(edit self, path: Str, id: FolderId) {
+pub fn Listing.add_folder(edit self, path: Str, id: FileId) {
   @folders.add(path)
   @folder_ids.add(id)
 }
 
-pub fn Listing.add_file(edit self, path: Str, size: Int, stamp: Stamp) {
+pub fn Listing.add_file(edit self, path: Str, id: FileId, size: Int, stamp: Stamp) {
   file = File { path, start: @bytes, size: Size.of(size) else fail TooLarge {}, stamp }
   @bytes = Size.of(file.start + file.size) else fail TooLarge {}
   @positions[path] = @files.size
   @files.push(file)
+  @file_ids.add(id)
+}
+
+// Whether a drive's file is a hard link to one of the source's. The id alone isn't enough, since a
+// new file may be given that of one that the source has lost.
+pub fn Listing.shares(self, found: unix.Metadata) -> Bool {
+  found.kind is :file and found.links > 1 and @file_ids.has(id_of(found))
 }
 
 // Returns a file's position in `files`.

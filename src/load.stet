@@ -129,7 +129,7 @@ fn load_one(feed: Feed, seat: Size, path: Path, settings: Settings) -> Verdict {
 
   claim before io.Folder.remove(top, name, _) {
     if name == ready_mark or name == part_file {
-      is_taken(top, feed)
+      is_taken(top, feed) and is_unshared(top, name, feed)
     } else {
       is_surveyed(top, feed)
     }
@@ -166,7 +166,7 @@ fn load_one(feed: Feed, seat: Size, path: Path, settings: Settings) -> Verdict {
   watchdog.begin("opening the drive")
   top = io.Folder.open_to_edit(path)
   _locks = places.take_over(path, top, feed.listing)
-  ready.remove_mark(top)
+  ready.remove_mark(top, feed.listing)
   survey = drive.prepare(top, feed.listing, settings.may_delete)
   drive.update(top, feed, survey, Stream.new(seat))
   :ready(ready.certify(top, feed.listing, wait_for_edition(), feed.chunk_bytes))
@@ -178,7 +178,13 @@ spec fn is_taken(top: io.Folder, feed: Feed) -> Bool {
   }
 }
 
-// The survey would have failed if it had come across any of the source's folders.
+spec fn is_unshared(top: io.Folder, name: Str, feed: Feed) -> Bool {
+  any places.check_own_name(folder, checked, listing) returned _ {
+    folder.name == top.name and checked == name and identical(listing, feed.listing)
+  }
+}
+
+// The survey would have failed if it had come across any of the source's folders or files.
 spec fn is_surveyed(top: io.Folder, feed: Feed) -> Bool {
   is_taken(top, feed) and any drive.take_survey(surveyed, listing) returned _ {
     surveyed.name == top.name and identical(listing, feed.listing)

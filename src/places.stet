@@ -18,12 +18,17 @@ pub type Reserved { places: List<Place> }
     every j in 0..i { not overlap(@places[j].real_path, @places[i].real_path) }
   }
 
-pub type Conflict = overlaps(name: Text) | in_use | inside_ready(real_path: Text)
+pub type Conflict =
+  | overlaps(name: Text)
+  | shares(path: Text)
+  | in_use
+  | inside_ready(real_path: Text)
 
 pub Conflict is Shown {
   fn text(self) -> Text {
     match self {
       :overlaps(name) => "it overlaps {name}"
+      :shares(path) => "it shares {path} with the source (a hard link)"
       :in_use => "another run is loading it"
       :inside_ready(real_path) => "it's inside {real_path}, which is marked ready"
     }
@@ -63,6 +68,22 @@ test overlap {
 // mounted in two places.
 pub fn keep_out_of_source(folder: unix.Metadata, listing: Listing) {
   if listing.folder_ids.has(id_of(folder)) { fail Conflict.overlaps("the source") }
+}
+
+// Fails if one of the program's own names is a hard link to a file of the source. The survey passes
+// over those names, but removing one would change that file.
+pub fn check_own_name(top: io.Folder, name: Str, listing: Listing) {
+  claim if succeeds {
+    any file_details.metadata_in(folder, asked) returned answer {
+      folder.name == top.name
+        and asked == name
+        and not (answer is some(found) and listing.shares(found))
+    }
+  }
+
+  if file_details.metadata_in(top, name) is some(found) and listing.shares(found) {
+    fail Conflict.shares(name)
+  }
 }
 
 // Makes a drive this task's alone, until the locks are dropped.

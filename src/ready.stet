@@ -8,6 +8,7 @@ import ./edition { Edition }
 import ./hasher { Digest, Hasher }
 import ./listing { File, Listing }
 import ./page_cache
+import ./places
 import ./tree { part_file, ready_mark }
 import ./watchdog { Stopped }
 
@@ -21,8 +22,9 @@ pub Mismatch is Shown {
 }
 
 // This has to come before any change to the drive, so that a power cut can't leave a false mark.
-pub fn remove_mark(top: io.Folder) {
+pub fn remove_mark(top: io.Folder, listing: Listing) {
   watchdog.begin("removing {ready_mark}")
+  places.check_own_name(top, ready_mark, listing)
   top.remove(ready_mark)
 }
 

@@ -32,7 +32,7 @@ pub fn list(top: io.Folder) -> Listing {
     :folder => found.add_folder(path, id_of(metadata))
     :file => {
       _ = top.open(path)  // An unreadable file is best found before any drive is changed.
-      found.add_file(path, metadata.size, stamp_of(metadata)) catch TooLarge(_) {
+      found.add_file(path, id_of(metadata), metadata.size, stamp_of(metadata)) catch TooLarge(_) {
         fail Unusable.too_large
       }
     }

@@ -1,14 +1,15 @@
 import system { FileKind, FileTime }
-import ./listing { FolderId, Listing, Stamp }
+import ./listing { FileId, Listing, Stamp }
 
 const stamp = Stamp { modified: FileTime.from_seconds(0), changed: FileTime.from_seconds(0) }
+const id = FileId { device: 1, inode: 3 }
 
 // The source has the folder "north", and the files "a" and "north/b" of 100 bytes each.
 fn maps() -> Listing {
-  var listing = Listing.new(FolderId { device: 1, inode: 1 })
-  listing.add_folder("north", FolderId { device: 1, inode: 2 })
+  var listing = Listing.new(FileId { device: 1, inode: 1 })
+  listing.add_folder("north", FileId { device: 1, inode: 2 })
   for path in ["a", "north/b"] {
-    listing.add_file(path, 100, stamp) catch _ { panic("it's small") }
+    listing.add_file(path, id, 100, stamp) catch _ { panic("it's small") }
   }
 
   listing
@@ -65,10 +66,10 @@ test "a drive with old maps is refused exactly when the edition is larger than i
   block = 16
   unit = if is_packed { 1 } else { block }
   named = [(some(7), some(3))] + sizes
-  var listing = Listing.new(FolderId { device: 1, inode: 1 }), needed = 0, capacity: Int = free
+  var listing = Listing.new(FileId { device: 1, inode: 1 }), needed = 0, capacity: Int = free
   for name, (wanted, _) in named {
     size = wanted else continue
-    listing.add_file("{name}", size, stamp)
+    listing.add_file("{name}", id, size, stamp)
     needed += size.round_up(unit)
   }
 
