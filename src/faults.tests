@@ -211,12 +211,15 @@ test "a drive that's too small loses nothing, even with --delete" {
   })
 }
 
-test "a map of the same size isn't replaced unless there's room for both" {
-  with_drives(60_000, () => {
-    write_file("b/zone", "x".repeat(60_000))
-    main_host().edit_disk(disk => disk.free_bytes = 5000)
-    expect row_of(run_command("maps b --delete").stdout, "b").ends_with("full: it ran out of space")
-    expect files_in("b") == ["index=new", "zone={"x".repeat(60_000)}"]
+test "a map of the same size is replaced without room for both, wherever it first differs" {
+  with_drives(1_000_000, () => {
+    (zone, at) = (long_map(1_000_000), each(0, 500_000, 999_999))
+    write_file("b/index", "new")
+    write_file("b/zone", "{zone[..at]}x{zone[at + 1..]}")
+    main_host().edit_disk(disk => disk.free_bytes = 40 << 10)
+    result = run_command("maps b {little_memory}")
+    expect row_of(result.stdout, "b") == "b READY 1 976.6 KiB 1 0"
+    expect files_in("b") == files_in("maps") and not result.stdout.contains("read again")
   })
 }
 
