@@ -3,7 +3,6 @@
 - **May a drive's retired maps be deleted?** A drive that still has them doesn't match the edition, but a mistyped destination could be somebody's home folder. For now they're deleted only with `--delete`, and without it that drive is set aside.
 - **What does the memory limit cover?** It's taken to mean the file data that the program holds. The list of files and the program itself come on top. So does the kernel's cache, where each drive has at most 8 MiB that isn't yet synced.
 - **Must a destination be a mount point?** Any existing folder is accepted, so an empty mount point with no drive in it is loaded like any other folder. README.md says how to avoid that.
-- **May an old map go before a replacement of the same size is whole?** For now it may not, so a drive without room for a second copy of that map is set aside as full on every run, though it could hold the edition. Overwriting it in place would load the drive, but a failure would lose that map.
 - **Should a drive be ready if the kernel won't say that its cache was dropped?** That's so before Linux 6.5, and for another user's files. For now it's ready. Refusing it would rule out those machines, unless the read-back were rewritten to use direct I/O.
 
 ## Rules that must always hold
@@ -12,7 +11,7 @@
 3. A stalled, slow, full or failing drive never stops the others from finishing.
 4. Buffered data stays within the memory limit.
 5. Each file is read from the source once for all the drives that keep up.
-6. No map is left half written under its own name, whatever fails.
+6. However tight the room, and whatever fails, each map on a drive is whole and old, whole and new, or missing. One that already matched is never removed or rewritten.
 7. No file of the source is ever changed, not even in its count of links, and nothing that the source lacks is deleted from a drive without `--delete`.
 
 ## Other rules
@@ -28,8 +27,9 @@
 - But if a drive's `.fanout-ready` or `.fanout-part` is itself a hard link to one of the source's maps, removing it would break rule 7. So it stays, and the drive is set aside with that same note.
 - A folder inside a drive that's marked ready is set aside, since loading it would make that mark false. Remove the mark to allow it.
 - The source is recognized even where it's mounted a second time. A drive inside another drive isn't recognized if it's named by way of a second mount.
-- An old map stays until its replacement is whole. But if room is tight, old maps of the wrong size are removed first, with or without `--delete`.
-- Replacing a map with one of the same size takes room for both, or the drive is set aside as full.
+- A drive that would be loaded without its outdated maps is loaded with them, with or without `--delete`. README.md has the limits. A drive that's judged too small keeps all its maps.
+- With ample room, an old map stays until its replacement is whole. If room is tight, old maps of the wrong size are removed first.
+- If there's no room for a second copy of a map of the same size, it's written over once it's known to differ, under the temporary name. It keeps its owner and its mode, though it's made writable if need be. A map that has another hard link is never written over.
 - A drive is set aside if it's unmounted or swapped for another before its files have been read back.
 - A drive is set aside if one of its maps stays in the kernel's cache for a few seconds, as it does while a map viewer has it mapped. A folder on tmpfs has nothing but the cache, and is read back from that.
 - A drive that fails its read-back isn't tried again in that run.

@@ -32,9 +32,13 @@ Name a folder on each drive, such as /media/crew1/maps, and not its mount point.
 
 If the kernel is stuck on a dead drive, the table is still printed, but the process may not end until that drive is unplugged.
 
+## Limits
+- Room is judged for each drive alone, by the free space that it reports. A quota, or another drive on the same disk, can still make it run out. So can a file system that compresses or packs its files, or needs new space to write over one, and an old map that has more space reserved than its size.
+- An old map that the user neither owns nor may write can't be written over. If room is tight it's removed, and there has to be room for the part before its first difference. Otherwise the drive is set aside as full, and the next run loads it.
+
 ## How it works
 1. **Survey.** Each drive's names and sizes are compared with the source's. One that has a hard link to a file of the source, as after `cp -al`, isn't a copy, and is set aside. One that can't hold the edition's files is set aside with its old maps intact. One that only just lacks the room may find out as it's written, after some old maps have gone.
-2. **Shared read.** The source is read once, into a window of recent chunks, and the SHA-256 of each file defines the edition. A drive compares the files that it may already have with the stream, and writes the others under a temporary name.
+2. **Shared read.** The source is read once, into a window of recent chunks, and the SHA-256 of each file defines the edition. A drive compares the files that it may already have with the stream, and writes the others under a temporary name. If there's no room for two copies of a map that differs, the old one takes that name and is written over, so a failure may leave that map missing.
 3. **Catch-up.** A drive that's a whole window behind, while another waits for data, is left behind once the patience runs out. Such drives read the source again, share those reads, and rejoin if they reach the window.
 4. **Read-back.** Every file is synced, dropped from the kernel's cache, and read from the drive. If they all match, the drive gets a file `.fanout-ready` that names the edition.
 
@@ -57,7 +61,9 @@ The numbers are those of the rules in NOTES.md. The proofs are about the calls t
    - `--memory` is divided so that both shared buffers, and three chunks for each drive and for the source, fit the limit. The shared buffers never outgrow their parts, and a drive lets go of one chunk of the stream before it takes the next. That it holds no more than three chunks in all is only measured.
    - A map that's being written never has more than 8 MiB unsynced. That no single write is larger than that is checked on every call, as is the size of each chunk that's buffered.
 5. **The source is read once.** The shared read reads each byte of each listed file at most once, in order. A drive only reads the source itself for a chunk that has left the window, and that it didn't find in the catch-up group's buffer. How much that group manages to share is only tested.
-6. **No map is half written.** A map is written under the temporary name, with no gaps. It gets its own name only when it has the source's size, no write or sync of it has failed, and it has been synced since its last write. That they're the right bytes is checked by the read-back, on every run.
+6. **No map is half written.**
+   - A map is written under the temporary name, with no gaps, from its start or from where the old copy was found to differ. It gets its own name only when it has been written up to the source's size, no write or sync of it has failed, and it has been synced since its last write. That they're the right bytes is checked by the read-back, on every run.
+   - An old map is only written over if its room was judged tight, a read of it has differed from the source's bytes, it had just one name, and its move to the temporary name has been synced. Judging the room, and that a power cut can't bring back a name that it had before, are only tested.
 7. **The source is left alone.**
    - Files are only changed through a drive's own folder, once its real path has been checked against the source's, and the folder itself against each of the source's. Only the old mark and the temporary file are removed before every folder that's found on the drive has been checked too. Comparing two paths, and listing the source's folders, are only tested.
    - Those two files are each checked for being a hard link to a file of the source before they're removed, and so is every file that's found on the drive before anything else is changed. Listing the source's files, and the rule that recognizes a link, are only tested.
@@ -65,9 +71,9 @@ The numbers are those of the rules in NOTES.md. The proofs are about the calls t
    - Nothing is removed to make room on a drive that's been judged too small. Judging that is only tested.
 
 ## What's only tested
-- **On a simulated machine:** stalled, slow, full and corrupting drives; a drive that ignores case, or that somebody changes during the run; a source that changes or hangs; hard links among the source and the drives; overlapping folders, and several runs at once on folders inside each other; generated trees and older sets; and a kill, a power cut or an error at each file operation.
-- **On the built program,** in test/: each kind of system call hanging or failing, and the order of the real writes, syncs, reads and renames, both by way of strace; a drive that's swapped during the run; a linked copy of the source; a map that another program has mapped; paths too long for one call; a drive with too few blocks; and 36 drives, with the kernel's own counts of peak memory, of bytes read, and of bytes that came from the disk. A script skips itself if the machine lacks what it needs, such as strace or Linux 6.5.
+- **On a simulated machine:** stalled, slow, full and corrupting drives; a drive that ignores case, or that somebody changes during the run; a source that changes or hangs; hard links among the source and the drives; overlapping folders, and several runs at once on folders inside each other; generated trees and older sets; nearly full drives, each compared with one that lacks its outdated maps; and a kill, a power cut or an error at each file operation.
+- **On the built program,** in test/: each kind of system call hanging or failing, and the order of the real writes, syncs, reads and renames, both by way of strace; a drive that's swapped during the run; a linked copy of the source; a map that another program has mapped; paths too long for one call; a drive with too few blocks, and one with no room for a second copy; and 36 drives, with the kernel's own counts of peak memory, of bytes read, and of bytes that came from the disk. A script skips itself if the machine lacks what it needs, such as strace or Linux 6.5.
 
-It hasn't been tried on real USB drives, FAT, exFAT or a real bind mount. Only the files' contents are dropped from the kernel's cache, and not the folders. A cache inside the drive itself, or below a FUSE file system, is beyond its reach.
+It hasn't been tried on real USB drives, FAT, exFAT, a disk that's really full or a real bind mount. Only the files' contents are dropped from the kernel's cache, and not the folders. A cache inside the drive itself, or below a FUSE file system, is beyond its reach.
 
 Before Linux 6.5, or for a file that the user neither owns nor may write, the kernel doesn't say whether it has dropped a file's cache. A map that another program has mapped is then read back from memory, so close any map viewer first.

@@ -55,7 +55,12 @@ pub fn take_survey(top: io.Folder, listing: Listing) -> Survey {
     // Some file systems don't count blocks.
     space =
       Size.of(max(i128(metadata.blocks) * 512, metadata.size)) else fail top.error(path, :too_large)
-    survey.add(listing, path, Found { kind: metadata.kind, size: metadata.size, space })
+    survey.add(listing, path, Found {
+      kind: metadata.kind,
+      size: metadata.size,
+      space,
+      links: metadata.links,
+    })
   })
 
   survey
@@ -80,7 +85,7 @@ pub fn prepare(top: io.Folder, listing: Listing, may_delete: Bool) -> Survey {
   fit = measure_fit(top, listing, survey)
   if fit is :short(bytes) { fail Refusal.no_room(bytes) }
   if may_delete { remove_extras(top, survey) }
-  if fit is :tight { remove_outdated(top, listing, survey) }
+  if fit is :tight { remove_outdated(top, listing, survey, from: 0) }
 
   for folder in survey.missing_folders {
     watchdog.begin("making {folder}")
@@ -91,10 +96,16 @@ pub fn prepare(top: io.Folder, listing: Listing, may_delete: Bool) -> Survey {
 }
 
 fn measure_fit(top: io.Folder, listing: Listing, survey: Survey) -> survey.Fit {
+  free = free_space(top) else return :ample  // Only writing will tell.
+  survey.fit(listing, free, file_details.metadata_of(top).block_size)
+}
+
+// This is none if the file system doesn't say.
+fn free_space(top: io.Folder) -> Int? {
   watchdog.begin("measuring the free space")
   match Disk.free_space(top.handle) {
-    :ok(free) => survey.fit(listing, free, file_details.metadata_of(top).block_size)
-    :failed(:unsupported) => :ample  // Only writing will tell.
+    :ok(free) => free
+    :failed(:unsupported) => none
     :failed(reason) => fail top.error("", reason)
   }
 }
@@ -104,27 +115,55 @@ fn remove_extras(top: io.Folder, survey: Survey) {
 
   for path in reverse survey.extras {
     watchdog.begin("removing {path}")
-    top.remove(path, durable: false)
+    top.remove(path, durable: survey.linked.has(path))
     Tally.count_removed()
   }
 }
 
-fn remove_outdated(top: io.Folder, listing: Listing, survey: Survey) {
+// Removes the old maps of the wrong size, from this position in the listing on.
+fn remove_outdated(top: io.Folder, listing: Listing, survey: Survey, from: Size) {
+  claim before io.Folder.remove(_, path, _) {
+    any i in from..listing.files.size {
+      listing.files[i].path == path and survey.held.get(i) is some(:other_size(_))
+    }
+  }
+
   for position, file in listing.files {
-    if survey.held[position] is not :other_size(_) { continue }
+    if position < from or survey.held[position] is not :other_size(_) { continue }
     watchdog.begin("removing {file.path}")
-    top.remove(file.path, durable: false)
+    top.remove(file.path, durable: survey.linked.has(file.path))
   }
 }
 
 // Follows the stream to its end, and writes each file that the drive doesn't already have.
 pub fn update(top: io.Folder, feed: Feed, survey: Survey, take stream: Stream) {
-  claim before io.Folder.rename(folder, _, to, _, _) {
-    folder.name == top.name and feed.listing.has_file(to)
+  claim before io.Folder.rename(folder, from, to, _, _) {
+    folder.name == top.name and moves_map(feed.listing, from, to)
   }
 
+  watchdog.begin("measuring the free space")
+  block_size = file_details.metadata_of(top).block_size
+  var free: i128 = 0  // At least this much is left, so a roomy drive is seldom asked.
+  var has_made_room = false
   for position, file in feed.listing.files {
-    update_file(top, feed, file, survey.held[position], edit stream) catch e {
+    // The file system's own records take some room too.
+    needed = i128(block_size) * 2 + file.size + file.size / 128
+    if free < needed { free = free_space(top) else needed }
+
+    // The survey may have counted on an old map that freed nothing, as it had another name.
+    if free < needed and not has_made_room {
+      remove_outdated(top, feed.listing, survey, from: position)
+      (free, has_made_room) = (free_space(top) else needed, true)
+    }
+
+    slot = Slot {
+      held: survey.held[position],
+      is_linked: survey.linked.has(file.path),
+      is_tight: free < needed,
+    }
+
+    free -= needed
+    update_file(top, feed, file, slot, edit stream) catch e {
       watchdog.begin("removing {part_file}")
       top.remove(part_file, durable: false) catch _ {}  // The first failure is the one to report.
       fail e
@@ -132,44 +171,96 @@ pub fn update(top: io.Folder, feed: Feed, survey: Survey, take stream: Stream) {
   }
 }
 
-fn update_file(top: io.Folder, feed: Feed, file: File, held: Held, edit stream: Stream) {
+pub spec fn moves_map(listing: Listing, from: Str, to: Str) -> Bool {
+  (from == part_file and listing.has_file(to)) or (listing.has_file(from) and to == part_file)
+}
+
+// How things stand on the drive for one of the source's files.
+data Slot {
+  held: Held,
+  is_linked: Bool,  // the old copy has another name
+  is_tight: Bool,   // there's no room for a second copy
+}
+
+// Nothing is written until the drive's copy first differs from the stream.
+type Stage = comparing(kept: io.File) | writing(Part)
+
+fn update_file(top: io.Folder, feed: Feed, file: File, slot: Slot, edit stream: Stream) {
   // Even after a power cut, a map's name never leads to part of a file.
-  claim before Part.install(part, _) { part.path == file.path and part.size == file.size }
-  claim before io.File.write_at(written, _, _) {
-    written.name == top.name_of(part_file) and io.Folder.rename never called
+  claim before Part.install(part, _, _) { part.path == file.path and part.size == file.size }
+  claim before io.File.write_at(written, _, _) { written.name == top.name_of(part_file) }
+  claim before io.File.write_at(_, _, _) { Part.install never called }
+  claim never uses io.Folder.rename except [Part.install, Part.reuse]
+  claim before io.Folder.rename(_, _, to, _, _) {
+    to == part_file
+      or (io.File.write_at never failed
+        and io.File.sync never failed
+        and after io.File.write_at returned _ { io.File.sync returned _ })
   }
 
-  claim before io.Folder.rename(_, _, _, _, _) {
-    io.File.write_at never failed
-      and io.File.sync never failed
-      and after io.File.write_at returned _ { io.File.sync returned _ }
-  }
+  // With room for both, the old map stays until its replacement is whole.
+  claim if not slot.is_tight { io.Folder.remove never called }
+  claim before io.Folder.rename(_, from, _, _, _) { slot.is_tight or from == part_file }
 
   watchdog.begin("opening {file.path}")
-  if held is not :same_size {
+  if slot.held is not :same_size {
     var part = Part.create(top, file.path)
     stream.read(feed, file.size, (_, bytes) => part.add(bytes))
-    return part.install(top)
+    return part.install(top, durable: slot.is_linked)
   }
 
   // The cache could hide damage that a new copy would mend. What stays in it is left to the
   // read-back.
-  kept = top.open(file.path)
-  _ = page_cache.try_to_evict(top, file.path, kept)
+  opened = top.open(file.path)
+  _ = page_cache.try_to_evict(top, file.path, opened)
 
-  // Nothing is written until the drive's copy first differs from the stream.
-  var replacement: Part? = none
+  var stage = Stage.comparing(opened)
   stream.read(feed, file.size, (offset, bytes) => {
-    if replacement is none {
-      watchdog.begin("comparing {file.path}")
-      if kept.read_exact(offset, bytes.size) is some(had) and had == bytes { return }
-      replacement = Part.create_from(top, file.path, kept, offset, feed.chunk_bytes)
+    if stage is :comparing(kept) {
+      stage = :writing(
+        compare(top, file, kept, offset, bytes, slot.is_tight, feed.chunk_bytes) else return
+      )
     }
 
-    if edit replacement is some(part) { part.add(bytes) }
+    if edit stage is :writing(part) { part.add(bytes) }
   })
 
-  if replacement.take() is some(part) { part.install(top) } else { Tally.count_kept() }
+  if take stage is :writing(part) {
+    part.install(top, durable: slot.is_linked)
+  } else {
+    Tally.count_kept()
+  }
+}
+
+// Returns none if the old copy has these bytes at `offset`. Otherwise it starts the replacement.
+fn compare(
+  top: io.Folder,
+  file: File,
+  kept: io.File,
+  offset: Size,
+  bytes: [u8],
+  is_tight: Bool,
+  step: ChunkBytes,
+) -> Part? {
+  // An old map is only touched once it's known to differ.
+  claim before io.Folder.rename(_, _, _, _, _) { differs(kept, offset, bytes) }
+  claim if succeeds and result is some(started) {
+    differs(kept, offset, bytes) and started.path == file.path and started.size == offset
+  }
+
+  watchdog.begin("comparing {file.path}")
+  if kept.read_exact(offset, bytes.size) is some(had) and had == bytes { return none }
+  if is_tight and Part.reuse(top, file, kept, offset) is some(part) { return part }
+  Part.create_from(top, file.path, kept, offset, step)
+}
+
+spec fn differs(kept: io.File, offset: Size, bytes: [u8]) -> Bool {
+  any io.File.read_exact(file, at, size) returned had {
+    file.name == kept.name
+      and at == offset
+      and size == bytes.size
+      and not (had is some(same) and same == bytes)
+  }
 }
 
 // A file that's being written under the part file's name, until it's whole.
@@ -198,6 +289,46 @@ fn Part.create_from(
   }
 
   part
+}
+
+// Like `create_from`, but in the old copy's own space. Those first bytes can't be had again without
+// a second read of the source, so the old copy becomes the part, and the rest is written over it.
+// Returns none if it has to be copied after all.
+fn Part.reuse(top: io.Folder, file: File, kept: io.File, size: Size) -> Part? {
+  claim if succeeds and result is some(part) { part.path == file.path and part.size == size }
+
+  claim before io.Folder.rename(_, _, to, _, _) { to == part_file }
+
+  // It's only written over if it had just the one name, and has lost that for good.
+  claim before io.Folder.open_to_write(_, _, _, _, _) {
+    any file_details.metadata_of<io.File>(asked) returned found {
+      asked.name == kept.name and found.links == 1
+    }
+      and any io.Folder.rename(_, from, to, durable, _) returned _ {
+        from == file.path and to == part_file and durable
+      }
+  }
+
+  // Another name has to keep its contents, and would keep the space too.
+  found = file_details.metadata_of(kept)
+  if found.links != 1 or found.size != file.size { return none }
+
+  watchdog.begin("reusing {file.path}")
+  top.rename(file.path, part_file)
+  opened = open_part(top, found.mode) catch io.Error { reason: :denied, .. } {
+    // It's another user's. Its space comes back when it's closed.
+    top.remove(part_file, durable: false)
+    return none
+  }
+
+  Part { path: file.path, file: opened, size, synced: size }
+}
+
+fn open_part(top: io.Folder, mode: Int) -> io.File {
+  top.open_to_write(part_file, create: false) catch io.Error { reason: :denied, .. } {
+    file_details.set_metadata(top, part_file, mode: (mode & 0o777) | 0o200)
+    top.open_to_write(part_file, create: false)
+  }
 }
 
 fn Part.add(edit self, bytes: [u8]) {
@@ -235,7 +366,7 @@ fn Part.sync(edit self) {
   @synced = @size
 }
 
-fn Part.install(take self, top: io.Folder) {
+fn Part.install(take self, top: io.Folder, durable: Bool) {
   claim before io.Folder.rename(_, from, to, _, _) {
     from == part_file and to == old @path and is_synced(old @file)
   }
@@ -244,6 +375,6 @@ fn Part.install(take self, top: io.Folder) {
   Part { path, file, size, .. } = take self
   file.close()
   watchdog.begin("renaming {path}")
-  top.rename(part_file, path, durable: false)
+  top.rename(part_file, path, durable: durable)
   Tally.count_copied(size)
 }

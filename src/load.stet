@@ -1,4 +1,5 @@
 // Runs the shared read and all the drives side by side.
+import file_details
 import io
 import semaphore
 import system
@@ -120,6 +121,8 @@ fn load_one(feed: Feed, seat: Size, path: Path, settings: Settings) -> Verdict {
     io.Folder.remove,
     io.Folder.make_folders,
     io.Folder.create_new,
+    io.Folder.open_to_write,
+    file_details.set_metadata,
     io.Folder.rename,
     io.Folder.sync,
     io.File.write_at,
@@ -140,9 +143,17 @@ fn load_one(feed: Feed, seat: Size, path: Path, settings: Settings) -> Verdict {
     is_surveyed(top, feed) and name == part_file
   }
 
+  claim before io.Folder.open_to_write(top, name, _, _, _) {
+    is_surveyed(top, feed) and name == part_file
+  }
+
+  claim before file_details.set_metadata<io.Folder>(top, name, _, _, _, _, _) {
+    is_surveyed(top, feed) and name == part_file
+  }
+
   claim before io.Folder.rename(top, _, _, _, into) { is_surveyed(top, feed) and into is none }
   claim before io.File.write_at(file, _, _) {
-    any io.Folder.create_new returned created { created.name == file.name }
+    any io.Folder.open_to_edit returned top { file.name == top.name_of(part_file) }
   }
 
   // Without --delete, all that's removed is the program's own files, or an old copy of a map.
@@ -153,9 +164,9 @@ fn load_one(feed: Feed, seat: Size, path: Path, settings: Settings) -> Verdict {
   // The maps only change between the old mark's removal and the read-back.
   claim before io.Folder.remove(top, name, _) { name == ready_mark or is_being_loaded(top) }
   claim before io.Folder.make_folders(top, _, _, _) { is_being_loaded(top) }
-  claim before io.Folder.rename(top, _, to, _, _) {
+  claim before io.Folder.rename(top, from, to, _, _) {
     if is_being_loaded(top) {
-      feed.listing.has_file(to)
+      drive.moves_map(feed.listing, from, to)
     } else {
       to == ready_mark and ready.read_back returned _
     }

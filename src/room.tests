@@ -40,9 +40,10 @@ table Spot | percent: Size {
   end      | 100
 }
 
+// Every byte from that spot on differs, so a map that's partly written over is neither old nor new.
 fn changed(text: Str, spot: Spot) -> Text {
   at = (text.size - 1) * spot.percent / 100
-  "{text[..at]}x{text[at + 1..]}"
+  "{text[..at]}{"x".repeat(text.size - at)}"
 }
 
 // What the drive has under a map's name. A twin is a hard link to the last of its old maps.
@@ -52,6 +53,7 @@ type Old = nothing | matching | shorter | longer | differs(Spot) | twin
 type Chart { length: Length, old_copy: Old, is_read_only: Bool, has_backup: Bool }
 type Charts = List<Chart> where 1 <= it.size <= 4
 type Spare = Int where 0 <= it <= 70
+type Changes = Int where 0 <= it <= 40
 
 fn name_of(position: Size) -> Text {
   if position < 2 { "{position}" } else { "north/{position}" }
@@ -117,4 +119,98 @@ test "a drive that would be loaded without its outdated maps is loaded with them
     if was == wanted { expect now == was and inode("with/{name}") == old_inode }
     if contents("backup/with/{name}") is some(backup) { expect backup == was }
   }
+}
+
+fn chart(length: Length, old_copy: Old) -> Chart {
+  Chart { length, old_copy, is_read_only: false, has_backup: false }
+}
+
+test "however tight the room, a failure leaves each map whole or missing" (
+  charts: Charts,
+  spare_kib: Spare,
+  changes: Changes,
+  is_power_cut: Bool,
+  seed: u8,
+) {
+  plant("b", charts)
+  here().sync_tree()
+  names = List.filled_by(charts.size, position => name_of(position))
+  before = names.map(name => (name, contents("b/{name}")))
+  is_ample = spare_kib * 1024 > charts.sum(chart => chart.length.bytes + 9000)
+
+  Fs.free_bytes = spare_kib * 1024
+  if is_power_cut { Disk.power_loss_after = changes + 1 } else { Fs.failing_changes = [changes] }
+  _ = load_drive("b")
+  Fs.failing_changes = []
+  if is_power_cut { Disk.restart(seed) }
+
+  for (name, was) in before {
+    (now, wanted) = (contents("b/{name}"), contents("maps/{name}"))
+    expect now == was or now == wanted or (now is none and was != wanted and not is_ample)
+    if contents("backup/b/{name}") is some(backup) { expect backup == was }
+  }
+}
+
+test "a power cut at any point leaves a reused map whole or missing, and the next run loads it" {
+  plant("b", [
+    chart(:small, :matching),
+    chart(:tiny, :nothing),
+    chart(:small, :differs(each(:start, :end))),
+  ])
+  here().sync_tree()
+  was = contents("b/north/2")
+  Fs.free_bytes = 100
+  Disk.power_loss_after = each(1..25)
+  _ = load_drive("b")
+  Disk.restart(each(0..6))
+
+  expect contents("b/0") == contents("maps/0")
+  expect [was, contents("maps/north/2"), none].has(contents("b/north/2"))
+  expect load_drive("b").ready_count() == 1
+}
+
+test "a power cut doesn't bring back another name of a map that's being written over" {
+  (map, was) = (long_map(5000), changed(long_map(5000), :start))
+  (first, second) = each(("north", "south"), ("south", "north"))
+  Fs.write_file("maps/{first}/1", map)
+  Fs.write_file("b/north/1", was)
+  link("b/north/1", "b/south/1")
+
+  // The other name is replaced by a copy, removed for its size, or retired.
+  here().make_folders("maps/{second}")
+  other: Text? = each(some(map), some("new"), none)
+  if other is some(text) { Fs.write_file("maps/{second}/1", text) }
+
+  here().sync_tree()
+  Fs.free_bytes = 5100
+  Disk.power_loss_after = each(1..30)
+  _ = load_drive("b", may_delete: true)
+  Disk.restart(each(0..3))
+  for name in ["north/1", "south/1"] {
+    expect [was, contents("maps/{name}"), none].has(contents("b/{name}"))
+  }
+}
+
+test "a map with room for two copies stays until it's replaced, though a larger one has none" {
+  plant("b", [chart(:large, :matching), chart(:small, :differs(:end))])
+  was = contents("b/1")
+  Fs.free_bytes = 20_000
+  Fs.failing_changes = [each(0..12)]
+  _ = load_drive("b")
+  expect [was, contents("maps/1")].has(contents("b/1"))
+}
+
+test "an old map that frees nothing doesn't keep the next from being replaced" {
+  plant("b", [Chart { ..chart(:large, :shorter), has_backup: true }, chart(:large, :shorter)])
+  Fs.free_bytes = 45_000
+  expect load_drive("b").ready_count() == 1
+}
+
+test "a map that can't be written over is removed, so the next run loads the drive if this one can't" {
+  spot: Spot = each(:start, :end)
+  plant("b", [Chart { ..chart(:large, :differs(spot)), is_read_only: true }])
+  Fs.free_bytes = 100
+  FileControl.chmod_in.answer_next(:failed(:denied))
+  expect (load_drive("b").ready_count() == 1) == (spot is :start)
+  expect load_drive("b").ready_count() == 1
 }

@@ -10,6 +10,9 @@ pub type Survey {
   pub readonly held: List<Held>,  // one for each of the listing's files
   pub readonly missing_folders: Set<Text>,
   pub readonly extras: List<Text> = [],  // each folder comes before its contents
+  // The files that have another name. Such a name has to be removed for good, or a power cut could
+  // bring it back after the file has been written over under its last one.
+  pub readonly linked: Set<Text> = Set(),
   extra_space: i128 = 0,
   space_unit: Int = 0,  // the largest number that divides the space of every file, or 0
 }
@@ -22,7 +25,7 @@ pub fn Survey.new(listing: Listing) -> Survey {
 }
 
 // `space` is how much of the drive it takes up.
-pub data Found { kind: system.FileKind, size: Int, space: Size }
+pub data Found { kind: system.FileKind, size: Int, space: Size, links: Int = 1 }
 
 pub fn Survey.add(edit self, listing: Listing, path: Str, found: Found) {
   // Nothing that the source has, as the same kind of thing, is ever put down for removal.
@@ -44,6 +47,7 @@ pub fn Survey.add(edit self, listing: Listing, path: Str, found: Found) {
   }
 
   if found.kind is :file { @space_unit = @space_unit.gcd(found.space) }
+  if found.kind is :file and found.links > 1 { @linked.add(path) }
   if found.kind is :folder and listing.folders.has(path) {
     @missing_folders.swap_remove(path)
   } else if found.kind is :file and listing.find(path) is some(position) {
