@@ -21,7 +21,7 @@ It logs each drive as it finishes, and then prints:
 
 | Option | Default | |
 |-|-|-|
-| `--delete` | | Removes whatever the source doesn't have from each drive. Without it, such a drive is set aside. |
+| `--delete` | | Removes whatever the source doesn't have, such as retired maps, from each drive. Without it they stay, and such a drive is set aside. |
 | `--memory SIZE` | 256M | The most file data to buffer. It has to be at least 24K for each drive, and 24K more. |
 | `--patience DURATION` | 2s | How long to wait for slow drives before leaving them behind. |
 | `--stall-timeout DURATION` | 60s | Sets a drive aside if one step, such as a write or a sync, takes this long. |
@@ -33,6 +33,9 @@ Name a folder on each drive, such as /media/crew1/maps, and not its mount point.
 If the kernel is stuck on a dead drive, the table is still printed, but the process may not end until that drive is unplugged.
 
 ## Limits
+- `--memory` covers buffered file data alone. The list of files and the program itself come on top. So does the kernel's cache, where each drive has at most 8 MiB that isn't yet synced.
+- Any existing folder may be a drive, so an empty mount point with no drive in it is loaded like any other folder.
+- A drive may be ready when the kernel won't say whether it has dropped a file's cache. That's so before Linux 6.5, and for a file that the user neither owns nor may write. A map that another program has mapped is then read back from memory, so close any map viewer first.
 - Room is judged for each drive alone, by the free space that it reports. A quota, or another drive on the same disk, can still make it run out. So can a file system that compresses or packs its files, or needs new space to write over one, and an old map that has more space reserved than its size.
 - An old map that the user neither owns nor may write can't be written over. If room is tight it's removed, and there has to be room for the part before its first difference. Otherwise the drive is set aside as full, and the next run loads it.
 
@@ -75,5 +78,3 @@ The numbers are those of the rules in NOTES.md. The proofs are about the calls t
 - **On the built program,** in test/: each kind of system call hanging or failing, and the order of the real writes, syncs, reads and renames, both by way of strace; a drive that's swapped during the run; a linked copy of the source; a map that another program has mapped; paths too long for one call; a drive with too few blocks, and one with no room for a second copy; and 36 drives, with the kernel's own counts of peak memory, of bytes read, and of bytes that came from the disk. A script skips itself if the machine lacks what it needs, such as strace or Linux 6.5.
 
 It hasn't been tried on real USB drives, FAT, exFAT, a disk that's really full or a real bind mount. Only the files' contents are dropped from the kernel's cache, and not the folders. A cache inside the drive itself, or below a FUSE file system, is beyond its reach.
-
-Before Linux 6.5, or for a file that the user neither owns nor may write, the kernel doesn't say whether it has dropped a file's cache. A map that another program has mapped is then read back from memory, so close any map viewer first.
