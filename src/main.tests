@@ -203,3 +203,75 @@ test "a wrong option or an unusable source exits with 2, and changes nothing" {
     expect files_in("b") == ["index=old", "north/12=feeder 12"]
   })
 }
+
+test "maps of the same size are copied only if they differ, and only once" {
+  scenarios.run(main, autostart: false, () => {
+    for top in ["maps", "crew1", "crew2"] {
+      for (name, number) in [("east", 11), ("north", 12), ("west", 13)] {
+        write_file("{top}/{name}", "feeder {number}\n")
+      }
+    }
+
+    write_file("crew1/east", "Feeder 11\n")
+    write_file("crew1/west", "feeder 13.")
+    for crew1 in ["crew1  READY       2   20 B     1", "crew1  READY       0    0 B     3"] {
+      result = run_command("maps crew1 crew2")
+      expect result.exit_code == 0 and files_in("crew1") == files_in("maps")
+      expect result.stdout == """
+          Edition cf7089ed1595c67d: 3 files, 30 B
+
+          DRIVE  STATE  COPIED  BYTES  KEPT  REMOVED  NOTE
+          {crew1}        0
+          crew2  READY       0    0 B     3        0
+
+          Ready to hand out: 2 of 2
+
+          """
+    }
+  })
+}
+
+test "an archive with equal contents, but no links, is loaded like any other drive" {
+  scenarios.run(main, autostart: false, () => {
+    for path in ["maps/m7-new", "archive/m7"] { write_file(path, "feeder 7\n") }
+    for path in ["maps/m8", "archive/m8"] { write_file(path, "feeder 8\n") }
+    write_file("crew1/m8", "feeder 0\n")
+    before = files_in("archive")
+
+    refused = run_command("maps archive crew1")
+    expect refused.exit_code == 1 and files_in("archive") == before
+    expect refused.stdout.starts_with("Edition 14bbd0fb598423ff: 2 files, 18 B\n")
+    expect row_of(refused.stdout, "archive")
+      == "archive SET ASIDE 0 0 B 0 0 the source doesn't have m7 (--delete removes it)"
+    expect row_of(refused.stdout, "crew1") == "crew1 READY 2 18 B 0 0"
+
+    loaded = run_command("maps archive crew1 --delete")
+    expect loaded.exit_code == 0 and files_in(each("archive", "crew1")) == files_in("maps")
+    expect row_of(loaded.stdout, "archive") == "archive READY 1 9 B 1 1"
+    expect row_of(loaded.stdout, "crew1") == "crew1 READY 0 0 B 2 0"
+  })
+}
+
+test "a map that only differs in its last chunk is copied whole" {
+  scenarios.run(main, autostart: false, () => {
+    zone = List.filled_by(1280, pole => "pole {pole.zero_pad(4)}\n").join("")
+    write_file("maps/zone", zone)
+    write_file("crew1/zone", zone.replace("1279", "1270"))
+    result = run_command("maps crew1 --memory 48K")
+    expect result.exit_code == 0 and files_in("crew1") == files_in("maps")
+    expect result.stdout.starts_with("Edition a2367790c093d3bd: 1 file, 12.5 KiB\n")
+    expect row_of(result.stdout, "crew1") == "crew1 READY 1 12.5 KiB 0 0"
+  })
+}
+
+test "equal maps in the source, and a leftover temporary file, make no difference" {
+  scenarios.run(main, autostart: false, () => {
+    for path in ["maps/a/zone", "maps/b/zone", "crew1/a/zone"] { write_file(path, "feeder 21\n") }
+    write_file("crew1/b/zone", "feeder 20\n")
+    write_file("crew1/.fanout-part", "feeder 2")
+    result = run_command("maps crew1")
+    expect result.exit_code == 0 and files_in("crew1") == files_in("maps")
+    expect result.stdout.starts_with("Edition 0e22711465cab5d3: 2 files, 20 B\n")
+    expect row_of(result.stdout, "crew1") == "crew1 READY 1 10 B 1 0"
+  })
+}
