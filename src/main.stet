@@ -18,6 +18,11 @@ import ./watchdog
 claim never uses ready.write_mark except [ready.certify]
 claim never uses drive.remove_extras except [drive.prepare]
 
+// An old map is only written over by way of the checks that these make.
+claim never uses io.Folder.open_to_write except [drive.Part.reuse]
+claim never uses drive.Part.reuse except [drive.compare]
+claim never uses drive.compare except [drive.update_file]
+
 // Only `load_one` changes files, and its claims keep it to its own drive.
 claim never uses files except [files.read, load.load_one]
 
