@@ -1,12 +1,18 @@
 # Notes
+## Open questions
+- Should a protected folder that can't be listed, such as another user's trash, keep a drive from being READY? For now it does, with the system's error as the note. What it holds can't be counted, or checked for hard links and mounted disks.
+- Should a drive be set aside if a pattern such as `.*` protects the mark of an older load in one of its subfolders? For now that mark stays like any protected file, even if the maps beside it are removed.
+
 ## Rules that must always hold
-1. A drive is marked ready only when every file has been read back from it and matches the edition, and it holds nothing else.
+1. A drive is marked ready only when every file has been read back from it and matches the edition, and it holds nothing else that isn't protected.
 2. All the ready drives of a run hold the same edition, even if somebody changes the source meanwhile.
 3. A stalled, slow, full or failing drive never stops the others from finishing.
 4. Buffered file data stays within the memory limit.
 5. Each file is read from the source once for all the drives that keep up.
 6. However tight the room, and whatever fails, each map on a drive is whole and old, whole and new, or missing. One that already matched is never removed or rewritten.
 7. No file of the source is ever changed, not even in its count of links, and nothing that the source lacks is deleted from a drive without `--delete`.
+8. A protected file is never removed, renamed or written to, however tight the room and whatever fails.
+9. A dry run changes nothing. If nothing else changes or fails, the real run then removes exactly what it listed for removal.
 
 ## Other rules
 - Only names and contents are copied, including empty folders. Times, owners and modes aren't, so a new file gets the umask's mode.
@@ -15,12 +21,18 @@
 - A drive that can't tell a map's name from the mark's, as FAT can't with `.FANOUT-READY`, is set aside.
 - If anything in the source changes before the shared read ends, no drive is ready. After that, only a laggard that still has to read a changed file is set aside.
 - A source that stalls is given up on after the stall timeout too. If it stalls on one laggard, every drive that still has to read it again is set aside.
-- A drive loses its old mark as soon as it's locked, even if it's then set aside. So a read-only drive is never ready.
+- Except in a dry run, a drive loses its old mark as soon as it's locked, even if it's then set aside. So a read-only drive is never ready.
 - A drive is set aside if it overlaps the source, if another run is loading it or a folder inside or above it, or if another disk is mounted inside it. Of two drives that overlap, only the first to be opened can be loaded.
-- A drive that holds a hard link to one of the source's files is set aside with all its maps, with or without `--delete`. Its note names one such file, in place of any about retired maps or room. Other hard links, and those to or from an ignored name, don't count.
+- A drive that holds a hard link to one of the source's files is set aside with all its maps, with or without `--delete`. Its note names one such file, even a protected one, in place of any about protected names, retired maps or room. Other hard links, and those to or from an ignored name, don't count.
 - But if a drive's `.fanout-ready` or `.fanout-part` is itself a hard link to one of the source's maps, removing it would break rule 7. So it stays, and the drive is set aside with that same note.
 - A folder inside a drive that's marked ready is set aside, since loading it would make that mark false. Remove the mark to allow it.
 - The source is recognized even where it's mounted a second time. A drive inside another drive isn't recognized if it's named by way of a second mount.
+- Protected things never count as room to be freed. Nor does an old or retired map that's a hard link to a protected file.
+- If something protected has a name that the source needs, or one that the drive can't tell from it, the drive is set aside with all its files. Its note names one such thing as the drive spells it, in place of any about retired maps or room.
+- So is a drive that can't tell a protected file's name from the mark's or the temporary file's, as FAT can't with `.FANOUT-PART`.
+- A dry run locks each drive as a load does, so each keeps the other out.
+- A dry run counts the old mark and a leftover `.fanout-part` as room, since a load removes them first.
+- In a dry run's list, line breaks, other control characters but tabs, and bytes that aren't UTF-8 are escaped, as in `\x0a`.
 - A drive that would be loaded without its outdated maps is loaded with them, with or without `--delete`. README.md has the limits. A drive that's judged too small keeps all its maps.
 - With ample room, an old map stays until its replacement is whole. If room is tight, old maps of the wrong size are removed first.
 - If there's no room for a second copy of a map of the same size, it's written over once it's known to differ, under the temporary name. It keeps its owner and its mode, though it's made writable if need be. A map that has another hard link is never written over.
