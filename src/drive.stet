@@ -6,6 +6,7 @@ import ./budget { ChunkBytes }
 import ./feed { Feed, Stream }
 import ./listing { File, Listing, id_of }
 import ./page_cache
+import ./pattern { Pattern }
 import ./places
 import ./survey { Found, Held, Survey }
 import ./tally { Tally }
@@ -19,6 +20,7 @@ const max_unsynced_bytes = 8 << 20
 pub type Refusal =
   | has_extras(count: Size, first: Text)
   | has_mount(path: Text)
+  | needs_name(path: Text)
   | no_room(short_by: i128)
 
 pub Refusal is Shown {
@@ -28,12 +30,13 @@ pub Refusal is Shown {
       :has_extras(count, first) =>
         "the source doesn't have {first} or {count - 1} more (--delete removes them)"
       :has_mount(path) => "another disk is mounted at {path}"
+      :needs_name(path) => "{path} is protected, and the source needs its name"
       :no_room(short_by) => "full: it needs {short_by} more bytes"
     }
   }
 }
 
-pub fn take_survey(top: io.Folder, listing: Listing) -> Survey {
+pub fn take_survey(top: io.Folder, listing: Listing, patterns: [Pattern]) -> Survey {
   device = file_details.metadata_of(top).device
   var survey = Survey.new(listing)
   tree.walk(top, (path, metadata) => {
@@ -63,11 +66,12 @@ pub fn take_survey(top: io.Folder, listing: Listing) -> Survey {
     })
   })
 
+  survey.protect(patterns)
   survey
 }
 
 // Makes room for the edition, and makes its folders. A drive that's refused keeps all its maps.
-pub fn prepare(top: io.Folder, listing: Listing, may_delete: Bool) -> Survey {
+pub fn prepare(top: io.Folder, listing: Listing, patterns: [Pattern], may_delete: Bool) -> Survey {
   claim if not may_delete { remove_extras never called }
   claim before io.Folder.remove(_, name, _) {
     name == part_file or any measure_fit returned fit { fit is not :short(_) }
@@ -77,7 +81,8 @@ pub fn prepare(top: io.Folder, listing: Listing, may_delete: Bool) -> Survey {
   places.check_own_name(top, part_file, listing)
   top.remove(part_file, durable: false)  // A run that was cut off may have left it.
 
-  survey = take_survey(top, listing)
+  survey = take_survey(top, listing, patterns)
+  if survey.first_clash(listing) is some(path) { fail Refusal.needs_name(path) }
   if not may_delete and survey.extras.first() is some(first) {
     fail Refusal.has_extras(survey.extras.size, first)
   }

@@ -8,6 +8,7 @@ import ./budget { Budget }
 import ./drive
 import ./feed { Buffers, CatchUpTurn, Feed, Progress, Reading, Stream, leave, wait_for_edition }
 import ./page_cache
+import ./pattern { Pattern }
 import ./places { Places }
 import ./ready
 import ./relay { Relay }
@@ -16,7 +17,13 @@ import ./tally { Counts, Tally }
 import ./tree { part_file, ready_mark }
 import ./watchdog { Pulse }
 
-pub data Settings { budget: Budget, patience: Duration, stall_timeout: Duration, may_delete: Bool }
+pub data Settings {
+  budget: Budget,
+  patience: Duration,
+  stall_timeout: Duration,
+  may_delete: Bool,
+  patterns: List<Pattern> = [],
+}
 
 pub type Verdict = ready(ready.Certificate) | set_aside(reason: Text)
 
@@ -172,15 +179,17 @@ fn load_one(feed: Feed, seat: Size, path: Path, settings: Settings) -> Verdict {
     }
   }
 
-  claim before ready.certify(_, listing, _, _) { identical(listing, feed.listing) }
+  claim before ready.certify(_, listing, patterns, _, _) {
+    identical(listing, feed.listing) and patterns == settings.patterns
+  }
 
   watchdog.begin("opening the drive")
   top = io.Folder.open_to_edit(path)
   _locks = places.take_over(path, top, feed.listing)
   ready.remove_mark(top, feed.listing)
-  survey = drive.prepare(top, feed.listing, settings.may_delete)
+  survey = drive.prepare(top, feed.listing, settings.patterns, settings.may_delete)
   drive.update(top, feed, survey, Stream.new(seat))
-  :ready(ready.certify(top, feed.listing, wait_for_edition(), feed.chunk_bytes))
+  :ready(ready.certify(top, feed.listing, settings.patterns, wait_for_edition(), feed.chunk_bytes))
 }
 
 spec fn is_taken(top: io.Folder, feed: Feed) -> Bool {
@@ -197,7 +206,7 @@ spec fn is_unshared(top: io.Folder, name: Str, feed: Feed) -> Bool {
 
 // The survey would have failed if it had come across any of the source's folders or files.
 spec fn is_surveyed(top: io.Folder, feed: Feed) -> Bool {
-  is_taken(top, feed) and any drive.take_survey(surveyed, listing) returned _ {
+  is_taken(top, feed) and any drive.take_survey(surveyed, listing, _) returned _ {
     surveyed.name == top.name and identical(listing, feed.listing)
   }
 }

@@ -6,7 +6,7 @@ import sim
 import system
 import tasks
 import unix
-import server/scenarios { main_host, read_file }
+import server/scenarios { main_host, read_file, write_file }
 import ./page_cache { PageCache }
 
 // Stands in for the C call. Every file that's compared or read back goes through it, so it's also
@@ -31,6 +31,29 @@ pub FakeCache is PageCache {
 
 pub fn make_folders(paths: [Str]) {
   main_host().edit_disk(disk => for path in paths { disk.folders[path] = true })
+}
+
+pub fn write_files(files: [(Str, Str)]) {
+  for (path, text) in files { write_file(path, text) }
+}
+
+// The source, and two drives that have come back with retired maps and the crews' own files.
+pub fn plant_returned_drives() {
+  write_files([
+    ("maps/east.pdf", "feeder 11\n"),
+    ("maps/north/f12.pdf", "feeder 12\n"),
+    ("crew1/east.pdf", "feeder 10\n"),
+    ("crew1/north/f12.pdf", "feeder 12\n"),
+    ("crew1/north/IMG_17.JPG", "pole 17\n"),
+    ("crew1/south/f30.pdf", "retired\n"),
+    ("crew1/south/pole.jpg", "pole 30\n"),
+    ("crew1/south.txt", "retired index\n"),
+    ("crew1/field notes/jan/tue.txt", "fuse blown\n"),
+    ("crew1/.fanout-ready", "edition 0000000000000000\n"),
+    ("crew2/east.pdf", "feeder 11\n"),
+    ("crew2/west/f40.pdf", "retired\n"),
+    ("crew2/.fanout-part", "feed"),
+  ])
 }
 
 // Gives a file a second name, as ln does.

@@ -9,6 +9,7 @@ import ./drive
 import ./edition
 import ./feed
 import ./load
+import ./pattern { Pattern }
 import ./ready
 import ./report
 import ./source
@@ -42,6 +43,7 @@ data Options {
   source: cli.File,
   drives: Drives,  // a folder on each drive, which has to exist
   delete: Bool,  // remove whatever the source doesn't have from each drive
+  protect: List<Pattern>,  // keep what matches, such as '*.jpg', if the source doesn't have it
   memory: Memory = Memory { bytes: 256 << 20 },  // the most file data to buffer, such as 64M
   patience: Patience = 2s,  // how long to wait for slow drives before leaving them behind
   stall_timeout: Timeout = 60s,  // set a drive aside if one step takes this long
@@ -50,6 +52,7 @@ data Options {
 Options is cli.Cli {
   source as "SOURCE"
   drives as "DRIVE"
+  protect as "--protect PATTERN"
   memory as "--memory SIZE"
   patience as "--patience DURATION"
   stall_timeout as "--stall-timeout DURATION"
@@ -86,9 +89,11 @@ fn main() -> u8 {
     }
   }
 
-  // Deleting is allowed only by --delete.
+  // Deleting is allowed only by --delete, and never of what --protect names.
   claim before load.load_one(_, _, _, given) {
-    any cli.read<Options> returned options { given.may_delete == options.delete }
+    any cli.read<Options> returned options {
+      given.may_delete == options.delete and given.patterns == options.protect
+    }
   }
 
   options = cli.read<Options>("fanout") catch e { return cli.report(e) }
@@ -98,8 +103,15 @@ fn main() -> u8 {
     return cli.report(cli.invalid("fanout", "--memory must be at least {least}K for these drives"))
   }
 
-  Options { patience, stall_timeout, delete, .. } = options
-  chosen = load.Settings { budget: shares, patience, stall_timeout, may_delete: delete }
+  Options { patience, stall_timeout, delete, protect, .. } = options
+  chosen = load.Settings {
+    budget: shares,
+    patience,
+    stall_timeout,
+    may_delete: delete,
+    patterns: protect,
+  }
+
   feed = load.open_feed(options.source.path(), chosen) catch e {
     return io.report(2, "fanout: can't use the source: {system.unquoted_line("{e}")}")
   }

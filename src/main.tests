@@ -193,6 +193,8 @@ test "a wrong option or an unusable source exits with 2, and changes nothing" {
       ("maps b --memory 47K", "--memory must be at least 48K"),
       ("maps b --memory lots", "--memory"),
       ("maps b --stall-timeout 0s", "must be more than 0s"),
+      ("maps b --delete --protect ../notes", "--protect"),
+      ("maps b --delete --protect ''", "--protect"),
       ("nowhere b", "can't use the source: \"nowhere\": no such file or folder"),
       ("a b --delete", "can't use the source: it has no files"),
     )

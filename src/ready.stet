@@ -8,7 +8,9 @@ import ./edition { Edition }
 import ./hasher { Digest, Hasher }
 import ./listing { File, Listing }
 import ./page_cache
+import ./pattern { Pattern }
 import ./places
+import ./tally { Tally }
 import ./tree { part_file, ready_mark }
 import ./watchdog { Stopped }
 
@@ -31,6 +33,7 @@ pub fn remove_mark(top: io.Folder, listing: Listing) {
 pub fn certify(
   top: io.Folder,
   listing: Listing,
+  patterns: [Pattern],
   edition: Edition,
   step: ChunkBytes,
 ) -> Certificate {
@@ -39,12 +42,15 @@ pub fn certify(
     marked.name == top.name and id == edition.id and read_back returned _
   }
 
-  claim before read_back(checked, wanted, digests, _) {
-    checked.name == top.name and identical(wanted, listing) and digests == edition.digests
+  claim before read_back(checked, wanted, allowed, digests, _) {
+    checked.name == top.name
+      and identical(wanted, listing)
+      and allowed == patterns
+      and digests == edition.digests
   }
 
   // The kernel won't drop what hasn't been synced, so it would be read back from the cache.
-  claim before read_back(_, _, _, _) { is_all_synced(top, listing) }
+  claim before read_back(_, _, _, _, _) { is_all_synced(top, listing) }
 
   claim if succeeds {
     write_mark returned _ and result.drive == top.name and result.edition_id == edition.id
@@ -53,7 +59,7 @@ pub fn certify(
   // Every write comes before every read, which catches a drive that overwrites one file with
   // another.
   sync_all(top, listing)
-  read_back(top, listing, edition.digests, step)
+  read_back(top, listing, patterns, edition.digests, step)
   write_mark(top, edition.id)
   Certificate { drive: top.name, edition_id: edition.id }
 }
@@ -82,7 +88,13 @@ fn sync(top: io.Folder, path: Str) {
   top.sync(path)
 }
 
-fn read_back(top: io.Folder, listing: Listing, digests: [Digest], step: ChunkBytes) {
+fn read_back(
+  top: io.Folder,
+  listing: Listing,
+  patterns: [Pattern],
+  digests: [Digest],
+  step: ChunkBytes,
+) {
   claim if succeeds {
     every i in 0..listing.files.size {
       any digest_of(folder, file, _) returned digest {
@@ -92,8 +104,11 @@ fn read_back(top: io.Folder, listing: Listing, digests: [Digest], step: ChunkByt
   }
 
   claim if succeeds {
-    any drive.take_survey(folder, wanted) returned found {
-      folder.name == top.name and identical(wanted, listing) and found.is_exact()
+    any drive.take_survey(folder, wanted, allowed) returned found {
+      folder.name == top.name
+        and identical(wanted, listing)
+        and allowed == patterns
+        and found.is_exact()
     }
   }
 
@@ -101,9 +116,9 @@ fn read_back(top: io.Folder, listing: Listing, digests: [Digest], step: ChunkByt
     if digest_of(top, file, step) != digests[position] { fail Mismatch { path: file.path } }
   }
 
-  if drive.take_survey(top, listing).first_difference(listing) is some(path) {
-    fail Mismatch { path }
-  }
+  survey = drive.take_survey(top, listing, patterns)
+  if survey.first_difference(listing) is some(path) { fail Mismatch { path } }
+  Tally.count_protected(survey.protected.size)
 }
 
 fn digest_of(top: io.Folder, listed: File, step: ChunkBytes) -> Digest {

@@ -2,6 +2,7 @@
 import printf
 import unicode
 import ./load { DriveResult, Run }
+import ./tally { Counts }
 
 pub fn render(run: Run) -> Text {
   // Below the heading, each drive has its own row.
@@ -41,7 +42,7 @@ fn row(drive: DriveResult) -> List<Text> {
 
   counts = drive.counts
   (state, note) = match drive.verdict {
-    :ready(_) => ("READY", if counts.has_lagged { "fell behind, and caught up" } else { "" })
+    :ready(_) => ("READY", remarks(counts))
     :set_aside(reason) => ("SET ASIDE", reason)
   }
 
@@ -54,6 +55,13 @@ fn row(drive: DriveResult) -> List<Text> {
     "{counts.removed}",
     note,
   ]
+}
+
+fn remarks(counts: Counts) -> Text {
+  var notes = List<Text>()
+  if counts.has_lagged { notes.push("fell behind, and caught up") }
+  if counts.protected > 0 { notes.push("{counts.protected} protected") }
+  notes.join("; ")
 }
 
 fn size(bytes: Int) -> Text { printf.format_size(bytes, :binary) }

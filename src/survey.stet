@@ -2,6 +2,7 @@
 // stream goes by, since a file's time says nothing reliable about them.
 import system
 import ./listing { Listing }
+import ./pattern { Pattern, covers }
 
 // What a drive has under the name of one of the source's files.
 pub type Held = nothing | same_size | other_size(space: Size)
@@ -9,11 +10,12 @@ pub type Held = nothing | same_size | other_size(space: Size)
 pub type Survey {
   pub readonly held: List<Held>,  // one for each of the listing's files
   pub readonly missing_folders: Set<Text>,
-  pub readonly extras: List<Text> = [],  // each folder comes before its contents
+  pub readonly extras: List<Text> = [],     // each folder comes before its contents
+  pub readonly protected: List<Text> = [],  // what `protect` has taken out of the extras
   // The files that have another name. Such a name has to be removed for good, or a power cut could
   // bring it back after the file has been written over under its last one.
   pub readonly linked: Set<Text> = Set(),
-  extra_space: i128 = 0,
+  lacked: Map<Text, Found> = Map(),  // all that the source lacks, whether it's protected or not
   space_unit: Int = 0,  // the largest number that divides the space of every file, or 0
 }
 
@@ -55,8 +57,29 @@ pub fn Survey.add(edit self, listing: Listing, path: Str, found: Found) {
     @held[position] = if is_same_size { :same_size } else { :other_size(found.space) }
   } else {
     @extras.push(path)
-    @extra_space += found.space
+    @lacked[path] = found
   }
+}
+
+// Keeps the extras that a pattern covers, and those that hold one. The walk has to be over.
+pub fn Survey.protect(edit self, patterns: [Pattern]) {
+  claim every path in @extras { (old @extras).has(path) and not covers(patterns, path) }
+
+  if patterns.is_empty() { return }
+  var kept = Set<Text>()
+  for path in reverse @extras {
+    if not kept.has(path) and not covers(patterns, path) { continue }
+    kept.add(path)
+    if path.cut_last('/') is (folder, some(_)) { kept.add(folder) }
+  }
+
+  @protected = @extras.filter(path => kept.has(path))
+  @extras.retain(path => not kept.has(path))
+}
+
+// Returns something protected that has the name of one of the source's files or folders.
+pub fn Survey.first_clash(self, listing: Listing) -> Text? {
+  @protected.first_where(path => listing.find(path) is not none or listing.folders.has(path))
 }
 
 pub spec fn Survey.is_exact(self) -> Bool {
@@ -85,7 +108,7 @@ pub type Fit =
 // Only a drive that surely lacks the room is `short`. One that's nearly so finds out as it's
 // written.
 pub fn Survey.fit(self, listing: Listing, free: Int, block_size: Int) -> Fit {
-  available = @extra_space + free
+  available = @extras.sum(path => i128(@lacked[path].space)) + free
 
   // A share may report blocks of a megabyte and still pack its files, so this goes by those it has.
   has_whole_blocks = block_size > 0 and @space_unit > 0 and @space_unit % block_size == 0
