@@ -59,6 +59,7 @@ pub fn take_survey(top: io.Folder, listing: Listing, patterns: [Pattern]) -> Sur
     space =
       Size.of(max(i128(metadata.blocks) * 512, metadata.size)) else fail top.error(path, :too_large)
     survey.add(listing, path, Found {
+      id: id_of(metadata),
       kind: metadata.kind,
       size: metadata.size,
       space,

@@ -144,3 +144,16 @@ test "a file that turns up during the load only leaves the drive ready if it's p
     expect row_of(process.stdout(), "b") == row
   })
 }
+
+test "a protected file isn't room to be freed, under any of its names" {
+  scenarios.run(main.main, autostart: false, () => {
+    write_files([("maps/zone", long_map(8192)), ("b/pole.jpg", long_map(4096)), ("b/retired", "")])
+    link("b/pole.jpg", each("b/copy.jpg", "b/copy", "b/zone"))
+    main_host().edit_disk(disk => disk.free_bytes = 8000)
+    before = files_in("b")
+    expect row_of(run_command("maps b --delete --protect '*.jpg'").stdout, "b")
+      == "b SET ASIDE 0 0 B 0 0 full: it needs 192 more bytes"
+    expect files_in("b") == before
+    expect run_command("maps b --delete").exit_code == 0
+  })
+}

@@ -1,7 +1,7 @@
 // Compares the names and sizes on a drive with the source's. Contents are compared later, as the
 // stream goes by, since a file's time says nothing reliable about them.
 import system
-import ./listing { Listing }
+import ./listing { FileId, Listing }
 import ./pattern { Pattern, covers }
 
 // What a drive has under the name of one of the source's files.
@@ -14,7 +14,8 @@ pub type Survey {
   pub readonly protected: List<Text> = [],  // what `protect` has taken out of the extras
   // The files that have another name. Such a name has to be removed for good, or a power cut could
   // bring it back after the file has been written over under its last one.
-  pub readonly linked: Set<Text> = Set(),
+  pub readonly linked: Map<Text, FileId> = Map(),
+  protected_ids: Map<FileId, Text> = Map(),
   lacked: Map<Text, Found> = Map(),  // all that the source lacks, whether it's protected or not
   space_unit: Int = 0,  // the largest number that divides the space of every file, or 0
 }
@@ -27,7 +28,7 @@ pub fn Survey.new(listing: Listing) -> Survey {
 }
 
 // `space` is how much of the drive it takes up.
-pub data Found { kind: system.FileKind, size: Int, space: Size, links: Int = 1 }
+pub data Found { id: FileId, kind: system.FileKind, size: Int, space: Size, links: Int = 1 }
 
 pub fn Survey.add(edit self, listing: Listing, path: Str, found: Found) {
   // Nothing that the source has, as the same kind of thing, is ever put down for removal.
@@ -49,7 +50,7 @@ pub fn Survey.add(edit self, listing: Listing, path: Str, found: Found) {
   }
 
   if found.kind is :file { @space_unit = @space_unit.gcd(found.space) }
-  if found.kind is :file and found.links > 1 { @linked.add(path) }
+  if found.kind is :file and found.links > 1 { @linked[path] = found.id }
   if found.kind is :folder and listing.folders.has(path) {
     @missing_folders.swap_remove(path)
   } else if found.kind is :file and listing.find(path) is some(position) {
@@ -74,6 +75,7 @@ pub fn Survey.protect(edit self, patterns: [Pattern]) {
   }
 
   @protected = @extras.filter(path => kept.has(path))
+  @protected_ids = Map.of(@protected, path => (@lacked[path].id, path))
   @extras.retain(path => not kept.has(path))
 }
 
@@ -105,10 +107,15 @@ pub type Fit =
   | tight               // the files that are known to be out of date have to go first
   | short(bytes: i128)  // it can't fit
 
+// Removing another name of a protected file frees nothing.
+fn Survey.room_from(self, path: Str, space: Size) -> Size {
+  if @linked.get(path) is some(id) and @protected_ids.has(id) { 0 } else { space }
+}
+
 // Only a drive that surely lacks the room is `short`. One that's nearly so finds out as it's
 // written.
 pub fn Survey.fit(self, listing: Listing, free: Int, block_size: Int) -> Fit {
-  available = @extras.sum(path => i128(@lacked[path].space)) + free
+  available = @extras.sum(path => i128(@room_from(path, @lacked[path].space))) + free
 
   // A share may report blocks of a megabyte and still pack its files, so this goes by those it has.
   has_whole_blocks = block_size > 0 and @space_unit > 0 and @space_unit % block_size == 0
@@ -123,7 +130,7 @@ pub fn Survey.fit(self, listing: Listing, free: Int, block_size: Int) -> Fit {
       if has_whole_blocks { padding += (-size).floor_mod(block_size) }
     }
 
-    if held is :other_size(space) { growth -= space }
+    if held is :other_size(space) { growth -= @room_from(listing.files[position].path, space) }
   }
 
   if growth + padding > available {

@@ -17,7 +17,10 @@ fn maps() -> Listing {
 
 fn survey_of(drive: [(Str, FileKind, Size)]) -> Survey {
   var survey = Survey.new(maps())
-  for (path, kind, size) in drive { survey.add(maps(), path, Found { kind, size, space: size }) }
+  for (path, kind, size) in drive {
+    survey.add(maps(), path, Found { id, kind, size, space: size })
+  }
+
   survey
 }
 
@@ -48,8 +51,8 @@ test "a drive with no free space isn't refused if it may need nothing" {
 
 test "small maps don't fit if the blocks that they'd take don't" {
   var survey = Survey.new(maps())
-  survey.add(maps(), "north", Found { kind: :folder, size: 0, space: 32_768 })
-  survey.add(maps(), "a", Found { kind: :file, size: 90, space: 32_768 })
+  survey.add(maps(), "north", Found { id, kind: :folder, size: 0, space: 32_768 })
+  survey.add(maps(), "a", Found { id, kind: :file, size: 90, space: 32_768 })
   expect survey.fit(maps(), 1000, 32_768) == :short(31_768)
 }
 
@@ -76,7 +79,7 @@ test "a drive with old maps is refused exactly when the edition is larger than i
   var survey = Survey.new(listing)
   for name, (_, held) in named {
     size = held else continue
-    survey.add(listing, "{name}", Found { kind: :file, size, space: size.round_up(unit) })
+    survey.add(listing, "{name}", Found { id, kind: :file, size, space: size.round_up(unit) })
     capacity += size.round_up(unit)
   }
 
