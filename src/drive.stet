@@ -5,6 +5,7 @@ import system
 import ./budget { ChunkBytes }
 import ./feed { Feed, Stream }
 import ./listing { File, Listing, id_of }
+import ./names
 import ./page_cache
 import ./pattern { Pattern }
 import ./places
@@ -20,7 +21,6 @@ const max_unsynced_bytes = 8 << 20
 pub type Refusal =
   | has_extras(count: Size, first: Text)
   | has_mount(path: Text)
-  | needs_name(path: Text)
   | no_room(short_by: i128)
 
 pub Refusal is Shown {
@@ -30,7 +30,6 @@ pub Refusal is Shown {
       :has_extras(count, first) =>
         "the source doesn't have {first} or {count - 1} more (--delete removes them)"
       :has_mount(path) => "another disk is mounted at {path}"
-      :needs_name(path) => "{path} is protected, and the source needs its name"
       :no_room(short_by) => "full: it needs {short_by} more bytes"
     }
   }
@@ -80,10 +79,11 @@ pub fn prepare(top: io.Folder, listing: Listing, patterns: [Pattern], may_delete
 
   watchdog.begin("removing {part_file}")
   places.check_own_name(top, part_file, listing)
+  names.check_own_name(top, part_file, listing, patterns)
   top.remove(part_file, durable: false)  // A run that was cut off may have left it.
 
   survey = take_survey(top, listing, patterns)
-  if survey.first_clash(listing) is some(path) { fail Refusal.needs_name(path) }
+  names.check_source_names(top, listing, survey)
   if not may_delete and survey.extras.first() is some(first) {
     fail Refusal.has_extras(survey.extras.size, first)
   }
@@ -166,6 +166,7 @@ pub fn update(top: io.Folder, feed: Feed, survey: Survey, take stream: Stream) {
       held: survey.held[position],
       is_linked: survey.linked.has(file.path),
       is_tight: free < needed,
+      is_near_protected: not survey.protected.is_empty(),
     }
 
     free -= needed
@@ -184,8 +185,9 @@ pub spec fn moves_map(listing: Listing, from: Str, to: Str) -> Bool {
 // How things stand on the drive for one of the source's files.
 data Slot {
   held: Held,
-  is_linked: Bool,  // the old copy has another name
-  is_tight: Bool,   // there's no room for a second copy
+  is_linked: Bool,          // the old copy has another name
+  is_tight: Bool,           // there's no room for a second copy
+  is_near_protected: Bool,  // the drive has something protected
 }
 
 // Nothing is written until the drive's copy first differs from the stream.
@@ -209,6 +211,12 @@ fn update_file(top: io.Folder, feed: Feed, file: File, slot: Slot, edit stream: 
   claim before io.Folder.rename(_, from, _, _, _) { slot.is_tight or from == part_file }
 
   watchdog.begin("opening {file.path}")
+
+  // The extras have gone, so this may be a protected file whose spelling wasn't recognized.
+  if slot.is_near_protected and slot.held is :nothing and top.exists(file.path) {
+    fail top.error(file.path, :exists)
+  }
+
   if slot.held is not :same_size {
     var part = Part.create(top, file.path)
     stream.read(feed, file.size, (_, bytes) => part.add(bytes))

@@ -186,7 +186,7 @@ fn load_one(feed: Feed, seat: Size, path: Path, settings: Settings) -> Verdict {
   watchdog.begin("opening the drive")
   top = io.Folder.open_to_edit(path)
   _locks = places.take_over(path, top, feed.listing)
-  ready.remove_mark(top, feed.listing)
+  ready.remove_mark(top, feed.listing, settings.patterns)
   survey = drive.prepare(top, feed.listing, settings.patterns, settings.may_delete)
   drive.update(top, feed, survey, Stream.new(seat))
   :ready(ready.certify(top, feed.listing, settings.patterns, wait_for_edition(), feed.chunk_bytes))

@@ -157,3 +157,55 @@ test "a protected file isn't room to be freed, under any of its names" {
     expect run_command("maps b --delete").exit_code == 0
   })
 }
+
+test "a protected name that the drive can't tell from a needed one sets it aside" {
+  scenarios.run(main.main, autostart: false, () => {
+    (held, named) = each(
+      ("LEGEND.JPG", "LEGEND.JPG"),
+      ("north/Étang.jpg", "north/Étang.jpg"),
+      ("INDEX/pole.jpg", "INDEX"),
+      ("North/pole.jpg", "North"),
+      (".FANOUT-PART", ".FANOUT-PART"),
+      (".Fanout-Ready", ".Fanout-Ready"),
+    )
+
+    for name in ["legend.jpg", "index", "north/étang.jpg"] { write_file("maps/{name}", "new") }
+    write_files([("b/{held}", "the crew's"), ("b/retired", "")])
+    ignores_case = each(true, false)
+    main_host().edit_disk(disk => disk.ignores_case = ignores_case)
+    before = files_in("b")
+    row = row_of(run_command("maps b --delete --protect '*.jpg' --protect '.*'").stdout, "b")
+    if ignores_case {
+      expect row == "b SET ASIDE 0 0 B 0 0 {named} is protected, and the source needs its name"
+      expect files_in("b") == before
+    } else {
+      expect row.starts_with("b READY 3 9 B 0 1") and read_file("b/{held}") == "the crew's"
+    }
+  })
+}
+
+test "another spelling that isn't protected is removed, even if it's a link to a protected file" {
+  scenarios.run(main.main, autostart: false, () => {
+    write_files([("maps/index", "new"), ("maps/north/12", "feeder 12")])
+    write_files([("b/pole.jpg", "pole 17"), ("b/NORTH/12", "feeder 11")])
+    link("b/pole.jpg", "b/INDEX")
+    main_host().edit_disk(disk => disk.ignores_case = true)
+    expect row_of(run_command("maps b --delete --protect '*.jpg'").stdout, "b")
+      == "b READY 2 12 B 0 3 1 protected"
+    expect files_in("b") == files_in("maps") + ["pole.jpg=pole 17"]
+  })
+}
+
+test "a new map isn't put over a protected file that the survey didn't see"
+    with PageCache = FakeCache { slow: "b" } {
+  scenarios.run(main.main, autostart: false, () => {
+    write_files([("maps/index", "new"), ("maps/legend.jpg", "new")])
+    write_files([("b/index", "new"), ("b/pole.jpg", "pole 17")])
+    main_host().edit_disk(disk => disk.ignores_case = true)
+    process = start_command("maps b --protect '*.jpg'")
+    wait(5s)
+    write_file("b/LEGEND.JPG", "the crew's")
+    expect process.wait_for_exit(1m) == 1 and read_file("b/LEGEND.JPG") == "the crew's"
+    expect row_of(process.stdout(), "b") == "b SET ASIDE 0 0 B 1 0 b/legend.jpg: it already exists"
+  })
+}

@@ -15,8 +15,8 @@ pub type Survey {
   // The files that have another name. Such a name has to be removed for good, or a power cut could
   // bring it back after the file has been written over under its last one.
   pub readonly linked: Map<Text, FileId> = Map(),
-  protected_ids: Map<FileId, Text> = Map(),
-  lacked: Map<Text, Found> = Map(),  // all that the source lacks, whether it's protected or not
+  pub readonly protected_ids: Map<FileId, Text> = Map(),
+  pub readonly lacked: Map<Text, Found> = Map(),  // the extras and the protected things
   space_unit: Int = 0,  // the largest number that divides the space of every file, or 0
 }
 
@@ -79,9 +79,14 @@ pub fn Survey.protect(edit self, patterns: [Pattern]) {
   @extras.retain(path => not kept.has(path))
 }
 
-// Returns something protected that has the name of one of the source's files or folders.
-pub fn Survey.first_clash(self, listing: Listing) -> Text? {
-  @protected.first_where(path => listing.find(path) is not none or listing.folders.has(path))
+// Returns the source's folders and files that the drive doesn't have as the same kind of thing.
+pub fn Survey.missing(self, listing: Listing) -> List<Text> {
+  var paths = @missing_folders.keys()
+  for position, held in @held {
+    if held is :nothing { paths.push(listing.files[position].path) }
+  }
+
+  paths
 }
 
 pub spec fn Survey.is_exact(self) -> Bool {
