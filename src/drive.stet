@@ -78,18 +78,11 @@ pub fn prepare(top: io.Folder, listing: Listing, patterns: [Pattern], may_delete
   }
 
   watchdog.begin("removing {part_file}")
-  places.check_own_name(top, part_file, listing)
-  names.check_own_name(top, part_file, listing, patterns)
+  check_own_name(top, part_file, listing, patterns)
   top.remove(part_file, durable: false)  // A run that was cut off may have left it.
 
   survey = take_survey(top, listing, patterns)
-  names.check_source_names(top, listing, survey)
-  if not may_delete and survey.extras.first() is some(first) {
-    fail Refusal.has_extras(survey.extras.size, first)
-  }
-
-  fit = measure_fit(top, listing, survey)
-  if fit is :short(bytes) { fail Refusal.no_room(bytes) }
+  fit = admit(top, listing, survey, may_delete)
   if may_delete { remove_extras(top, survey) }
   if fit is :tight { remove_outdated(top, listing, survey, from: 0) }
 
@@ -99,6 +92,24 @@ pub fn prepare(top: io.Folder, listing: Listing, patterns: [Pattern], may_delete
   }
 
   survey
+}
+
+// Fails if one of the program's own files mustn't be removed.
+pub fn check_own_name(top: io.Folder, name: Str, listing: Listing, patterns: [Pattern]) {
+  places.check_own_name(top, name, listing)
+  names.check_own_name(top, name, listing, patterns)
+}
+
+// Fails if the survey shows that the drive can't be loaded. A dry run goes by this too.
+pub fn admit(top: io.Folder, listing: Listing, survey: Survey, may_delete: Bool) -> survey.Fit {
+  names.check_source_names(top, listing, survey)
+  if not may_delete and survey.extras.first() is some(first) {
+    fail Refusal.has_extras(survey.extras.size, first)
+  }
+
+  fit = measure_fit(top, listing, survey)
+  if fit is :short(bytes) { fail Refusal.no_room(bytes) }
+  fit
 }
 
 fn measure_fit(top: io.Folder, listing: Listing, survey: Survey) -> survey.Fit {
@@ -223,12 +234,7 @@ fn update_file(top: io.Folder, feed: Feed, file: File, slot: Slot, edit stream: 
     return part.install(top, durable: slot.is_linked)
   }
 
-  // The cache could hide damage that a new copy would mend. What stays in it is left to the
-  // read-back.
-  opened = top.open(file.path)
-  _ = page_cache.try_to_evict(top, file.path, opened)
-
-  var stage = Stage.comparing(opened)
+  var stage = Stage.comparing(open_to_compare(top, file))
   stream.read(feed, file.size, (offset, bytes) => {
     if stage is :comparing(kept) {
       stage = :writing(
@@ -244,6 +250,19 @@ fn update_file(top: io.Folder, feed: Feed, file: File, slot: Slot, edit stream: 
   } else {
     Tally.count_kept()
   }
+}
+
+// The cache could hide damage that a new copy would mend. What stays in it is left to the
+// read-back.
+pub fn open_to_compare(top: io.Folder, file: File) -> io.File {
+  opened = top.open(file.path)
+  _ = page_cache.try_to_evict(top, file.path, opened)
+  opened
+}
+
+pub fn has_bytes(file: File, kept: io.File, offset: Size, bytes: [u8]) -> Bool {
+  watchdog.begin("comparing {file.path}")
+  kept.read_exact(offset, bytes.size) is some(had) and had == bytes
 }
 
 // Returns none if the old copy has these bytes at `offset`. Otherwise it starts the replacement.
@@ -262,8 +281,7 @@ fn compare(
     differs(kept, offset, bytes) and started.path == file.path and started.size == offset
   }
 
-  watchdog.begin("comparing {file.path}")
-  if kept.read_exact(offset, bytes.size) is some(had) and had == bytes { return none }
+  if has_bytes(file, kept, offset, bytes) { return none }
   if is_tight and Part.reuse(top, file, kept, offset) is some(part) { return part }
   Part.create_from(top, file.path, kept, offset, step)
 }

@@ -10,6 +10,7 @@ import ./feed { Buffers, CatchUpTurn, Feed, Progress, Reading, Stream, leave, wa
 import ./page_cache
 import ./pattern { Pattern }
 import ./places { Places }
+import ./preview { Plan }
 import ./ready
 import ./relay { Relay }
 import ./source
@@ -23,9 +24,10 @@ pub data Settings {
   stall_timeout: Duration,
   may_delete: Bool,
   patterns: List<Pattern> = [],
+  is_dry_run: Bool = false,
 }
 
-pub type Verdict = ready(ready.Certificate) | set_aside(reason: Text)
+pub type Verdict = ready(ready.Certificate) | would_load(Plan) | set_aside(reason: Text)
 
 pub type DriveResult {
   pub readonly name: Text,
@@ -41,9 +43,19 @@ pub data Run {
   bytes: Size,
   reread_bytes: Int,
   drives: List<DriveResult>,
+  is_dry_run: Bool,
 }
 
 pub fn Run.ready_count(self) -> Int { @drives.count(result => result.verdict is :ready(_)) }
+
+// How many drives are ready, or in a dry run would load.
+pub fn Run.success_count(self) -> Int {
+  if @is_dry_run {
+    @drives.count(result => result.verdict is :would_load(_))
+  } else {
+    @ready_count()
+  }
+}
 
 // Lists the source. No drive has been touched if this fails.
 pub fn open_feed(path: Path, settings: Settings) -> Feed {
@@ -67,7 +79,7 @@ pub fn open_feed(path: Path, settings: Settings) -> Feed {
 
 pub fn load_all(feed: Feed, drives: [Path], settings: Settings) -> Run {
   claim before Relay.new(shares, _, _) { shares == settings.budget }
-  claim result.drives.size == drives.size
+  claim result.drives.size == drives.size and result.is_dry_run == settings.is_dry_run
   claim every i in 0..drives.size { result.drives[i].name == drives[i].display() }
 
   with Buffers = Relay.new(settings.budget, drives.size, feed.listing.bytes),
@@ -85,6 +97,7 @@ pub fn load_all(feed: Feed, drives: [Path], settings: Settings) -> Run {
       bytes: feed.listing.bytes,
       reread_bytes: Reading.reread_bytes(),
       drives: results,
+      is_dry_run: settings.is_dry_run,
     }
   }
 }
@@ -97,7 +110,13 @@ fn load_watched(feed: Feed, seat: Size, path: Path, settings: Settings) -> Drive
   claim Buffers.leave(seat) called
 
   with Pulse = watchdog.new(settings.stall_timeout), Tally = Counts {} {
-    verdict = watchdog.run(() => load_one(feed, seat, path, settings)) catch e {
+    verdict = watchdog.run(() => {
+      if settings.is_dry_run {
+        preview_one(feed, seat, path, settings)
+      } else {
+        load_one(feed, seat, path, settings)
+      }
+    }) catch e {
       match e {
         io.Error(f) => Verdict.set_aside(describe(f))
         else => :set_aside("{e}")
@@ -107,11 +126,29 @@ fn load_watched(feed: Feed, seat: Size, path: Path, settings: Settings) -> Drive
     leave(seat)
     Log.line(match verdict {
       :ready(_) => "fanout: {path} is ready"
+      :would_load(_) => "fanout: {path} would load"
       :set_aside(reason) => "fanout: {path} is set aside: {system.unquoted_line(reason)}"
     })
 
     DriveResult { name: path.display(), verdict, counts: Tally.so_far() }
   }
+}
+
+fn preview_one(feed: Feed, seat: Size, path: Path, settings: Settings) -> Verdict {
+  claim if succeeds { result is :would_load(_) }
+
+  // Nothing is changed. The folder is only opened to edit so that it can be locked as for a load.
+  claim never uses files except [
+    files.read,
+    page_cache.PageCache,
+    io.Folder.open_to_edit,
+    io.Folder.lock,
+  ]
+
+  watchdog.begin("opening the drive")
+  top = io.Folder.open_to_edit(path)
+  _locks = places.take_over(path, top, feed.listing)
+  :would_load(preview.plan(top, feed, settings.patterns, settings.may_delete, Stream.new(seat)))
 }
 
 fn load_one(feed: Feed, seat: Size, path: Path, settings: Settings) -> Verdict {

@@ -89,6 +89,11 @@ pub fn files_in(folder: Str) -> List<Text> {
   })
 }
 
+// Stays the same unless the program tries to write, sync, remove or otherwise change something.
+pub fn disk_state() -> (Int, Map<Text, List<u8>>, Map<Text, Bool>) {
+  main_host().edit_disk(disk => (disk.changes_tried, disk.files, disk.folders))
+}
+
 // Returns a drive's row of the table, with one space between its words.
 pub fn row_of(table_text: Str, drive: Str) -> Text {
   row = table_text.lines().first_where(line => line.starts_with("{drive} ")) else return ""

@@ -24,8 +24,8 @@ claim never uses io.Folder.open_to_write except [drive.Part.reuse]
 claim never uses drive.Part.reuse except [drive.compare]
 claim never uses drive.compare except [drive.update_file]
 
-// Only `load_one` changes files, and its claims keep it to its own drive.
-claim never uses files except [files.read, load.load_one]
+// Only `load_one` changes files, and its claims keep it to its own drive. `preview_one` only locks.
+claim never uses files except [files.read, load.load_one, load.preview_one]
 
 // A watchdog's clock is only stopped for the length of a wait.
 claim never uses watchdog.Pulse.stop except [watchdog.paused]
@@ -44,6 +44,7 @@ data Options {
   drives: Drives,  // a folder on each drive, which has to exist
   delete: Bool,  // remove whatever the source doesn't have from each drive
   protect: List<Pattern>,  // keep what matches, such as '*.jpg', if the source doesn't have it
+  dry_run: Bool,  // say what a load would do, and change nothing
   memory: Memory = Memory { bytes: 256 << 20 },  // the most file data to buffer, such as 64M
   patience: Patience = 2s,  // how long to wait for slow drives before leaving them behind
   stall_timeout: Timeout = 60s,  // set a drive aside if one step takes this long
@@ -77,7 +78,18 @@ Memory is Shown, FromText {
 fn main() -> u8 {
   // A script can rely on the exit code, unless only the help was asked for.
   claim every load.load_all returned run {
-    result != 0 or every drive in run.drives { drive.verdict is :ready(_) }
+    result != 0 or every drive in run.drives {
+      if run.is_dry_run { drive.verdict is :would_load(_) } else { drive.verdict is :ready(_) }
+    }
+  }
+
+  claim before load.load_all(_, _, given) {
+    any cli.read<Options> returned options { given.is_dry_run == options.dry_run }
+  }
+
+  // A dry run loads nothing.
+  claim before load.load_one(_, _, _, _) {
+    any cli.read<Options> returned options { not options.dry_run }
   }
 
   // The buffers and their chunks are the ones that --memory was divided into.
@@ -103,13 +115,14 @@ fn main() -> u8 {
     return cli.report(cli.invalid("fanout", "--memory must be at least {least}K for these drives"))
   }
 
-  Options { patience, stall_timeout, delete, protect, .. } = options
+  Options { patience, stall_timeout, delete, protect, dry_run, .. } = options
   chosen = load.Settings {
     budget: shares,
     patience,
     stall_timeout,
     may_delete: delete,
     patterns: protect,
+    is_dry_run: dry_run,
   }
 
   feed = load.open_feed(options.source.path(), chosen) catch e {
@@ -125,5 +138,5 @@ fn main() -> u8 {
   }
 
   if signal is some(received) { Signals.exit_with_signal(received) }
-  if run.ready_count() == run.drives.size { 0 } else { 1 }
+  if run.success_count() == run.drives.size { 0 } else { 1 }
 }

@@ -7,10 +7,8 @@ import ./drive
 import ./edition { Edition }
 import ./hasher { Digest, Hasher }
 import ./listing { File, Listing }
-import ./names
 import ./page_cache
 import ./pattern { Pattern }
-import ./places
 import ./tally { Tally }
 import ./tree { part_file, ready_mark }
 import ./watchdog { Stopped }
@@ -27,8 +25,7 @@ pub Mismatch is Shown {
 // This has to come before any change to the drive, so that a power cut can't leave a false mark.
 pub fn remove_mark(top: io.Folder, listing: Listing, patterns: [Pattern]) {
   watchdog.begin("removing {ready_mark}")
-  places.check_own_name(top, ready_mark, listing)
-  names.check_own_name(top, ready_mark, listing, patterns)
+  drive.check_own_name(top, ready_mark, listing, patterns)
   top.remove(ready_mark)
 }
 

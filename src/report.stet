@@ -22,11 +22,18 @@ pub fn render(run: Run) -> Text {
     ""
   }
 
+  successes = "{run.success_count()} of {run.drives.size}"
+  summary = if run.is_dry_run {
+    "Would load: {successes}. Nothing was changed."
+  } else {
+    "Ready to hand out: {successes}"
+  }
+
   """
     {edition}: {run.files.with_noun("file", "files")}, {size(run.bytes)}{rereads}
 
     {table_text}
-    Ready to hand out: {run.ready_count()} of {run.drives.size}
+    {summary}
 
     """
 }
@@ -34,7 +41,11 @@ pub fn render(run: Run) -> Text {
 spec fn is_row_for(cells: [Text], drive: DriveResult) -> Bool {
   cells.size >= 2
     and cells[0] == drive.name
-    and cells[1] == if drive.verdict is :ready(_) { "READY" } else { "SET ASIDE" }
+    and cells[1] == match drive.verdict {
+      :ready(_) => "READY"
+      :would_load(_) => "WOULD LOAD"
+      :set_aside(_) => "SET ASIDE"
+    }
 }
 
 fn row(drive: DriveResult) -> List<Text> {
@@ -43,6 +54,7 @@ fn row(drive: DriveResult) -> List<Text> {
   counts = drive.counts
   (state, note) = match drive.verdict {
     :ready(_) => ("READY", remarks(counts))
+    :would_load(_) => ("WOULD LOAD", remarks(counts))
     :set_aside(reason) => ("SET ASIDE", reason)
   }
 

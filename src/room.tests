@@ -112,6 +112,7 @@ test "a drive that would be loaded without its outdated maps is loaded with them
     (now, wanted) = (contents("with/{name}"), contents("maps/{name}"))
     match run.drives[0].verdict {
       :ready(_) => expect now == wanted
+      :would_load(_) => panic("this is no dry run")
       :set_aside(reason) if reason.starts_with("full: it needs") => expect now == was
       :set_aside(_) => expect now == wanted or now == was or now is none
     }

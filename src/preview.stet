@@ -1,0 +1,61 @@
+// Works out what a load would do to one drive, and only reads. Everything here runs under a
+// watchdog.
+import io
+import ./drive
+import ./feed { Feed, Stream, wait_for_edition }
+import ./listing { File }
+import ./pattern { Pattern }
+import ./survey { Held }
+import ./tally { Tally }
+import ./tree { part_file, ready_mark }
+import ./watchdog
+
+// What the source lacks on a drive that would load.
+pub data Plan { removed: List<Text>, protected: List<Text> }
+
+// Fails as the load would, unless that's because of a write.
+pub fn plan(
+  top: io.Folder,
+  feed: Feed,
+  patterns: [Pattern],
+  may_delete: Bool,
+  take stream: Stream,
+) -> Plan {
+  for name in [ready_mark, part_file] {
+    watchdog.begin("looking at {name}")
+    drive.check_own_name(top, name, feed.listing, patterns)
+  }
+
+  survey = drive.take_survey(top, feed.listing, patterns)
+  _ = drive.admit(top, feed.listing, survey, may_delete)
+  for _ in survey.extras { Tally.count_removed() }
+
+  for position, file in feed.listing.files {
+    if is_kept(top, feed, file, survey.held[position], edit stream) {
+      Tally.count_kept()
+    } else {
+      Tally.count_copied(file.size)
+    }
+  }
+
+  _ = wait_for_edition()
+  Tally.count_protected(survey.protected.size)
+  Plan { removed: survey.extras, protected: survey.protected }
+}
+
+// Follows the stream past one file, and returns whether the drive already has it.
+fn is_kept(top: io.Folder, feed: Feed, file: File, held: Held, edit stream: Stream) -> Bool {
+  watchdog.begin("opening {file.path}")
+  if held is not :same_size {
+    stream.read(feed, file.size, (_, _) => {})
+    return false
+  }
+
+  opened = drive.open_to_compare(top, file)
+  var is_same = true
+  stream.read(feed, file.size, (offset, bytes) => {
+    is_same = is_same and drive.has_bytes(file, opened, offset, bytes)
+  })
+
+  is_same
+}
