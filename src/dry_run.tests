@@ -1,4 +1,5 @@
 // The whole program, with --dry-run.
+import system
 import server/scenarios { main_host, run_command, set_disk_fault, start_command, wait, write_file }
 import ./machine {
   FakeCache, disk_state, link, long_map, make_folders, plant_returned_drives, row_of, write_files,
@@ -20,6 +21,126 @@ test "a dry run says which drives would load, and changes nothing" {
     expect result.stdout.ends_with("Would load: 1 of 2. Nothing was changed.\n")
     expect result.stderr.contains("fanout: crew2 would load")
       and not result.stderr.contains("ready")
+  })
+}
+
+test "a dry run lists what would be removed, by drive and then by path" {
+  scenarios.run(main.main, autostart: false, () => {
+    plant_returned_drives()
+    before = disk_state()
+    result = run_command("maps crew2 crew1 --delete --dry-run")
+    expect result.exit_code == 0 and disk_state() == before
+    expect result.stdout == """
+        Edition b2da7523de09dae4: 2 files, 20 B
+
+        crew2: remove west
+        crew2: remove west/f40.pdf
+        crew1: remove field notes
+        crew1: remove field notes/jan
+        crew1: remove field notes/jan/tue.txt
+        crew1: remove north/IMG_17.JPG
+        crew1: remove south
+        crew1: remove south.txt
+        crew1: remove south/f30.pdf
+        crew1: remove south/pole.jpg
+
+        DRIVE  STATE       COPIED  BYTES  KEPT  REMOVED  NOTE
+        crew2  WOULD LOAD       1   10 B     1        2
+        crew1  WOULD LOAD       1   10 B     1        8
+
+        Would load: 2 of 2. Nothing was changed.
+
+        """
+  })
+}
+
+test "a dry run lists what's protected, and nothing of a drive that's set aside" {
+  scenarios.run(main.main, autostart: false, () => {
+    plant_returned_drives()
+    command = "maps crew1 crew2 --delete --protect '*.jpg' --protect 'field notes/'"
+    result = run_command("{command} --dry-run")
+    expect result.exit_code == 0 and result.stdout == """
+        Edition b2da7523de09dae4: 2 files, 20 B
+
+        crew1: protect field notes
+        crew1: protect field notes/jan
+        crew1: protect field notes/jan/tue.txt
+        crew1: protect north/IMG_17.JPG
+        crew1: protect south
+        crew1: remove south.txt
+        crew1: remove south/f30.pdf
+        crew1: protect south/pole.jpg
+        crew2: remove west
+        crew2: remove west/f40.pdf
+
+        DRIVE  STATE       COPIED  BYTES  KEPT  REMOVED  NOTE
+        crew1  WOULD LOAD       1   10 B     1        2  6 protected
+        crew2  WOULD LOAD       1   10 B     1        2
+
+        Would load: 2 of 2. Nothing was changed.
+
+        """
+
+    expect run_command(command).exit_code == 0
+    later = run_command("maps crew1 crew2 --dry-run --protect 'field notes' --protect /south")
+    expect later.exit_code == 1 and later.stdout == """
+        Edition b2da7523de09dae4: 2 files, 20 B
+
+        DRIVE  STATE       COPIED  BYTES  KEPT  REMOVED  NOTE
+        crew1  SET ASIDE        0    0 B     0        0  the source doesn't have north/IMG_17.JPG (--delete removes it)
+        crew2  WOULD LOAD       0    0 B     2        0
+
+        Would load: 1 of 2. Nothing was changed.
+
+        """
+  })
+}
+
+test "a dry run shows what each kind of pattern matches" {
+  scenarios.run(main.main, autostart: false, () => {
+    write_files([("maps/a/map", "feeder 11\n"), ("crew1/a/map", "feeder 11\n")])
+    for name in "TODO a/todo a/x.txt a/b/y.txt .rc f1.pdf f?.pdf a/x.txt.bak".words() {
+      write_file("crew1/{name}", "1\n")
+    }
+
+    patterns = "--protect /todo --protect 'a/*.txt' --protect '*rc' --protect 'f?.pdf'"
+    result = run_command("maps crew1 --dry-run --delete {patterns}")
+    expect result.exit_code == 0 and result.stdout == """
+        Edition 1caeb30d537122e8: 1 file, 10 B
+
+        crew1: protect .rc
+        crew1: protect TODO
+        crew1: remove a/b
+        crew1: remove a/b/y.txt
+        crew1: remove a/todo
+        crew1: protect a/x.txt
+        crew1: remove a/x.txt.bak
+        crew1: remove f1.pdf
+        crew1: protect f?.pdf
+
+        DRIVE  STATE       COPIED  BYTES  KEPT  REMOVED  NOTE
+        crew1  WOULD LOAD       0    0 B     1        5  4 protected
+
+        Would load: 1 of 1. Nothing was changed.
+
+        """
+  })
+}
+
+test "each path takes one line, in byte order, whatever its name holds" {
+  scenarios.run(main.main, autostart: false, () => {
+    write_file("maps/index", "new")
+    for name in ["é", system.decode_file_name([0x80]), "a\nb: remove c", "z\u{2028}"] {
+      write_file("b\r/{name}", "")
+    }
+
+    expect run_command("maps 'b\r' --dry-run --delete").stdout.lines()[2..7] == [
+      `b\x0d: remove a\x0ab: remove c`,
+      `b\x0d: remove z\xe2\x80\xa8`,
+      `b\x0d: remove \x{80}`,
+      `b\x0d: remove é`,
+      "",
+    ]
   })
 }
 

@@ -1,5 +1,6 @@
-// The final table.
+// The final table, and a dry run's list.
 import printf
+import system
 import unicode
 import ./load { DriveResult, Run }
 import ./tally { Counts }
@@ -32,10 +33,28 @@ pub fn render(run: Run) -> Text {
   """
     {edition}: {run.files.with_noun("file", "files")}, {size(run.bytes)}{rereads}
 
-    {table_text}
+    {list(run)}{table_text}
     {summary}
 
     """
+}
+
+// What the source lacks on each drive that would load, and a blank line if there's any.
+fn list(run: Run) -> Text {
+  var text = ""
+  for drive in run.drives {
+    :would_load(plan) = drive.verdict else continue
+    var entries = plan.removed.map(path => ("remove", path[..]))
+      + plan.protected.map(path => ("protect", path[..]))
+
+    // A byte that isn't UTF-8 is held as an escape, which would sort elsewhere.
+    entries.sort_by(((_, path)) => system.raw_name_bytes(path))
+    for (action, path) in entries {
+      text.add("{system.unquoted_line("{drive.name}: {action} {path}")}\n")
+    }
+  }
+
+  if text.is_empty() { text } else { "{text}\n" }
 }
 
 spec fn is_row_for(cells: [Text], drive: DriveResult) -> Bool {
