@@ -2,6 +2,7 @@
 import file_details
 import io
 import system
+import unix
 import ./budget { ChunkBytes }
 import ./feed { Feed, Stream }
 import ./listing { File, Listing, id_of }
@@ -54,20 +55,22 @@ pub fn take_survey(top: io.Folder, listing: Listing, patterns: [Pattern]) -> Sur
 
     if listing.shares(metadata) { fail places.Conflict.shares(path) }
 
-    // Some file systems don't count blocks.
-    space =
-      Size.of(max(i128(metadata.blocks) * 512, metadata.size)) else fail top.error(path, :too_large)
     survey.add(listing, path, Found {
       id: id_of(metadata),
       kind: metadata.kind,
       size: metadata.size,
-      space,
+      space: space_of(top, path, metadata),
       links: metadata.links,
     })
   })
 
   survey.protect(patterns)
   survey
+}
+
+// Some file systems don't count blocks.
+pub fn space_of(top: io.Folder, path: Str, found: unix.Metadata) -> Size {
+  Size.of(max(i128(found.blocks) * 512, found.size)) else fail top.error(path, :too_large)
 }
 
 // Makes room for the edition, and makes its folders. A drive that's refused keeps all its maps.
@@ -82,7 +85,7 @@ pub fn prepare(top: io.Folder, listing: Listing, patterns: [Pattern], may_delete
   top.remove(part_file, durable: false)  // A run that was cut off may have left it.
 
   survey = take_survey(top, listing, patterns)
-  fit = admit(top, listing, survey, may_delete)
+  fit = admit(top, listing, survey, may_delete, own_space: 0)
   if may_delete { remove_extras(top, survey) }
   if fit is :tight { remove_outdated(top, listing, survey, from: 0) }
 
@@ -100,21 +103,28 @@ pub fn check_own_name(top: io.Folder, name: Str, listing: Listing, patterns: [Pa
   names.check_own_name(top, name, listing, patterns)
 }
 
-// Fails if the survey shows that the drive can't be loaded. A dry run goes by this too.
-pub fn admit(top: io.Folder, listing: Listing, survey: Survey, may_delete: Bool) -> survey.Fit {
+// Fails if the survey shows that the drive can't be loaded. A dry run goes by this too, and
+// `own_space` is then what the program's own files still take up.
+pub fn admit(
+  top: io.Folder,
+  listing: Listing,
+  survey: Survey,
+  may_delete: Bool,
+  own_space: Int,
+) -> survey.Fit {
   names.check_source_names(top, listing, survey)
   if not may_delete and survey.extras.first() is some(first) {
     fail Refusal.has_extras(survey.extras.size, first)
   }
 
-  fit = measure_fit(top, listing, survey)
+  fit = measure_fit(top, listing, survey, own_space)
   if fit is :short(bytes) { fail Refusal.no_room(bytes) }
   fit
 }
 
-fn measure_fit(top: io.Folder, listing: Listing, survey: Survey) -> survey.Fit {
+fn measure_fit(top: io.Folder, listing: Listing, survey: Survey, own_space: Int) -> survey.Fit {
   free = free_space(top) else return :ample  // Only writing will tell.
-  survey.fit(listing, free, file_details.metadata_of(top).block_size)
+  survey.fit(listing, free + own_space, file_details.metadata_of(top).block_size)
 }
 
 // This is none if the file system doesn't say.

@@ -203,3 +203,50 @@ test "no drive would load if the source changes during a dry run"
     expect row_of(process.stdout(), "b").contains("the source failed")
   })
 }
+
+// Drive b has 1,000 bytes free, and the edition needs more.
+fn expect_row_with_and_without_dry_run(row: Str) {
+  write_file("maps/zone", long_map(6000))
+  main_host().edit_disk(disk => disk.free_bytes = 1000)
+  before = disk_state()
+  expect row_of(run_command("maps b --dry-run").stdout, "b") == row.replace("READY", "WOULD LOAD")
+  expect disk_state() == before
+  expect row_of(run_command("maps b").stdout, "b") == row
+}
+
+test "a dry run counts the room that the old mark and a leftover part would free" {
+  scenarios.run(main.main, autostart: false, () => {
+    (size, second_name, row) = each(
+      (5120, "", "b READY 1 5.9 KiB 0 0"),
+      (4096, "", "b SET ASIDE 0 0 B 0 0 full: it needs 904 more bytes"),
+      (4096, "b/.fanout-ready", "b SET ASIDE 0 0 B 0 0 full: it needs 904 more bytes"),
+      (5120, "backup/part", "b SET ASIDE 0 0 B 0 0 full: it needs 5000 more bytes"),
+    )
+
+    name = if second_name.is_empty() {
+      each(".fanout-part", ".fanout-ready")
+    } else {
+      ".fanout-part"
+    }
+
+    write_file("b/{name}", long_map(size))
+    if not second_name.is_empty() { link("b/{name}", second_name) }
+    expect_row_with_and_without_dry_run(row)
+  })
+}
+
+test "a dry run takes another spelling of a leftover part as the drive does" {
+  scenarios.run(main.main, autostart: false, () => {
+    write_file("b/.FANOUT-PART", long_map(5120))
+    main_host().edit_disk(disk => disk.ignores_case = true)
+    expect_row_with_and_without_dry_run("b READY 1 5.9 KiB 0 0")
+  })
+}
+
+test "a dry run sets aside a drive with a full folder under one of the program's names" {
+  scenarios.run(main.main, autostart: false, () => {
+    name = each(".fanout-part", ".fanout-ready")
+    write_file("b/{name}/inside", "")
+    expect_row_with_and_without_dry_run("b SET ASIDE 0 0 B 0 0 b/{name}: the folder isn't empty")
+  })
+}

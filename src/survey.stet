@@ -79,6 +79,9 @@ pub fn Survey.protect(edit self, patterns: [Pattern]) {
   @extras.retain(path => not kept.has(path))
 }
 
+// Takes an extra as gone.
+pub fn Survey.forget(edit self, path: Str) { @extras.retain(extra => extra != path) }
+
 // Returns the source's folders and files that the drive doesn't have as the same kind of thing.
 pub fn Survey.missing(self, listing: Listing) -> List<Text> {
   var paths = @missing_folders.keys()
