@@ -250,3 +250,14 @@ test "a dry run sets aside a drive with a full folder under one of the program's
     expect_row_with_and_without_dry_run("b SET ASIDE 0 0 B 0 0 b/{name}: the folder isn't empty")
   })
 }
+
+test "whatever fails, a dry run changes nothing" {
+  set_time_limit(300s)
+  scenarios.run(main.main, autostart: false, () => {
+    write_files([("maps/index", "new"), ("b/index", "old"), ("b/retired", "")])
+    write_files([("b/.fanout-ready", "edition of last year\n"), ("b/.fanout-part", "ne")])
+    before = disk_state()
+    _ = simulate(() => run_command("maps b --delete --dry-run"))
+    expect disk_state() == before
+  })
+}

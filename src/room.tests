@@ -6,12 +6,13 @@ import ./budget { Budget }
 import ./load { Run, Settings }
 import ./machine { FakeCache, long_map }
 import ./page_cache { PageCache }
+import ./pattern { Pattern }
 
 with Fs, Disk, FileInfo, FileControl = FakeDisk.new(), PageCache = FakeCache {}
 
-fn load_drive(drive: Path, may_delete: Bool = false) -> Run {
+fn load_drive(drive: Path, may_delete: Bool = false, patterns: [Pattern] = []) -> Run {
   budget = Budget { chunk_bytes: 4096, window_chunks: 2, catch_up_chunks: 2 }
-  settings = Settings { budget, patience: 2s, stall_timeout: 60s, may_delete }
+  settings = Settings { budget, patience: 2s, stall_timeout: 60s, may_delete, patterns }
   load.load_all(load.open_feed("maps", settings), [drive], settings)
 }
 
@@ -150,6 +151,35 @@ test "however tight the room, a failure leaves each map whole or missing" (
     expect now == was or now == wanted or (now is none and was != wanted and not is_ample)
     if contents("backup/b/{name}") is some(backup) { expect backup == was }
   }
+}
+
+test "however tight the room, and whatever fails, protected files are left as they were" (
+  charts: Charts,
+  spare_kib: Spare,
+  changes: Changes,
+  is_power_cut: Bool,
+  seed: u8,
+) {
+  plant("b", charts)
+  var photos: List<Text> = ["b/south/pole.jpg"]
+  for path in ["b/south/pole.jpg", "b/south/retired"] { Fs.write_file(path, long_map(9000)) }
+  link("b/south/pole.jpg", "b/.fanout-part")
+  for position, chart in charts {
+    if not chart.has_backup or contents("b/{name_of(position)}") is none { continue }
+
+    // The old map's only other name is a protected one.
+    photos.push("b/{position}.jpg")
+    here().rename("backup/b/{name_of(position)}", "b/{position}.jpg")
+  }
+
+  here().sync_tree()
+  before = photos.map(path => (contents(path), inode(path)))
+  Fs.free_bytes = spare_kib * 1024
+  if is_power_cut { Disk.power_loss_after = changes + 1 } else { Fs.failing_changes = [changes] }
+  _ = load_drive("b", may_delete: true, patterns: [Pattern.read("*.jpg") else panic("it's valid")])
+  Fs.failing_changes = []
+  if is_power_cut { Disk.restart(seed) }
+  expect photos.map(path => (contents(path), inode(path))) == before
 }
 
 test "a power cut at any point leaves a reused map whole or missing, and the next run loads it" {

@@ -44,6 +44,12 @@ assert 37 * SIZE <= counts["rchar"] < 38 * SIZE, counts
 assert is_in_memory() or counts["read_bytes"] >= 36 * SIZE, counts
 assert peak <= LIMIT + OVERHEAD, peak
 
+# So it is in a dry run, which compares every byte.
+table, peak, counts = run(drives, ["--patience", "1h", "--dry-run"])
+assert all(row(table, drive) == "WOULD LOAD 0 0 B 2 0" for drive in drives), table
+assert 37 * SIZE <= counts["rchar"] < 38 * SIZE, counts
+assert peak <= LIMIT + OVERHEAD, peak
+
 # A third of the drives hang until all the others are ready, and then catch up.
 write("maps/zone", noise(SIZE))
 laggards, others = drives[:12], drives[12:]

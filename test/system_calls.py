@@ -78,6 +78,12 @@ write("old/zone", MAPS["zone"][:-1] + bytes([MAPS["zone"][-1] ^ 1]))
 write("old/retired", b"gone")
 write("old/.fanout-ready", b"edition of last year\n")
 
+# A dry run only reads, and the source just once.
+write("old/.fanout-part", b"left over")
+calls = trace("maps", "new", "old", "--delete", "--dry-run")
+assert {call.kind for top in ["maps", "new", "old"] for call in inside(top, calls)} == {"read", "evict"}
+assert sum(call.size for call in inside("maps", calls)) == sum(map(len, MAPS.values()))
+
 calls = trace("maps", "new", "old", "--delete")
 for drive in ["new", "old"]:
     assert_loaded("maps", drive)
