@@ -8,7 +8,7 @@ import ./feed { Feed, Stream }
 import ./listing { File, Listing, id_of }
 import ./names
 import ./page_cache
-import ./pattern { Pattern }
+import ./pattern { Pattern, covers }
 import ./places
 import ./survey { Found, Held, Survey }
 import ./tally { Tally }
@@ -37,6 +37,10 @@ pub Refusal is Shown {
 }
 
 pub fn take_survey(top: io.Folder, listing: Listing, patterns: [Pattern]) -> Survey {
+  claim if succeeds {
+    every path in result.extras { not covers(patterns, path) }
+  }
+
   device = file_details.metadata_of(top).device
   var survey = Survey.new(listing)
   tree.walk(top, (path, metadata) => {
@@ -139,6 +143,11 @@ fn free_space(top: io.Folder) -> Int? {
 
 fn remove_extras(top: io.Folder, survey: Survey) {
   claim before io.Folder.remove(_, path, _) { survey.extras.has(path) }
+  claim if succeeds {
+    every path in survey.extras {
+      any io.Folder.remove(_, removed, _) returned _ { removed == path }
+    }
+  }
 
   for path in reverse survey.extras {
     watchdog.begin("removing {path}")

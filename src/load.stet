@@ -7,8 +7,9 @@ import tasks
 import ./budget { Budget }
 import ./drive
 import ./feed { Buffers, CatchUpTurn, Feed, Progress, Reading, Stream, leave, wait_for_edition }
+import ./names
 import ./page_cache
-import ./pattern { Pattern }
+import ./pattern { Pattern, covers }
 import ./places { Places }
 import ./preview { Plan }
 import ./ready
@@ -124,14 +125,17 @@ fn load_watched(feed: Feed, seat: Size, path: Path, settings: Settings) -> Drive
     }
 
     leave(seat)
-    Log.line(match verdict {
-      :ready(_) => "fanout: {path} is ready"
-      :would_load(_) => "fanout: {path} would load"
-      :set_aside(reason) => "fanout: {path} is set aside: {system.unquoted_line(reason)}"
-    })
-
+    log(path, verdict)
     DriveResult { name: path.display(), verdict, counts: Tally.so_far() }
   }
+}
+
+fn log(path: Path, verdict: Verdict) {
+  Log.line(match verdict {
+    :ready(_) => "fanout: {path} is ready"
+    :would_load(_) => "fanout: {path} would load"
+    :set_aside(reason) => "fanout: {path} is set aside: {system.unquoted_line(reason)}"
+  })
 }
 
 fn preview_one(feed: Feed, seat: Size, path: Path, settings: Settings) -> Verdict {
@@ -205,6 +209,18 @@ fn load_one(feed: Feed, seat: Size, path: Path, settings: Settings) -> Verdict {
     settings.may_delete or name == ready_mark or name == part_file or feed.listing.has_file(name)
   }
 
+  // What a pattern covers is only removed if it's one of those. No map is touched until the drive
+  // has been searched for protected things with the names that the source needs.
+  claim before io.Folder.remove(top, name, _) {
+    name == ready_mark
+      or name == part_file
+      or (has_free_names(top, feed, settings)
+        and (feed.listing.has_file(name) or not covers(settings.patterns, name)))
+  }
+
+  claim before io.Folder.create_new(top, _, _, _, _) { has_free_names(top, feed, settings) }
+  claim before io.Folder.rename(top, _, _, _, _) { has_free_names(top, feed, settings) }
+
   // The maps only change between the old mark's removal and the read-back.
   claim before io.Folder.remove(top, name, _) { name == ready_mark or is_being_loaded(top) }
   claim before io.Folder.make_folders(top, _, _, _) { is_being_loaded(top) }
@@ -245,6 +261,16 @@ spec fn is_unshared(top: io.Folder, name: Str, feed: Feed) -> Bool {
 spec fn is_surveyed(top: io.Folder, feed: Feed) -> Bool {
   is_taken(top, feed) and any drive.take_survey(surveyed, listing, _) returned _ {
     surveyed.name == top.name and identical(listing, feed.listing)
+  }
+}
+
+spec fn has_free_names(top: io.Folder, feed: Feed, settings: Settings) -> Bool {
+  any names.check_source_names(checked, listing, survey) returned _ {
+    checked.name == top.name
+      and identical(listing, feed.listing)
+      and any drive.take_survey(_, _, patterns) returned taken {
+        patterns == settings.patterns and identical(taken, survey)
+      }
   }
 }
 

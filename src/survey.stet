@@ -66,17 +66,37 @@ pub fn Survey.add(edit self, listing: Listing, path: Str, found: Found) {
 pub fn Survey.protect(edit self, patterns: [Pattern]) {
   claim every path in @extras { (old @extras).has(path) and not covers(patterns, path) }
 
-  if patterns.is_empty() { return }
-  var kept = Set<Text>()
-  for path in reverse @extras {
-    if not kept.has(path) and not covers(patterns, path) { continue }
-    kept.add(path)
-    if path.cut_last('/') is (folder, some(_)) { kept.add(folder) }
+  // Nothing else is let off.
+  claim every path in old @extras { @extras.has(path) or @protected.has(path) }
+  claim every path in @protected {
+    (old @protected).has(path)
+      or covers(patterns, path)
+      or any inside in @protected { is_in(inside, path) }
   }
 
-  @protected = @extras.filter(path => kept.has(path))
+  if patterns.is_empty() { return }
+  var extras = List<Text>(), protected = List<Text>(), holders = Set<Text>()
+  for path in reverse @extras {
+    invariant every folder in holders {
+      any inside in protected { is_in(inside, folder) }
+    }
+
+    invariant every kept in protected { covers(patterns, kept) or holders.has(kept) }
+
+    if holders.has(path) or covers(patterns, path) {
+      protected.push(path)
+      if path.cut_last('/') is (folder, some(_)) { holders.add(folder) }
+    } else {
+      extras.push(path)
+    }
+  }
+
+  (@extras, @protected) = (extras.reversed(), protected.reversed())
   @protected_ids = Map.of(@protected, path => (@lacked[path].id, path))
-  @extras.retain(path => not kept.has(path))
+}
+
+spec fn is_in(path: Str, folder: Str) -> Bool {
+  path.cut_last('/') is (above, some(_)) and above == folder
 }
 
 // Takes an extra as gone.
