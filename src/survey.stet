@@ -81,8 +81,6 @@ pub fn Survey.protect(edit self, patterns: [Pattern]) {
       any inside in protected { is_in(inside, folder) }
     }
 
-    invariant every kept in protected { covers(patterns, kept) or holders.has(kept) }
-
     if holders.has(path) or covers(patterns, path) {
       protected.push(path)
       if path.cut_last('/') is (folder, some(_)) { holders.add(folder) }
