@@ -22,15 +22,38 @@ It logs each drive as it finishes, and then prints:
 | Option | Default | |
 |-|-|-|
 | `--delete` | | Removes whatever the source doesn't have, such as retired maps, from each drive. Without it they stay, and such a drive is set aside. |
+| `--protect PATTERN` | | Keeps what matches, if the source doesn't have it. It may be repeated, and applies to this run alone. |
+| `--dry-run` | | Lists what would be removed or protected, prints the table that a load would, and changes nothing. |
 | `--memory SIZE` | 256M | The most file data to buffer. It has to be at least 24K for each drive, and 24K more. |
 | `--patience DURATION` | 2s | How long to wait for slow drives before leaving them behind. |
 | `--stall-timeout DURATION` | 60s | Sets a drive aside if one step, such as a write or a sync, takes this long. |
 
-The exit code is 0 if every drive is ready, 1 if any is set aside, 2 for a wrong option or a source that can't be used, and 3 if the table couldn't be printed. Once the source has been listed, Ctrl-C still prints the table. It's always safe to run it again, and that writes only the files that still differ.
+The exit code is 0 if every drive is ready (or in a dry run, would load), 1 if any is set aside, 2 for a wrong option or a source that can't be used, and 3 if the table couldn't be printed. Once the source has been listed, Ctrl-C still prints the table. It's always safe to run it again, and that writes only the files that still differ.
 
 Name a folder on each drive, such as /media/crew1/maps, and not its mount point. Then a drive that isn't mounted is set aside as missing.
 
 If the kernel is stuck on a dead drive, the table is still printed, but the process may not end until that drive is unplugged.
+
+## Protecting the crews' files
+    tmp/main maps crew1 --delete --protect '*.jpg' --protect 'field notes' --dry-run
+
+    Edition b2da7523de09dae4: 2 files, 20 B
+
+    crew1: protect south
+    crew1: remove south/f30.pdf
+    crew1: protect south/pole.jpg
+
+    DRIVE  STATE       COPIED  BYTES  KEPT  REMOVED  NOTE
+    crew1  WOULD LOAD       1   10 B     1        1  2 protected
+
+    Would load: 1 of 1. Nothing was changed.
+
+Run it again without `--dry-run` to load the drive. The list has only the drives that would load.
+
+- In a pattern, `*` matches any characters but `/`, even a leading dot. ASCII letters match either case, and all else is literal. One trailing `/` is dropped. An empty pattern, or an empty, `.` or `..` part, is a wrong option. If a pattern starts with a dash, join it to the option, as in `--protect=-old`.
+- A pattern with no `/` matches a whole name at any depth. Any other, such as `/todo` or `north/*.txt`, matches a whole path from the drive's folder.
+- Only what the source lacks can be protected, so a map is loaded whatever it matches. Such a thing is protected if it, or a folder above it, matches. So is a folder that holds something protected, though its other contents aren't.
+- Protected things stay, with or without `--delete`, and a READY drive's note counts them, folders too. If the source needs the name of one, the drive is set aside with all its files.
 
 ## Limits
 - `--memory` covers buffered file data alone. The list of files and the program itself come on top. So does the kernel's cache, where each drive has at most 8 MiB that isn't yet synced.
@@ -38,23 +61,26 @@ If the kernel is stuck on a dead drive, the table is still printed, but the proc
 - A drive may be ready when the kernel won't say whether it has dropped a file's cache. That's so before Linux 6.5, and for a file that the user neither owns nor may write. A map that another program has mapped is then read back from memory, so close any map viewer first.
 - Room is judged for each drive alone, by the free space that it reports. A quota, or another drive on the same disk, can still make it run out. So can a file system that compresses or packs its files, or needs new space to write over one, and an old map that has more space reserved than its size.
 - An old map that the user neither owns nor may write can't be written over. If room is tight it's removed, and there has to be room for the part before its first difference. Otherwise the drive is set aside as full, and the next run loads it.
+- A dry run doesn't write or read back, so it can't foresee a drive that's read-only or faulty, one that only just lacks the room, a map that stays in the cache, or source names that a drive refuses or can't tell from each other or from the mark's. Its reads may move a file's access time.
+- If every drive is set aside before the source has been read, the first line says `Unfinished edition`. That depends on timing, as the notes on falling behind do, so a dry run and a load may differ there.
+- Protection goes by what the survey finds. A file that another program puts on a drive during a load may be replaced, if the drive takes its name for a map's.
 
 ## How it works
-1. **Survey.** Each drive's names and sizes are compared with the source's. One that has a hard link to a file of the source, as after `cp -al`, isn't a copy, and is set aside. One that can't hold the edition's files is set aside with its old maps intact. One that only just lacks the room may find out as it's written, after some old maps have gone.
+1. **Survey.** Each drive's names and sizes are compared with the source's, and what the source lacks is sorted into protected and not. One that has a hard link to a file of the source, as after `cp -al`, isn't a copy, and is set aside. One that can't hold the edition's files is set aside with its old maps intact. One that only just lacks the room may find out as it's written, after some old maps have gone.
 2. **Shared read.** The source is read once, into a window of recent chunks, and the SHA-256 of each file defines the edition. A drive compares the files that it may already have with the stream, and writes the others under a temporary name. If there's no room for two copies of a map that differs, the old one takes that name and is written over, so a failure may leave that map missing.
 3. **Catch-up.** A drive that's a whole window behind, while another waits for data, is left behind once the patience runs out. Such drives read the source again, share those reads, and rejoin if they reach the window.
 4. **Read-back.** Every file is synced, dropped from the kernel's cache, and read from the drive. If they all match, the drive gets a file `.fanout-ready` that names the edition.
 
-Each drive's system calls run on other threads, under a watchdog. Dropping the cache takes a little C, in src/page_cache.c, which run inside the program.
+A dry run takes the first three steps, and only counts what it would write or remove. Each drive's system calls run on other threads, under a watchdog. Dropping the cache takes a little C, in src/page_cache.c, which run inside the program.
 
 ## What's proved
 The numbers are those of the rules in NOTES.md. The proofs are about the calls that the program makes. They tell files and folders apart by name, and trust the kernel and the C call to do as they're asked. They say what can't happen, so that a good drive does become ready is only tested.
 
 1. **A ready drive has been read back.**
    - Before the mark is written, each of the source's files and folders is synced on that drive. Then each file's cache is dropped, with the kernel reporting no page left, and its bytes are read and give the edition's SHA-256, up to the size that the source lists. That's the digest of what the file holds, unless something changes it between two reads.
-   - A survey of that drive must also have found each file at that size, each folder, and nothing else. The walk that finds the names, in the source and on the drives, is only tested.
+   - A survey of that drive must also have found each file at that size, each folder, and nothing else but what a pattern covers and the folders that hold it. The walk that finds the names, in the source and on the drives, is only tested.
    - A run changes no map after the read-back, and none before the old mark's removal has been synced. Keeping other runs out of the drive is only tested. If another program changes a map after it has been read back, and keeps its size, that isn't noticed.
-   - Each drive has its own row, which says READY only if that drive was marked in this run. A run that loads drives returns 0 only if they all were. The other columns, and laying out and printing the table, are only tested.
+   - Each drive has its own row, which says READY only if that drive was marked in this run. A run that loads drives returns 0 only if they all were, and a dry run only if every row says WOULD LOAD. The other columns, and laying out and printing the table, are only tested.
 2. **A run has at most one edition.** It's only made once every chunk has been read, and the source has then been listed again with the same names, sizes and times. The bytes that are hashed for it are the ones that are published to the drives. Splitting them into a digest for each file is only tested.
 3. **One drive doesn't hold up the rest.**
    - A drive's failure isn't passed on to the others' tasks, and the shared read is always told when a drive has gone. A panic, which only a bug should cause, would still end the whole run.
@@ -72,9 +98,13 @@ The numbers are those of the rules in NOTES.md. The proofs are about the calls t
    - Those two files are each checked for being a hard link to a file of the source before they're removed, and so is every file that's found on the drive before anything else is changed. Listing the source's files, and the rule that recognizes a link, are only tested.
    - Without `--delete`, all that's removed or replaced is the program's own two files, and files whose names the source has. With it, the step that removes the rest takes only what the survey lists, and the survey never lists a file or a folder that the source has.
    - Nothing is removed to make room on a drive that's been judged too small. Judging that is only tested.
+8. **Protected things stay.**
+   - Nothing that a pattern covers is removed, unless it has the name of one of the source's files or of the program's own two. Only those names are ever renamed or replaced, and only the temporary file is written to. Matching the patterns, and keeping the folders that hold protected things, are only tested.
+   - No map is removed, written or renamed until the survey's protected things have been checked, and none has the exact name of one of the source's files or folders. Recognizing another spelling of such a name, or of the program's own two, and leaving protected files out of the room, are only tested.
+9. **A dry run changes nothing.** It only opens, locks and reads, and drops files from the kernel's cache. When a load's removal step succeeds, it has removed just what its survey listed. That a dry run's list and table are the same as the load's is only tested.
 
 ## What's only tested
-- **On a simulated machine:** stalled, slow, full and corrupting drives; a drive that ignores case, or that somebody changes during the run; a source that changes or hangs; hard links among the source and the drives; overlapping folders, and several runs at once on folders inside each other; generated trees and older sets; nearly full drives, each compared with one that lacks its outdated maps; and a kill, a power cut or an error at each file operation.
-- **On the built program,** in test/: each kind of system call hanging or failing, and the order of the real writes, syncs, reads and renames, both by way of strace; a drive that's swapped during the run; a linked copy of the source; a map that another program has mapped; paths too long for one call; a drive with too few blocks, and one with no room for a second copy; and 36 drives, with the kernel's own counts of peak memory, of bytes read, and of bytes that came from the disk. A script skips itself if the machine lacks what it needs, such as strace or Linux 6.5.
+- **On a simulated machine:** stalled, slow, full and corrupting drives; a drive that ignores case, or that somebody changes during the run; a source that changes or hangs; hard links among the source and the drives; overlapping folders, and several runs at once on folders inside each other; generated trees and older sets; generated patterns, against a plain matcher; a dry run and then a load of generated trees with protected things, against a plain model; nearly full drives, each compared with one that lacks its outdated maps; and a kill, a power cut or an error at each file operation.
+- **On the built program,** in test/: each kind of system call hanging or failing, and the order of the real writes, syncs, reads and renames, both by way of strace; a drive that's swapped during the run; a linked copy of the source; a dry run and a load of 20,000 photos and retired maps; a map that another program has mapped; paths too long for one call; a drive with too few blocks, and one with no room for a second copy; and 36 drives, with the kernel's own counts of peak memory, of bytes read, and of bytes that came from the disk. A script skips itself if the machine lacks what it needs, such as strace or Linux 6.5.
 
 It hasn't been tried on real USB drives, FAT, exFAT, a disk that's really full or a real bind mount. Only the files' contents are dropped from the kernel's cache, and not the folders. A cache inside the drive itself, or below a FUSE file system, is beyond its reach.
