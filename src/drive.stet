@@ -38,7 +38,7 @@ pub Refusal is Shown {
 
 pub fn take_survey(top: io.Folder, listing: Listing, patterns: [Pattern]) -> Survey {
   claim if succeeds {
-    every path in result.extras { not covers(patterns, path) }
+    result.protects_only(patterns) and every path in result.extras { not covers(patterns, path) }
   }
 
   device = file_details.metadata_of(top).device

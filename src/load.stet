@@ -228,7 +228,7 @@ fn load_one(feed: Feed, seat: Size, path: Path, settings: Settings) -> Verdict {
     if is_being_loaded(top) {
       drive.moves_map(feed.listing, from, to)
     } else {
-      to == ready_mark and ready.read_back returned _
+      from == part_file and to == ready_mark and ready.read_back returned _
     }
   }
 

@@ -68,11 +68,7 @@ pub fn Survey.protect(edit self, patterns: [Pattern]) {
 
   // Nothing else is let off.
   claim every path in old @extras { @extras.has(path) or @protected.has(path) }
-  claim every path in @protected {
-    (old @protected).has(path)
-      or covers(patterns, path)
-      or any inside in @protected { is_in(inside, path) }
-  }
+  claim if (old @protected).is_empty() { @protects_only(patterns) }
 
   if patterns.is_empty() { return }
   var extras = List<Text>(), protected = List<Text>(), holders = Set<Text>()
@@ -91,6 +87,12 @@ pub fn Survey.protect(edit self, patterns: [Pattern]) {
 
   (@extras, @protected) = (extras.reversed(), protected.reversed())
   @protected_ids = Map.of(@protected, path => (@lacked[path].id, path))
+}
+
+pub spec fn Survey.protects_only(self, patterns: [Pattern]) -> Bool {
+  every path in @protected {
+    covers(patterns, path) or any inside in @protected { is_in(inside, path) }
+  }
 }
 
 spec fn is_in(path: Str, folder: Str) -> Bool {
