@@ -1,7 +1,6 @@
 # Notes
 ## Open questions
-- Should a protected folder that can't be listed, such as another user's trash, keep a drive from being READY? For now it does, with the system's error as the note. What it holds can't be counted, or checked for hard links and mounted disks.
-- Should a drive be set aside if a pattern such as `.*` protects the mark of an older load in one of its subfolders? For now that mark stays like any protected file, even if the maps beside it are removed.
+None.
 
 ## Rules that must always hold
 1. A drive is marked ready only when every file has been read back from it and matches the edition, and it holds nothing else that isn't protected.
@@ -30,6 +29,7 @@
 - Protected things never count as room to be freed. Nor does an old or retired map that's a hard link to a protected file.
 - If something protected has a name that the source needs, or one that the drive can't tell from it, the drive is set aside with all its files. Its note names one such thing as the drive spells it, in place of any about retired maps or room.
 - So is a drive that can't tell a protected file's name from the mark's or the temporary file's, as FAT can't with `.FANOUT-PART`.
+- A protected folder that can't be listed, such as another user's trash, sets its drive aside, with the system's error as the note.
 - A dry run locks each drive as a load does, so each keeps the other out.
 - A dry run counts the old mark and a leftover `.fanout-part` as room, since a load removes them first.
 - In a dry run's list, line breaks, other control characters but tabs, and bytes that aren't UTF-8 are escaped, as in `\x0a`.

@@ -54,6 +54,7 @@ Run it again without `--dry-run` to load the drive. The list has only the drives
 - A pattern with no `/` matches a whole name at any depth. Any other, such as `/todo` or `north/*.txt`, matches a whole path from the drive's folder.
 - Only what the source lacks can be protected, so a map is loaded whatever it matches. Such a thing is protected if it, or a folder above it, matches. So is a folder that holds something protected, though its other contents aren't.
 - Protected things stay, with or without `--delete`, and a READY drive's note counts them, folders too. If the source needs the name of one, the drive is set aside with all its files.
+- **A protected mark may no longer be true.** If a subfolder was once loaded as a drive of its own, a pattern such as `.*` keeps its `.fanout-ready`, even when the maps beside it are replaced or removed. Go by the mark at the top of the drive's folder.
 
 ## Limits
 - `--memory` covers buffered file data alone. The list of files and the program itself come on top. So does the kernel's cache, where each drive has at most 8 MiB that isn't yet synced.
