@@ -1,6 +1,6 @@
 # Notes
 ## Open questions
-None.
+- Should a report ever be allowed inside the source or a drive, say under a new name that's protected? For now it's a wrong option. There it could replace a map or a protected file, make a mark false, or go out with the next edition (rules 1, 6, 7 and 8).
 
 ## Rules that must always hold
 1. A drive is marked ready only when every file has been read back from it and matches the edition, and it holds nothing else that isn't protected.
@@ -12,6 +12,8 @@ None.
 7. No file of the source is ever changed, not even in its count of links, and nothing that the source lacks is deleted from a drive without `--delete`.
 8. A protected file is never removed, renamed or written to, however tight the room and whatever fails.
 9. A dry run changes nothing. If nothing else changes or fails, the real run then removes exactly what it listed for removal.
+10. The report says READY for exactly the drives that the table does, with the edition that their marks name.
+11. Whatever fails, the report's file is as it was or holds the whole new report. No run that exits 2 creates or changes it.
 
 ## Other rules
 - Only names and contents are copied, including empty folders. Times, owners and modes aren't, so a new file gets the umask's mode.
@@ -41,3 +43,9 @@ None.
 - A drive that fails its read-back isn't tried again in that run.
 - A run that's cut off may leave `.fanout-part` on a drive, and the next run removes it.
 - Time that the program spends suspended doesn't count as a stall.
+- `--report` is also a wrong option if its file is a hard link to a file of the source, or is inside any folder that's marked ready or that another run is loading.
+- The report's place is checked before the load, and again before it's saved. What only shows the second time gives exit code 3. So does a place that can't be looked at, which doesn't stop the load.
+- Each of those checks waits at most a second for the drives to say where they are, and the stall timeout for the report's own disk.
+- If the report's file is a symbolic link, the link stays, and the file that it leads to is checked and replaced. A file that's replaced keeps its mode.
+- The report keeps a name's line breaks and other control characters, which the table can't show. Bytes that aren't UTF-8 become U+FFFD in both.
+- The report is saved just before the table is printed, so it's there even if the table is lost. Ctrl-C during the save gives it five more seconds.
