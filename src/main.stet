@@ -12,6 +12,7 @@ import ./load
 import ./pattern { Pattern }
 import ./ready
 import ./report
+import ./report_file
 import ./source
 import ./watchdog
 
@@ -24,8 +25,9 @@ claim never uses io.Folder.open_to_write except [drive.Part.reuse]
 claim never uses drive.Part.reuse except [drive.compare]
 claim never uses drive.compare except [drive.update_file]
 
-// Only `load_one` changes files, and its claims keep it to its own drive. `preview_one` only locks.
-claim never uses files except [files.read, load.load_one, load.preview_one]
+// Apart from the report, only `load_one` changes files, and its claims keep it to its own drive.
+// `preview_one` only locks.
+claim never uses files except [files.read, load.load_one, load.preview_one, report_file.save]
 
 // A watchdog's clock is only stopped for the length of a wait.
 claim never uses watchdog.Pulse.stop except [watchdog.paused]
@@ -45,15 +47,17 @@ data Options {
   delete: Bool,  // remove whatever the source doesn't have from each drive
   protect: List<Pattern>,  // keep what matches, such as '*.jpg', if the source doesn't have it
   dry_run: Bool,  // say what a load would do, and change nothing
+  report: cli.File?,  // also save the table here, as CSV with each ready drive's edition
   memory: Memory = Memory { bytes: 256 << 20 },  // the most file data to buffer, such as 64M
   patience: Patience = 2s,  // how long to wait for slow drives before leaving them behind
   stall_timeout: Timeout = 60s,  // set a drive aside if one step takes this long
-}
+} where report is none or not dry_run, "--report can't be given with --dry-run"
 
 Options is cli.Cli {
   source as "SOURCE"
   drives as "DRIVE"
   protect as "--protect PATTERN"
+  report as "--report FILE"
   memory as "--memory SIZE"
   patience as "--patience DURATION"
   stall_timeout as "--stall-timeout DURATION"
@@ -133,9 +137,18 @@ fn main() -> u8 {
   drives = options.drives.map(folder => folder.path())
   (run, signal) =
     sockets.until_signal([:int, :term, :hup], 5s, () => load.load_all(feed, drives, chosen))
-  io.write_stdout(report.render(run)) catch e {
-    return io.report(3, "fanout: the table was lost: {e}")
+
+  // The report comes first, so that it doesn't depend on anybody reading the table.
+  var losses = List<LogLine>()
+  if options.report is some(file) {
+    report_file.save(file.path(), report.csv(run), stall_timeout) catch e {
+      losses.push("fanout: --report wasn't saved: {system.unquoted_line("{e}")}")
+    }
   }
+
+  io.write_stdout(report.render(run)) catch e { losses.push("fanout: the table was lost: {e}") }
+  for loss in losses { Log.line(loss) }
+  if not losses.is_empty() { return 3 }
 
   if signal is some(received) { Signals.exit_with_signal(received) }
   if run.success_count() == run.drives.size { 0 } else { 1 }

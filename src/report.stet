@@ -1,4 +1,4 @@
-// The final table, and a dry run's list.
+// The final table, a dry run's list, and the text that --report saves.
 import printf
 import system
 import unicode
@@ -71,12 +71,7 @@ fn row(drive: DriveResult) -> List<Text> {
   claim is_row_for(result, drive)
 
   counts = drive.counts
-  (state, note) = match drive.verdict {
-    :ready(_) => ("READY", remarks(counts))
-    :would_load(_) => ("WOULD LOAD", remarks(counts))
-    :set_aside(reason) => ("SET ASIDE", reason)
-  }
-
+  (state, note) = state_and_note(drive)
   [
     drive.name,
     state,
@@ -88,6 +83,14 @@ fn row(drive: DriveResult) -> List<Text> {
   ]
 }
 
+fn state_and_note(drive: DriveResult) -> (Text, Text) {
+  match drive.verdict {
+    :ready(_) => ("READY", remarks(drive.counts))
+    :would_load(_) => ("WOULD LOAD", remarks(drive.counts))
+    :set_aside(reason) => ("SET ASIDE", reason)
+  }
+}
+
 fn remarks(counts: Counts) -> Text {
   var notes = List<Text>()
   if counts.has_lagged { notes.push("fell behind, and caught up") }
@@ -96,3 +99,37 @@ fn remarks(counts: Counts) -> Text {
 }
 
 fn size(bytes: Int) -> Text { printf.format_size(bytes, :binary) }
+
+pub fn csv(run: Run) -> Text {
+  var rows: List<List<Text>> = [
+    ["drive", "state", "edition", "copied", "bytes", "kept", "removed", "note"],
+  ]
+  for drive in run.drives { rows.push(csv_row(drive)) }
+  format_csv(rows)
+}
+
+fn csv_row(drive: DriveResult) -> List<Text> {
+  counts = drive.counts
+  (state, note) = state_and_note(drive)
+  [
+    drive.name,
+    state,
+    if drive.verdict is :ready(certificate) { certificate.edition_id } else { "" },
+    "{counts.copied}",
+    "{counts.copied_bytes}",
+    "{counts.kept}",
+    "{counts.removed}",
+    note,
+  ]
+}
+
+fn format_csv(rows: [List<Text>]) -> Text {
+  rows.map(cells => "{cells.map(cell => csv_field(cell)).join(",")}\n").join("")
+}
+
+// The csv library would also quote a field that starts with a byte-order mark.
+fn csv_field(cell: Str) -> Text {
+  text = system.raw_name_bytes(cell).utf8_lossy()
+  needs_quotes = text.bytes.any(byte => byte is ',' | '"' | '\n' | '\r')
+  if needs_quotes { "\"{text.replace(`"`, `""`)}\"" } else { text }
+}

@@ -1,0 +1,152 @@
+// The whole program, with --report.
+import server/scenarios {
+  main_host, read_file, run_command, set_disk_fault, start_command, wait, write_file,
+}
+import ./machine { FakeCache, disk_state, files_in, make_folders, row_of, write_files }
+import ./main
+import ./page_cache { PageCache }
+
+with scenarios, PageCache = FakeCache {}
+
+const heading = "drive,state,edition,copied,bytes,kept,removed,note\n"
+const a_is_ready = "a,READY,be80874e4eaa6d7d,2,12,0,0,\n"
+const b_is_ready = "b,READY,be80874e4eaa6d7d,1,3,1,0,\n"
+
+// Drive a is empty, b has an older set, and there's an older report.
+fn with_drives(scene: fn()) {
+  scenarios.run(main.main, autostart: false, () => {
+    write_files([
+      ("maps/index", "new"),
+      ("maps/north/12", "feeder 12"),
+      ("b/index", "old"),
+      ("b/north/12", "feeder 12"),
+      ("records/load.csv", "last month\n"),
+    ])
+
+    make_folders(["a"])
+    scene()
+  })
+}
+
+test "the report replaces an older one, with a row for each drive in the table's order" {
+  scenarios.run(main.main, autostart: false, () => {
+    write_files([
+      ("maps/east.pdf", "feeder 11\n"),
+      ("maps/north/f12.pdf", "feeder 12\n"),
+      ("crew1/east.pdf", "feeder 10\n"),
+      ("crew1/pole.jpg", "pole 17\n"),
+      ("crew2/east.pdf", "feeder 11\n"),
+      ("crew2/west/f40.pdf", "retired\n"),
+      ("archive/load.csv", "old\n"),
+    ])
+
+    write_file("records/load.csv", "an older and longer record\n".repeat(8))
+    result = run_command("maps crew2 crew1 --delete --protect '*.jpg' --report records/load.csv")
+    expect result.exit_code == 0
+    expect result.stdout == """
+        Edition b2da7523de09dae4: 2 files, 20 B
+
+        DRIVE  STATE  COPIED  BYTES  KEPT  REMOVED  NOTE
+        crew2  READY       1   10 B     1        2
+        crew1  READY       2   20 B     0        0  1 protected
+
+        Ready to hand out: 2 of 2
+
+        """
+
+    expect read_file("records/load.csv") == """
+        drive,state,edition,copied,bytes,kept,removed,note
+        crew2,READY,b2da7523de09dae4,1,10,1,2,
+        crew1,READY,b2da7523de09dae4,2,20,0,0,1 protected
+
+        """
+
+    preview = run_command("records archive --dry-run")
+    expect preview.stdout.starts_with("Edition ec3a1e072cd6340e: 1 file, 140 B\n")
+  })
+}
+
+test "the report has exact bytes, quotes where they're needed, and no edition if set aside" {
+  scenarios.run(main.main, autostart: false, () => {
+    write_file("maps/f12.pdf", "feeder 12\n".repeat(150))
+    write_files([
+      ("truck 4, north/f12.pdf", "feeder 10\n"),
+      (`truck 5/4" duct.pdf`, "retired\n"),
+      ("records/dec.csv", "last month\n"),
+      ("archive/dec.csv", "last month\n"),
+    ])
+
+    result = run_command("maps 'truck 4, north' 'truck 5' --report records/jan.csv")
+    expect result.exit_code == 1
+    expect result.stdout == """
+        Edition c806ea01795f3304: 1 file, 1.5 KiB
+
+        DRIVE           STATE      COPIED    BYTES  KEPT  REMOVED  NOTE
+        truck 4, north  READY           1  1.5 KiB     0        0
+        truck 5         SET ASIDE       0      0 B     0        0  the source doesn't have 4" duct.pdf (--delete removes it)
+
+        Ready to hand out: 1 of 2
+
+        """
+
+    expect read_file("records/jan.csv") == """
+        drive,state,edition,copied,bytes,kept,removed,note
+        "truck 4, north",READY,c806ea01795f3304,1,1500,0,0,
+        truck 5,SET ASIDE,,0,0,0,0,"the source doesn't have 4"" duct.pdf (--delete removes it)"
+
+        """
+
+    preview = run_command("records archive --dry-run")
+    expect preview.stdout.starts_with("Edition 7ff8220bc268bca7: 2 files, 202 B\n")
+  })
+}
+
+test "there's a report even if no drive could be opened" {
+  with_drives(() => {
+    expect run_command("maps gone --report load.csv").exit_code == 1
+    expect read_file("load.csv")
+      == "{heading}gone,SET ASIDE,,0,0,0,0,gone: no such file or folder\n"
+  })
+}
+
+test "Ctrl-C still saves the report" with PageCache = FakeCache { slow: "b" } {
+  with_drives(() => {
+    process = start_command("maps a b --report records/load.csv")
+    wait(5s)
+    process.signal(:int)
+    expect process.wait_for_exit(1s) == 130
+    expect read_file("records/load.csv")
+      == "{heading}{a_is_ready}b,SET ASIDE,,0,0,0,0,interrupted\n"
+  })
+}
+
+test "the report is saved even if the table is lost" with PageCache = FakeCache { slow: "b" } {
+  with_drives(() => {
+    process = start_command("maps a b --report records/load.csv")
+    process.close_output()
+    expect process.wait_for_exit(1m) == 3 and process.stderr().contains("the table was lost")
+    expect read_file("records/load.csv") == "{heading}{a_is_ready}{b_is_ready}"
+  })
+}
+
+test "the table is printed even if the report can't be saved"
+    with PageCache = FakeCache { slow: "b" } {
+  with_drives(() => {
+    process = start_command("maps a b --report records/load.csv")
+    wait(5s)
+    fault: scenarios.DiskFault = each(:full, :error, :stalled("records"))
+    set_disk_fault(fault)
+    if each(false, true) { process.signal(:int) }
+    expect process.wait_for_exit(2m) == 3 and process.stderr().contains("--report")
+    expect row_of(process.stdout(), "a") == "a READY 2 12 B 0 0"
+    expect read_file("records/load.csv") == "last month\n"
+
+    // A disk that has hung keeps the temporary file until the next save.
+    if fault is :stalled(_) {
+      set_disk_fault(:ok)
+      expect run_command("maps a --report records/load.csv").exit_code == 0
+    }
+
+    expect files_in("records").size == 1
+  })
+}
