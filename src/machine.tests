@@ -64,6 +64,12 @@ pub fn link(from: Str, at: Str) {
   })
 }
 
+pub fn symlink(target: Path, at: Path) {
+  main_host().edit_disk(disk => with Fs, Disk, FileInfo, FileControl = edit disk {
+    file_details.make_symlink(target, at) catch e { panic("{e}") }
+  })
+}
+
 pub fn metadata(path: Str) -> unix.Metadata? {
   main_host().edit_disk(disk => with Fs, Disk, FileInfo, FileControl = edit disk {
     file_details.metadata_in(io.Folder.open_to_read("."), path) catch e { panic("{e}") }

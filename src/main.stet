@@ -133,6 +133,13 @@ fn main() -> u8 {
     return io.report(2, "fanout: can't use the source: {system.unquoted_line("{e}")}")
   }
 
+  if options.report is some(file)
+      and report_file.find_mistake(file.path(), stall_timeout) is some(mistake) {
+    return cli.report(
+      cli.invalid("fanout", "--report can't be used: {system.unquoted_line(mistake)}")
+    )
+  }
+
   // After Ctrl-C, the table still says which drives had finished.
   drives = options.drives.map(folder => folder.path())
   (run, signal) =

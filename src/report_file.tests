@@ -2,7 +2,7 @@
 import server/scenarios {
   main_host, read_file, run_command, set_disk_fault, start_command, wait, write_file,
 }
-import ./machine { FakeCache, disk_state, files_in, make_folders, row_of, write_files }
+import ./machine { FakeCache, disk_state, files_in, make_folders, row_of, symlink, write_files }
 import ./main
 import ./page_cache { PageCache }
 
@@ -148,5 +148,83 @@ test "the table is printed even if the report can't be saved"
     }
 
     expect files_in("records").size == 1
+  })
+}
+
+fn expect_refusal(arguments: Str, message: Str) {
+  before = disk_state()
+  result = run_command(arguments)
+  expect result.exit_code == 2 and result.stdout == ""
+  expect result.stderr.contains(message)
+  expect disk_state() == before
+}
+
+test "a wrong --report exits with 2, and changes nothing" {
+  scenarios.run(main.main, autostart: false, () => {
+    write_files([
+      ("maps/f12.pdf", "feeder 12\n"),
+      ("crew1/f9.pdf", "retired\n"),
+      ("records/load.csv", "old\n"),
+    ])
+    symlink("records", "to-folder")
+    symlink("missing/load.csv", "to-nowhere")
+    (options, message) = each(
+      ("--report ''", "--report"),
+      ("--report --dry-run", "--report"),
+      ("--dry-run --report records/load.csv", "--report can't be given with --dry-run"),
+      ("--report missing/load.csv", "--report can't be used: its folder doesn't exist"),
+      ("--report missing/.", "--report can't be used: it names a folder"),
+      ("--report missing/./load.csv", "--report can't be used: its folder doesn't exist"),
+      ("--report records/load.csv/jan", "--report can't be used: its folder doesn't exist"),
+      ("--report to-nowhere", "--report can't be used: its folder doesn't exist"),
+      ("--report records", "--report can't be used: it names a folder"),
+      ("--report records/new/", "--report can't be used: it names a folder"),
+      ("--report to-folder", "--report can't be used: it names a folder"),
+      ("--report /dev/null", "--report can't be used: it names a special file"),
+    )
+
+    expect_refusal("maps crew1 --delete {options}", message)
+    expect run_command("maps crew1 --delete --dry-run").stdout == """
+        Edition 330d1ea3b39bcfc3: 1 file, 10 B
+
+        crew1: remove f9.pdf
+
+        DRIVE  STATE       COPIED  BYTES  KEPT  REMOVED  NOTE
+        crew1  WOULD LOAD       1   10 B     0        1
+
+        Would load: 1 of 1. Nothing was changed.
+
+        """
+  })
+}
+
+test "no other run that exits with 2 makes or changes a report" {
+  with_drives(() => {
+    (arguments, message) = each(("nowhere b", "the source"), ("maps b --memory 1K", "--memory"))
+    expect_refusal("{arguments} --report records/{each("load", "new")}.csv", message)
+  })
+}
+
+test "a report's folder that has hung or is denied doesn't stop the load" {
+  with_drives(() => {
+    if each(false, true) {
+      set_disk_fault(:stalled("records"))
+    } else {
+      main_host().edit_disk(disk => disk.denied = ["records", "records/load.csv"])
+    }
+
+    process = start_command("maps a b --report records/load.csv --stall-timeout 10s")
+    expect process.wait_for_exit(23s) == 3 and process.stderr().contains("--report wasn't saved")
+    expect process.stdout().ends_with("Ready to hand out: 2 of 2\n")
+    expect read_file("records/load.csv") == "last month\n"
+  })
+}
+
+test "a report is saved through a link" {
+  with_drives(() => {
+    target: Path = each("records/load.csv", "records/new.csv")
+    symlink(target, "latest")
+    expect run_command("maps a --report {each("latest", "records/./../latest")}").exit_code == 0
+    expect read_file(target.display()) == "{heading}{a_is_ready}"
   })
 }
