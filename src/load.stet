@@ -45,6 +45,7 @@ pub data Run {
   reread_bytes: Int,
   drives: List<DriveResult>,
   is_dry_run: Bool,
+  opened: places.Reserved,  // the source and the drives, by their real paths
 }
 
 pub fn Run.ready_count(self) -> Int { @drives.count(result => result.verdict is :ready(_)) }
@@ -99,6 +100,7 @@ pub fn load_all(feed: Feed, drives: [Path], settings: Settings) -> Run {
       reread_bytes: Reading.reread_bytes(),
       drives: results,
       is_dry_run: settings.is_dry_run,
+      opened: Places.so_far(),
     }
   }
 }

@@ -10,6 +10,7 @@ import ./edition
 import ./feed
 import ./load
 import ./pattern { Pattern }
+import ./places
 import ./ready
 import ./report
 import ./report_file
@@ -26,8 +27,14 @@ claim never uses drive.Part.reuse except [drive.compare]
 claim never uses drive.compare except [drive.update_file]
 
 // Apart from the report, only `load_one` changes files, and its claims keep it to its own drive.
-// `preview_one` only locks.
-claim never uses files except [files.read, load.load_one, load.preview_one, report_file.save]
+// `preview_one` and `lock_outside_drives` only lock.
+claim never uses files except [
+  files.read,
+  load.load_one,
+  load.preview_one,
+  places.lock_outside_drives,
+  report_file.save,
+]
 
 // A watchdog's clock is only stopped for the length of a wait.
 claim never uses watchdog.Pulse.stop except [watchdog.paused]
@@ -133,22 +140,29 @@ fn main() -> u8 {
     return io.report(2, "fanout: can't use the source: {system.unquoted_line("{e}")}")
   }
 
+  drives = options.drives.map(folder => folder.path())
+  off_limits = report_file.OffLimits {
+    listing: feed.listing,
+    drives,
+    opened: places.new(feed.real_path),
+  }
+
   if options.report is some(file)
-      and report_file.find_mistake(file.path(), stall_timeout) is some(mistake) {
+      and report_file.find_mistake(file.path(), off_limits, stall_timeout) is some(mistake) {
     return cli.report(
       cli.invalid("fanout", "--report can't be used: {system.unquoted_line(mistake)}")
     )
   }
 
   // After Ctrl-C, the table still says which drives had finished.
-  drives = options.drives.map(folder => folder.path())
   (run, signal) =
     sockets.until_signal([:int, :term, :hup], 5s, () => load.load_all(feed, drives, chosen))
 
   // The report comes first, so that it doesn't depend on anybody reading the table.
   var losses = List<LogLine>()
   if options.report is some(file) {
-    report_file.save(file.path(), report.csv(run), stall_timeout) catch e {
+    known = report_file.OffLimits { ..off_limits, opened: run.opened }
+    report_file.save(file.path(), report.csv(run), known, stall_timeout) catch e {
       losses.push("fanout: --report wasn't saved: {system.unquoted_line("{e}")}")
     }
   }

@@ -1,4 +1,5 @@
 // Keeps two drives, or a drive and the source, from being the same folder or one inside the other.
+// It also keeps the report out of them.
 //
 // Each drive reserves its own place when it gets that far. Comparing them all beforehand would mean
 // waiting for one that has hung.
@@ -9,7 +10,7 @@ import ./listing { Listing, id_of }
 import ./tree { ready_mark }
 import ./watchdog
 
-pub locked port Places = Reserved { reserve }
+pub locked port Places = Reserved { reserve, so_far }
 
 data Place { real_path: Text, name: Text }
 
@@ -52,9 +53,18 @@ fn Reserved.reserve(edit self, real_path: Str, name: Str) -> Text? {
   none
 }
 
+fn Reserved.so_far(self) -> Reserved { self }
+
+// Returns the name of the place that a folder is in, or is.
+pub fn Reserved.find_around(self, real_path: Str) -> Text? {
+  @places.first_where(place => is_within(real_path, place.real_path))?.name
+}
+
 fn overlap(first: Str, second: Str) -> Bool { is_within(first, second) or is_within(second, first) }
 
-fn is_within(path: Str, folder: Str) -> Bool { "{path}/".starts_with("{folder.trim_suffix("/")}/") }
+pub fn is_within(path: Str, folder: Str) -> Bool {
+  "{path}/".starts_with("{folder.trim_suffix("/")}/")
+}
 
 test overlap {
   "/media/a", "/media/a"      => true
@@ -117,6 +127,22 @@ pub fn take_over(path: Path, top: io.Folder, listing: Listing) -> List<io.Lock> 
   locks
 }
 
+// Fails if a change to this folder would be one to a drive that's ready or being loaded. No run can
+// make it so until the locks are dropped.
+pub fn lock_outside_drives(path: Path) -> List<io.Lock> {
+  claim never uses files except [files.read, io.Folder.lock]
+
+  // A folder that can't be read or locked can't be loaded either.
+  {
+    folder = io.Folder.open_to_read(path)
+    var locks: List<io.Lock> = [lock_unmarked(path, folder)]
+    locks.append(lock_folders_above(path, folder))
+    locks
+  } catch io.Error { reason: :denied | :unsupported, .. } {
+    []
+  }
+}
+
 // A change to this drive is also a change to each folder above it, so none of those may be another
 // run's drive, or be marked ready. The locks are shared with other drives in the same folders.
 fn lock_folders_above(path: Path, top: io.Folder) -> List<io.Lock> {
@@ -128,10 +154,15 @@ fn lock_folders_above(path: Path, top: io.Folder) -> List<io.Lock> {
     id = id_of(file_details.metadata_of(folder))
     if id == below or id.device != below.device { return locks }
 
-    locks.push(lock(folder, shared: true))
-    if folder.exists(ready_mark) { fail Conflict.inside_ready(io.real_path(above)) }
+    locks.push(lock_unmarked(above, folder))
     below = id
   }
+}
+
+fn lock_unmarked(path: Path, folder: io.Folder) -> io.Lock {
+  held = lock(folder, shared: true)
+  if folder.exists(ready_mark) { fail Conflict.inside_ready(io.real_path(path)) }
+  held
 }
 
 fn lock(folder: io.Folder, shared: Bool) -> io.Lock {

@@ -1,9 +1,21 @@
-// Checks and saves the file of --report.
+// Saves the file of --report, and keeps it out of the source and the drives. There it could replace
+// a map or a protected file, make a mark false, or go out with the next edition.
+import cores
 import file_details
 import io
+import tasks
+import ./listing { Listing, id_of }
+import ./places { Conflict, Reserved }
 import ./watchdog { Pulse }
 
-pub type Unfit = folder | special_file | no_folder
+// A drive that has hung mustn't hold up the load. One that holds the report is likely to answer at
+// once, since the way to the report has just been looked up.
+const drive_lookup_limit = 1s
+
+// What the report has to stay out of.
+pub data OffLimits { listing: read Listing, drives: [Path], opened: Reserved }
+
+pub type Unfit = folder | special_file | no_folder | inside(name: Text) | shares_source
 
 pub Unfit is Shown {
   fn text(self) -> Text {
@@ -11,27 +23,34 @@ pub Unfit is Shown {
       :folder => "it names a folder"
       :special_file => "it names a special file"
       :no_folder => "its folder doesn't exist"
+      :inside(name) => "it's inside {name}"
+      :shares_source => "it's a hard link to a file of the source"
     }
   }
 }
 
 // Returns what makes this a wrong option, if anything. A place that can't be looked at now may work
 // by the end, and is no reason to keep the maps from the crews.
-pub fn find_mistake(path: Path, stall_timeout: Duration) -> Text? {
-  _ = locate(path, stall_timeout) catch e {
-    return match e {
-      Unfit(unfit) => "{unfit}"
-      else => none
+pub fn find_mistake(path: Path, off_limits: OffLimits, stall_timeout: Duration) -> Text? {
+  with Pulse = watchdog.new(stall_timeout) {
+    {
+      folder = check(path, off_limits)
+      watchdog.run(() => { _locks = lock(folder) })
+      none
+    } catch e {
+      match e {
+        Unfit(_) | Conflict(_) => "{e}"
+        else => none
+      }
     }
   }
-
-  none
 }
 
-pub fn save(path: Path, text: Str, stall_timeout: Duration) {
-  _ = locate(path, stall_timeout)  // A load takes long enough for things to have moved.
+pub fn save(path: Path, text: Str, off_limits: OffLimits, stall_timeout: Duration) {
   with Pulse = watchdog.new(stall_timeout) {
+    folder = check(path, off_limits)  // A load takes long enough for things to have moved.
     watchdog.run(() => {
+      _locks = lock(folder)
       watchdog.begin("writing {path}")
       io.save(path, text)
     })
@@ -39,23 +58,35 @@ pub fn save(path: Path, text: Str, stall_timeout: Duration) {
 }
 
 // Returns the folder that a save would change, which is another if the path is a link.
-fn locate(path: Path, stall_timeout: Duration) -> Path {
-  with Pulse = watchdog.new(stall_timeout) {
-    watchdog.run(() => {
-      watchdog.begin("looking at {path}")
-      if file_details.metadata(path, follow: true) is some(found) {
-        if found.kind is :folder { fail Unfit.folder }
-        if found.kind is not :file { fail Unfit.special_file }
-      }
+fn check(path: Path, off_limits: OffLimits) -> Path {
+  (folder, real_path) = watchdog.run(() => {
+    watchdog.begin("looking at {path}")
+    found = locate(path, off_limits.listing)
+    (found, io.real_path(found))
+  })
 
-      target = if is_link(path) { follow(path) } else { path }
-      if target.name() is none or target.display().ends_with("/") { fail Unfit.folder }
+  holder =
+    off_limits.opened.find_around(real_path) else find_drive_around(real_path, off_limits.drives)
+  if holder is some(name) { fail Unfit.inside(name) }
+  folder
+}
 
-      folder: Path = target.parent() else "."
-      if io.stat(folder)?.kind is not some(:folder) { fail Unfit.no_folder }
-      folder
-    })
+fn locate(path: Path, listing: Listing) -> Path {
+  existing = file_details.metadata(path, follow: true)
+  if existing is some(found) {
+    if found.kind is :folder { fail Unfit.folder }
+    if found.kind is not :file { fail Unfit.special_file }
   }
+
+  target = if is_link(path) { follow(path) } else { path }
+  if target.name() is none or target.display().ends_with("/") { fail Unfit.folder }
+
+  folder: Path = target.parent() else "."
+  found = file_details.metadata(folder, follow: true) else fail Unfit.no_folder
+  if found.kind is not :folder { fail Unfit.no_folder }
+  if listing.folder_ids.has(id_of(found)) { fail Unfit.inside("the source") }
+  if existing is some(file) and listing.shares(file) { fail Unfit.shares_source }
+  folder
 }
 
 fn follow(link: Path) -> Path {
@@ -71,4 +102,26 @@ fn follow(link: Path) -> Path {
 
 fn is_link(path: Path) -> Bool {
   file_details.metadata(path, follow: false)?.kind is some(:link)
+}
+
+fn find_drive_around(real_path: Str, drives: [Path]) -> Text? {
+  are_around = tasks.map(drives, drive => {
+    top = tasks.limit_waits(
+      drive_lookup_limit,
+      () => cores.without_blocking(() => io.real_path(drive)),
+    ) catch _ {
+      return false
+    }  // That's for the drive's own row to report.
+
+    places.is_within(real_path, top)
+  })
+
+  drives[try are_around.find(true)].display()
+}
+
+fn lock(folder: Path) -> List<io.Lock> {
+  watchdog.begin("locking {folder}")
+  places.lock_outside_drives(folder) catch Conflict(:in_use) {
+    fail Unfit.inside("a folder that another run is loading")
+  }
 }

@@ -2,7 +2,9 @@
 import server/scenarios {
   main_host, read_file, run_command, set_disk_fault, start_command, wait, write_file,
 }
-import ./machine { FakeCache, disk_state, files_in, make_folders, row_of, symlink, write_files }
+import ./machine {
+  FakeCache, disk_state, files_in, link, make_folders, row_of, symlink, write_files,
+}
 import ./main
 import ./page_cache { PageCache }
 
@@ -226,5 +228,94 @@ test "a report is saved through a link" {
     symlink(target, "latest")
     expect run_command("maps a --report {each("latest", "records/./../latest")}").exit_code == 0
     expect read_file(target.display()) == "{heading}{a_is_ready}"
+  })
+}
+
+test "the report is never saved in the source or on a drive" {
+  with_drives(() => {
+    write_files([
+      ("b/hours.csv", "the crew's"),
+      ("maps/lost+found/1", ""),
+      ("loaded/.fanout-ready", "edition of last year\n"),
+      ("loaded/north/12", "feeder 12"),
+    ])
+
+    link("maps/index", "records/linked")
+    symlink("maps/index", "to-map")
+    symlink("a/new.csv", "to-new")
+    symlink("b", "to-b")
+    (file, message) = each(
+      ("maps/index", "it's inside the source"),
+      ("maps/north/new.csv", "it's inside the source"),
+      ("maps/lost+found/1", "it's inside the source"),
+      ("to-map", "it's inside the source"),
+      ("records/linked", "it's a hard link to a file of the source"),
+      ("a/new.csv", "it's inside a"),
+      ("a/.fanout-ready", "it's inside a"),
+      ("to-new", "it's inside a"),
+      ("b/hours.csv", "it's inside to-b"),
+      ("records/../to-b/north/12", "it's inside to-b"),
+      ("loaded/.fanout-ready", "it's inside /here/loaded, which is marked ready"),
+      ("loaded/north/new.csv", "it's inside /here/loaded, which is marked ready"),
+    )
+
+    expect_refusal(
+      "maps a to-b --protect hours.csv --report {file}",
+      "--report can't be used: {message}",
+    )
+  })
+}
+
+test "the report may be beside or above the source and the drives" {
+  with_drives(() => {
+    make_folders(["ab"])
+    file = each("maps.csv", "a.csv", "ab/load.csv")
+    expect run_command("maps a --report {each("", "a/../")}{file}").exit_code == 0
+    expect read_file(file) == "{heading}{a_is_ready}"
+  })
+}
+
+test "the report may be on a disk that has no locks" {
+  with_drives(() => {
+    main_host().edit_disk(disk => disk.has_flock = false)
+    expect run_command("maps gone --report records/load.csv").exit_code == 1
+    expect read_file("records/load.csv") is some(text) and text.starts_with(heading)
+  })
+}
+
+test "a report that comes to lead to a map during the load isn't saved"
+    with PageCache = FakeCache { slow: "b" } {
+  with_drives(() => {
+    write_file("c/retired", "kept")
+    process = start_command("maps a b c --report latest")
+    wait(5s)
+    target: Path = each("maps/index", "a/index", "c/retired")
+    symlink(target, "latest")
+    expect process.wait_for_exit(1m) == 3
+    expect process.stderr().contains("--report wasn't saved: it's inside")
+    expect files_in("maps") == ["index=new", "north/12=feeder 12"]
+    expect files_in("a") == files_in("maps") and files_in("c") == ["retired=kept"]
+  })
+}
+
+test "the report isn't saved on a drive that another run is loading"
+    with PageCache = FakeCache { slow: "b" } {
+  with_drives(() => {
+    first = start_command("maps b")
+    wait(1s)
+    expect_refusal("maps a --report {each("b", "b/north")}/load.csv", "another run is loading")
+    expect first.wait_for_exit(1m) == 0
+  })
+}
+
+test "a stalled drive holds up neither the other drives nor the report" {
+  with_drives(() => {
+    set_disk_fault(:stalled("b"))
+    process = start_command("maps b a --report records/load.csv")
+    wait(5s)
+    expect read_file("a/.fanout-ready") is not none
+    expect process.wait_for_exit(64s) == 1
+    expect read_file("records/load.csv")
+      == "{heading}b,SET ASIDE,,0,0,0,0,stalled while opening the drive\n{a_is_ready}"
   })
 }
