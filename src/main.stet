@@ -4,6 +4,7 @@ import io
 import settings
 import sockets
 import system
+import unix
 import ./budget
 import ./drive
 import ./edition
@@ -46,6 +47,8 @@ claim before edition.Recorder.finish(_, _) { edition.Recorder.finish never calle
 // Drives only go back to the source by way of the rule for laggards.
 claim before feed.Feed.publish_all(_, _) { feed.Feed.publish_all never called }
 claim never uses source.read except [feed.Feed.publish_all, feed.Stream.next_chunk]
+
+const stop_signals: List<unix.SignalKind> = [:int, :term, :hup]
 
 // Copies a tree to many drives at once, and says which of them are ready to hand out.
 data Options {
@@ -155,16 +158,23 @@ fn main() -> u8 {
   }
 
   // After Ctrl-C, the table still says which drives had finished.
-  (run, signal) =
-    sockets.until_signal([:int, :term, :hup], 5s, () => load.load_all(feed, drives, chosen))
+  (run, first_signal) =
+    sockets.until_signal(stop_signals, 5s, () => load.load_all(feed, drives, chosen))
 
-  // The report comes first, so that it doesn't depend on anybody reading the table.
-  var losses = List<LogLine>()
+  // The report comes first, so that it doesn't depend on anybody reading the table. A signal leaves
+  // it a cleanup's 5 s, so the grace has to be longer.
+  var signal = first_signal, losses = List<LogLine>()
   if options.report is some(file) {
     known = report_file.OffLimits { ..off_limits, opened: run.opened }
-    report_file.save(file.path(), report.csv(run), known, stall_timeout) catch e {
-      losses.push("fanout: --report wasn't saved: {system.unquoted_line("{e}")}")
-    }
+    (_, late_signal) = sockets.until_signal(stop_signals, 10s, () => {
+      as_cleanup(
+        () => report_file.save(file.path(), report.csv(run), known, stall_timeout)
+      ) catch e {
+        losses.push("fanout: --report wasn't saved: {system.unquoted_line("{e}")}")
+      }
+    })
+
+    signal = signal else late_signal
   }
 
   io.write_stdout(report.render(run)) catch e { losses.push("fanout: the table was lost: {e}") }

@@ -319,3 +319,35 @@ test "a stalled drive holds up neither the other drives nor the report" {
       == "{heading}b,SET ASIDE,,0,0,0,0,stalled while opening the drive\n{a_is_ready}"
   })
 }
+
+// Drive b has to be slow, so that the report's disk hangs after its first check.
+fn interrupt_hung_save() -> scenarios.HostProcess {
+  process = start_command("maps b --report records/load.csv")
+  wait(1s)
+  set_disk_fault(:stalled("records"))
+  wait(45s)
+  expect process.stderr() == "fanout: b is ready\n"
+  process.signal(:int)
+  process
+}
+
+test "Ctrl-C during the save lets it finish" with PageCache = FakeCache { slow: "b" } {
+  with_drives(() => {
+    process = interrupt_hung_save()
+    wait(4s)
+    set_disk_fault(:ok)
+    expect process.wait_for_exit(1s) == 130
+    expect row_of(process.stdout(), "b") == "b READY 1 3 B 1 0"
+    expect read_file("records/load.csv") == "{heading}{b_is_ready}"
+  })
+}
+
+test "Ctrl-C gives up on a save that has hung" with PageCache = FakeCache { slow: "b" } {
+  with_drives(() => {
+    process = interrupt_hung_save()
+    expect process.wait_for_exit(6s) == 3
+    expect row_of(process.stdout(), "b") == "b READY 1 3 B 1 0"
+    expect process.stderr().contains("--report wasn't saved: interrupted")
+    expect read_file("records/load.csv") == "last month\n"
+  })
+}
