@@ -351,3 +351,40 @@ test "Ctrl-C gives up on a save that has hung" with PageCache = FakeCache { slow
     expect read_file("records/load.csv") == "last month\n"
   })
 }
+
+test "of two runs that save one report at once, one has the whole file" {
+  with_drives(() => {
+    runs = ["a", "b"].map(drive => start_command("maps {drive} --report records/load.csv"))
+    expect runs.all(run => run.wait_for_exit(1m) == 0)
+    saved = read_file("records/load.csv")
+    expect saved == "{heading}{a_is_ready}" or saved == "{heading}{b_is_ready}"
+  })
+}
+
+test "whatever fails, the report is old or whole, and agrees with the table and the mark" {
+  set_time_limit(300s)
+  with_drives(() => {
+    result = simulate(() => run_command("maps b gone --report records/load.csv"))
+    scenarios.power_loss()
+    saved = read_file("records/load.csv") else panic("the report has gone")
+    if saved == "last month\n" {
+      expect result.exit_code is not (0 | 1)
+      expect result.stdout == "" or (result.exit_code == 3 and result.stderr.contains("--report"))
+      return
+    }
+
+    expect result.exit_code != 2 and saved.starts_with(heading) and saved.ends_with("\n")
+    [_, b, gone] = saved.lines() else panic("a row is missing")
+    expect gone.starts_with("gone,SET ASIDE,,0,0,0,0,")
+
+    is_ready = "{b}\n" == b_is_ready
+    expect is_ready or b.starts_with("b,SET ASIDE,,")
+    if is_ready {
+      expect read_file("b/.fanout-ready") == "edition be80874e4eaa6d7d\n"
+    }
+
+    if result.stdout != "" {
+      expect is_ready == row_of(result.stdout, "b").starts_with("b READY")
+    }
+  })
+}

@@ -1,0 +1,39 @@
+#!/usr/bin/env python3
+"""Has strace delay the lookups that keep a report off the drives, which the fake disk can't."""
+import os
+import select
+import signal
+import subprocess
+
+from helpers import PROGRAM, make_drives, need_strace, write
+
+need_strace()
+
+
+def start(delay, slow, *arguments):
+    command = ["strace", "-f", "-qq", "-o", "/dev/null", "-P", slow]
+    command += ["-e", f"inject=openat2:delay_enter={delay}", PROGRAM, "maps", slow, *arguments]
+    return subprocess.Popen(command, stdout=subprocess.PIPE, stderr=subprocess.PIPE, text=True, start_new_session=True)
+
+
+write("maps/index", b"2027")
+make_drives("good")
+write("slow/hours.csv", b"the crew's")
+slow = os.path.abspath("slow")
+
+# A drive that doesn't say where it is keeps no other from being loaded.
+process = start("300s", slow, "good", "--report", "load.csv", "--stall-timeout", "1h")
+try:
+    assert select.select([process.stderr], [], [], 40)[0]
+    assert process.stderr.readline() == "fanout: good is ready\n"
+finally:
+    os.killpg(process.pid, signal.SIGKILL)
+    process.wait()
+
+# One that's too slow for both checks, and gets no mark, is still known from its load.
+process = start("1500ms", slow, "--report", "slow/hours.csv")
+table, errors = process.communicate()
+assert process.returncode == 3 and f"--report wasn't saved: it's inside {slow}" in errors, errors
+assert table.endswith("Ready to hand out: 0 of 1\n"), table
+with open("slow/hours.csv") as file:
+    assert file.read() == "the crew's"
