@@ -122,6 +122,34 @@ fn main() -> u8 {
     }
   }
 
+  // No drive is touched until --report has been checked.
+  claim before load.load_all(_, _, _) {
+    every cli.read<Options> returned options {
+      options.report is none or report_file.find_mistake returned none
+    }
+  }
+
+  // Only a load saves a report, and only where --report says.
+  claim result != 2 or report_file.save never called
+  claim before report_file.save(path, text, _, _) {
+    (any cli.read<Options> returned options {
+      not options.dry_run and options.report is some(file) and path == file.path()
+    })
+      and any report.csv(saved) returned made {
+        text == made and any load.load_all returned run { identical(saved, run) }
+      }
+  }
+
+  // The table is of that same run, and a report that was asked for is never lost quietly.
+  claim before report.render(shown) {
+    (every load.load_all returned run { identical(shown, run) })
+      and every cli.read<Options> returned options {
+        options.report is none or report_file.save called
+      }
+  }
+
+  claim result == 3 or report_file.save never failed
+
   options = cli.read<Options>("fanout") catch e { return cli.report(e) }
   drive_count = u32(options.drives.size)
   shares = budget.divide(options.memory.bytes, drive_count) else {

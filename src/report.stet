@@ -101,6 +101,12 @@ fn remarks(counts: Counts) -> Text {
 fn size(bytes: Int) -> Text { printf.format_size(bytes, :binary) }
 
 pub fn csv(run: Run) -> Text {
+  // Each drive has the row and the state that it has in the table.
+  claim before format_csv(rows) {
+    rows.size == run.drives.size + 1
+      and every i in 0..run.drives.size { is_csv_row_for(rows[i + 1], run.drives[i]) }
+  }
+
   var rows: List<List<Text>> = [
     ["drive", "state", "edition", "copied", "bytes", "kept", "removed", "note"],
   ]
@@ -108,7 +114,16 @@ pub fn csv(run: Run) -> Text {
   format_csv(rows)
 }
 
+spec fn is_csv_row_for(cells: [Text], drive: DriveResult) -> Bool {
+  cells.size == 8 and is_row_for(cells, drive) and match drive.verdict {
+    :ready(certificate) => cells[2] == certificate.edition_id
+    else => cells[2] == ""
+  }
+}
+
 fn csv_row(drive: DriveResult) -> List<Text> {
+  claim is_csv_row_for(result, drive)
+
   counts = drive.counts
   (state, note) = state_and_note(drive)
   [

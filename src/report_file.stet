@@ -47,6 +47,18 @@ pub fn find_mistake(path: Path, off_limits: OffLimits, stall_timeout: Duration) 
 }
 
 pub fn save(path: Path, text: Str, off_limits: OffLimits, stall_timeout: Duration) {
+  // All that's changed is this file, by a save that leaves it old or whole even after a power cut.
+  claim never uses files except [files.read, io.Folder.lock, io.save]
+  claim before io.save(saved, bytes, durable) { saved == path and bytes == text.bytes and durable }
+  claim if succeeds { io.save returned _ }
+
+  // Its place has just been checked.
+  claim before io.save(_, _, _) {
+    any check(checked, _) returned folder {
+      checked == path and places.lock_outside_drives(folder) returned _
+    }
+  }
+
   with Pulse = watchdog.new(stall_timeout) {
     folder = check(path, off_limits)  // A load takes long enough for things to have moved.
     watchdog.run(() => {
