@@ -24,11 +24,12 @@ It logs each drive as it finishes, and then prints:
 | `--delete` | | Removes whatever the source doesn't have, such as retired maps, from each drive. Without it they stay, and such a drive is set aside. |
 | `--protect PATTERN` | | Keeps what matches, if the source doesn't have it. It may be repeated, and applies to this run alone. |
 | `--dry-run` | | Lists what would be removed or protected, prints the table that a load would, and changes nothing. |
+| `--report FILE` | | Also saves the table for a spreadsheet, with each READY drive's edition. |
 | `--memory SIZE` | 256M | The most file data to buffer. It has to be at least 24K for each drive, and 24K more. |
 | `--patience DURATION` | 2s | How long to wait for slow drives before leaving them behind. |
 | `--stall-timeout DURATION` | 60s | Sets a drive aside if one step, such as a write or a sync, takes this long. |
 
-The exit code is 0 if every drive is ready (or in a dry run, would load), 1 if any is set aside, 2 for a wrong option or a source that can't be used, and 3 if the table couldn't be printed. Once the source has been listed, Ctrl-C still prints the table. It's always safe to run it again, and that writes only the files that still differ.
+The exit code is 0 if every drive is ready (or in a dry run, would load), 1 if any is set aside, 2 for a wrong option or a source that can't be used, and 3 if the table couldn't be printed or the report couldn't be saved. Once the source has been listed and the options checked, Ctrl-C still prints the table and saves the report. It's always safe to run it again, and that writes only the files that still differ.
 
 Name a folder on each drive, such as /media/crew1/maps, and not its mount point. Then a drive that isn't mounted is set aside as missing.
 
@@ -56,6 +57,20 @@ Run it again without `--dry-run` to load the drive. The list has only the drives
 - Protected things stay, with or without `--delete`, and a READY drive's note counts them, folders too. If the source needs the name of one, the drive is set aside with all its files.
 - **A protected mark may no longer be true.** If a subfolder was once loaded as a drive of its own, a pattern such as `.*` keeps its `.fanout-ready`, even when the maps beside it are replaced or removed. Go by the mark at the top of the drive's folder.
 
+## Saving a record of a load
+    tmp/main maps 'truck 4, north' 'truck 5' --report records/jan.csv
+
+Whenever a load gets as far as its table, even with drives set aside, this replaces the file with:
+
+    drive,state,edition,copied,bytes,kept,removed,note
+    "truck 4, north",READY,c806ea01795f3304,1,1500,0,0,
+    truck 5,SET ASIDE,,0,0,0,0,"the source doesn't have 4"" duct.pdf (--delete removes it)"
+
+- The rows are the table's, but `bytes` is exact, and a READY drive has its edition. A field is only quoted if it has a comma, a double quote or a line break.
+- It's a wrong option if FILE is empty text, a folder or a special file, if its folder doesn't exist, or with `--dry-run`. So it is if FILE is inside the source or a drive, where it could replace a map or make a mark false.
+- If it can't be saved at the end, the table is still printed, and the exit code is 3. FILE is always as it was, or holds the whole new report.
+- Import `drive`, `edition` and `note` as text. Otherwise a spreadsheet may take an id such as `1234567890123e45` for a number, or a name that starts with `=` for a formula.
+
 ## Limits
 - `--memory` covers buffered file data alone. The list of files and the program itself come on top. So does the kernel's cache, where each drive has at most 8 MiB that isn't yet synced.
 - Any existing folder may be a drive, so an empty mount point with no drive in it is loaded like any other folder.
@@ -65,6 +80,9 @@ Run it again without `--dry-run` to load the drive. The list has only the drives
 - A dry run doesn't write or read back, so it can't foresee a drive that's read-only or faulty, one that only just lacks the room, a map that stays in the cache, or source names that a drive refuses or can't tell from each other or from the mark's. Its reads may move a file's access time.
 - If every drive is set aside before the source has been read, the first line says `Unfinished edition`. That depends on timing, as the notes on falling behind do, so a dry run and a load may differ there.
 - Protection goes by what the survey finds. A file that another program puts on a drive during a load may be replaced, if the drive takes its name for a map's.
+- The report is written to a hidden file beside FILE, and then renamed. A kill or a hung disk may leave that file until the next save. On a disk with no journal, such as FAT, a power cut during the rename can lose both reports.
+- If the report's own disk hangs, the load starts a stall timeout late, and the table waits for another.
+- A report that's named by way of a second mount of a drive isn't recognized as inside it, unless that mount shows the drive's mark.
 
 ## How it works
 1. **Survey.** Each drive's names and sizes are compared with the source's, and what the source lacks is sorted into protected and not. One that has a hard link to a file of the source, as after `cp -al`, isn't a copy, and is set aside. One that can't hold the edition's files is set aside with its old maps intact. One that only just lacks the room may find out as it's written, after some old maps have gone.
@@ -95,7 +113,7 @@ The numbers are those of the rules in NOTES.md. The proofs are about the calls t
    - A map is written under the temporary name, with no gaps, from its start or from where the old copy was found to differ. It gets its own name only when it has been written up to the source's size, no write or sync of it has failed, and it has been synced since its last write. That they're the right bytes is checked by the read-back, on every run.
    - An old map is only written over if its room was judged tight, a read of it has differed from the source's bytes, it had just one name, and its move to the temporary name has been synced. Judging the room, and that a power cut can't bring back a name that it had before, are only tested.
 7. **The source is left alone.**
-   - Files are only changed through a drive's own folder, once its real path has been checked against the source's, and the folder itself against each of the source's. Only the old mark and the temporary file are removed before every folder that's found on the drive has been checked too. Comparing two paths, and listing the source's folders, are only tested.
+   - Apart from the report, files are only changed through a drive's own folder, once its real path has been checked against the source's, and the folder itself against each of the source's. Only the old mark and the temporary file are removed before every folder that's found on the drive has been checked too. Comparing two paths, and listing the source's folders, are only tested.
    - Those two files are each checked for being a hard link to a file of the source before they're removed, and so is every file that's found on the drive before anything else is changed. Listing the source's files, and the rule that recognizes a link, are only tested.
    - Without `--delete`, all that's removed or replaced is the program's own two files, and files whose names the source has. With it, the step that removes the rest takes only what the survey lists, and the survey never lists a file or a folder that the source has.
    - Nothing is removed to make room on a drive that's been judged too small. Judging that is only tested.
@@ -103,9 +121,14 @@ The numbers are those of the rules in NOTES.md. The proofs are about the calls t
    - Nothing that a pattern covers is removed, unless it has the name of one of the source's files or of the program's own two. Only those names are ever renamed or replaced, and only the temporary file is written to. Matching the patterns, and keeping the folders that hold protected things, are only tested.
    - No map is removed, written or renamed until the survey's protected things have been checked, and none has the exact name of one of the source's files or folders. Recognizing another spelling of such a name, or of the program's own two, and leaving protected files out of the room, are only tested.
 9. **A dry run changes nothing.** It only opens, locks and reads, and drops files from the kernel's cache. When a load's removal step succeeds, it has removed just what its survey listed. That a dry run's list and table are the same as the load's is only tested.
+10. **The report agrees with the table.** Both are made from the same run. Each drive has its own row, in the same order and with the same state. A READY row has the edition that was written in that drive's mark, and no other row has one. The other columns, and laying out the rows as CSV, are only tested.
+11. **The report is old or whole.**
+    - It's only written by the library's atomic, synced save, which is trusted, and only to the file that `--report` names. A dry run, or one that returns 2, never saves it.
+    - The save is tried before the table is printed, and the run returns 3 if it fails.
+    - Its place is checked before any drive is touched, and again before the save. That those checks keep it out of the source and the drives is only tested, and what's said above of rules 1, 6, 7 and 8 leaves the report to them.
 
 ## What's only tested
-- **On a simulated machine:** stalled, slow, full and corrupting drives; a drive that ignores case, or that somebody changes during the run; a source that changes or hangs; hard links among the source and the drives; overlapping folders, and several runs at once on folders inside each other; generated trees and older sets; generated patterns, against a plain matcher; a dry run and then a load of generated trees with protected things, against a plain model; nearly full drives, each compared with one that lacks its outdated maps; and a kill, a power cut or an error at each file operation.
-- **On the built program,** in test/: each kind of system call hanging or failing, and the order of the real writes, syncs, reads and renames, both by way of strace; a drive that's swapped during the run; a linked copy of the source; a dry run and a load of 20,000 photos and retired maps; a map that another program has mapped; paths too long for one call; a drive with too few blocks, and one with no room for a second copy; and 36 drives, with the kernel's own counts of peak memory, of bytes read, and of bytes that came from the disk. A script skips itself if the machine lacks what it needs, such as strace or Linux 6.5.
+- **On a simulated machine:** stalled, slow, full and corrupting drives; a drive that ignores case, or that somebody changes during the run; a source that changes or hangs; hard links among the source and the drives; overlapping folders, and several runs at once on folders inside each other; generated trees and older sets; generated patterns, against a plain matcher; a dry run and then a load of generated trees with protected things, against a plain model; nearly full drives, each compared with one that lacks its outdated maps; reports that lead into the source or a drive, that two runs save at once, or whose disk is full or hangs; and a kill, a power cut or an error at each file operation.
+- **On the built program,** in test/: each kind of system call hanging or failing, and the order of the real writes, syncs, reads and renames, both by way of strace; a drive that's swapped during the run; a linked copy of the source; a dry run and a load of 20,000 photos and retired maps; a map that another program has mapped; paths too long for one call; reports with odd names, read back by another CSV reader, and beside a drive that's slow to be looked up; a drive with too few blocks, and one with no room for a second copy; and 36 drives, with the kernel's own counts of peak memory, of bytes read, and of bytes that came from the disk. A script skips itself if the machine lacks what it needs, such as strace or Linux 6.5.
 
 It hasn't been tried on real USB drives, FAT, exFAT, a disk that's really full or a real bind mount. Only the files' contents are dropped from the kernel's cache, and not the folders. A cache inside the drive itself, or below a FUSE file system, is beyond its reach.
