@@ -43,7 +43,7 @@
 - A drive that fails its read-back isn't tried again in that run.
 - A run that's cut off may leave `.fanout-part` on a drive, and the next run removes it.
 - Time that the program spends suspended doesn't count as a stall.
-- `--report` is also a wrong option if its file is a hard link to a file of the source, or is inside any folder that's marked ready or that another run is loading.
+- `--report` is also a wrong option if its file is a hard link to a file of the source, or is inside any folder that's marked ready or that another run is loading. Anything in /sys or /dev, apart from /dev/shm, counts as a special file.
 - The report's place is checked before the load, and again before it's saved. What only shows the second time gives exit code 3. So does a place that can't be looked at, which doesn't stop the load.
 - Each of those checks waits at most a second for the drives to say where they are, and the stall timeout for the report's own disk.
 - If the report's file is a symbolic link, the link stays, and the file that it leads to is checked and replaced. A file that's replaced keeps its mode.

@@ -77,6 +77,8 @@ fn check(path: Path, off_limits: OffLimits) -> Path {
     (found, io.real_path(found))
   })
 
+  if is_written_in_place(real_path) { fail Unfit.special_file }
+
   holder =
     off_limits.opened.find_around(real_path) else find_drive_around(real_path, off_limits.drives)
   if holder is some(name) { fail Unfit.inside(name) }
@@ -116,14 +118,27 @@ fn is_link(path: Path) -> Bool {
   file_details.metadata(path, follow: false)?.kind is some(:link)
 }
 
+// A save in such a folder isn't made by a rename, so it could be left half done.
+fn is_written_in_place(real_path: Str) -> Bool {
+  places.is_within(real_path, "/sys")
+    or (places.is_within(real_path, "/dev") and not places.is_within(real_path, "/dev/shm"))
+}
+
+test is_written_in_place {
+  "/dev"             => true
+  "/sys/power"       => true
+  "/dev/shm/records" => false
+  "/development"     => false
+}
+
 fn find_drive_around(real_path: Str, drives: [Path]) -> Text? {
   are_around = tasks.map(drives, drive => {
     top = tasks.limit_waits(
       drive_lookup_limit,
       () => cores.without_blocking(() => io.real_path(drive)),
     ) catch _ {
-      return false
-    }  // That's for the drive's own row to report.
+      return false  // That's for the drive's own row to report.
+    }
 
     places.is_within(real_path, top)
   })

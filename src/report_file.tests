@@ -182,6 +182,7 @@ test "a wrong --report exits with 2, and changes nothing" {
       ("--report records", "--report can't be used: it names a folder"),
       ("--report records/new/", "--report can't be used: it names a folder"),
       ("--report to-folder", "--report can't be used: it names a folder"),
+      ("--report /dev/load.csv", "--report can't be used: it names a special file"),
       ("--report /dev/null", "--report can't be used: it names a special file"),
     )
 
