@@ -93,39 +93,45 @@ Whenever a load gets as far as its table, even with drives set aside, this repla
 A dry run takes the first three steps, and only counts what it would write or remove. Each drive's system calls run on other threads, under a watchdog. Dropping the cache takes a little C, in src/page_cache.c, which run inside the program.
 
 ## What's proved
-The numbers are those of the rules in NOTES.md. The proofs are about the calls that the program makes. They tell files and folders apart by name, and trust the kernel and the C call to do as they're asked. They say what can't happen, so that a good drive does become ready is only tested.
+The numbers are those of the rules in NOTES.md. The proofs are about the calls that the program makes. They tell files and folders apart by name, and trust the kernel and the C call to do as they're asked. They say what can't happen, and don't promise that a good drive becomes ready.
+
+Several rules rest on three jobs that are only tested:
+- Finding the files and folders in the source and on each drive. At the top of each, that skips `lost+found`, `System Volume Information` and the program's own two files, which are the mark and the temporary file.
+- Matching the `--protect` patterns.
+- Keeping the report out of the source and the drives. What's proved of rules 1, 6, 7 and 8 doesn't cover the report's save.
 
 1. **A ready drive has been read back.**
-   - Before the mark is written, each of the source's files and folders is synced on that drive. Then each file's cache is dropped, with the kernel reporting no page left, and its bytes are read and give the edition's SHA-256, up to the size that the source lists. That's the digest of what the file holds, unless something changes it between two reads.
-   - A survey of that drive must also have found each file at that size, each folder, and nothing else but what a pattern covers and the folders that hold it. The walk that finds the names, in the source and on the drives, is only tested.
-   - A run changes no map after the read-back, and none before the old mark's removal has been synced. Keeping other runs out of the drive is only tested. If another program changes a map after it has been read back, and keeps its size, that isn't noticed.
-   - Each drive has its own row, which says READY only if that drive was marked in this run. A run that loads drives returns 0 only if they all were, and a dry run only if every row says WOULD LOAD. The other columns, and laying out and printing the table, are only tested.
-2. **A run has at most one edition.** It's only made once every chunk has been read, and the source has then been listed again with the same names, sizes and times. The bytes that are hashed for it are the ones that are published to the drives. Splitting them into a digest for each file is only tested.
+   - Before the mark is written, each of the source's files and folders is synced on that drive. Then the kernel is asked to drop each file from its cache, and the file is read back and matches the edition's SHA-256. If the kernel won't say whether it dropped the file, it's taken to have done so (see Limits).
+   - A survey of that drive must also have found each file at the source's size, each folder, and nothing else but what a pattern covers and the folders that hold it.
+   - A run changes no map after the read-back, and none before the old mark's removal has been synced. That's the mark at the top of the drive's folder: one in a subfolder isn't covered. Keeping other runs out of the drive is only tested. If another program changes a map after it has been read back, and keeps its size, that isn't noticed.
+   - Each drive has its own row, which says READY only if that drive was marked in this run. Another run may load it again before this one prints its table or saves its report. A run that loads drives returns 0 only if they were all marked, and a dry run only if every row says WOULD LOAD. The rest of the table, and printing it, are only tested.
+2. **A run has at most one edition.** It's only made once every chunk has been read, and the source has then been listed again with the same names, sizes and times. It's made from the same bytes that the shared read offers to the drives. Working out each file's SHA-256 from them is only tested, and so is giving different editions different ids.
 3. **One drive doesn't hold up the rest.**
    - A drive's failure isn't passed on to the others' tasks, and the shared read is always told when a drive has gone. A panic, which only a bug should cause, would still end the whole run.
-   - When a drive is waiting for data, the rule never tells the shared read to wait for another drive without a time limit. That limit is at most the patience, and never takes the total beyond the patience plus a tenth of the time so far. The loop that follows the rule is only tested.
-   - A watchdog's clock is restarted after every wait that stops it. That it then fires in time is only tested.
+   - While a drive is waiting for data, the shared read is only told to wait a limited time for a slower one. That's at most `--patience` at once, and in all at most `--patience` plus a tenth of the run so far. That it waits no longer than it's told to is only tested.
+   - A drive's stall timer is paused while it waits for something else, such as the source, and is always started again. That a stalled drive is set aside in time is only tested.
 4. **The buffers fit.**
    - `--memory` is divided so that both shared buffers, and three chunks for each drive and for the source, fit the limit. The shared buffers never outgrow their parts, and a drive lets go of one chunk of the stream before it takes the next. That it holds no more than three chunks in all is only measured.
    - A map that's being written never has more than 8 MiB unsynced. That no single write is larger than that is checked on every call, as is the size of each chunk that's buffered.
 5. **The source is read once.** The shared read reads each byte of each listed file at most once, in order. A drive only reads the source itself for a chunk that has left the window, and that it didn't find in the catch-up group's buffer. How much that group manages to share is only tested.
 6. **No map is half written.**
-   - A map is written under the temporary name, with no gaps, from its start or from where the old copy was found to differ. It gets its own name only when it has been written up to the source's size, no write or sync of it has failed, and it has been synced since its last write. That they're the right bytes is checked by the read-back, on every run.
+   - A map is written under the temporary name, with no gaps, from its start or from where the old copy was found to differ. It gets its own name only when it has been written up to the source's size, no write or sync of it has failed, and it has been synced since its last write. Its contents are checked later, by the read-back, if the drive gets that far.
    - An old map is only written over if its room was judged tight, a read of it has differed from the source's bytes, it had just one name, and its move to the temporary name has been synced. Judging the room, and that a power cut can't bring back a name that it had before, are only tested.
+   - That a map which already matches is never removed or rewritten is only tested.
 7. **The source is left alone.**
-   - Apart from the report, files are only changed through a drive's own folder, once its real path has been checked against the source's, and the folder itself against each of the source's. Only the old mark and the temporary file are removed before every folder that's found on the drive has been checked too. Comparing two paths, and listing the source's folders, are only tested.
-   - Those two files are each checked for being a hard link to a file of the source before they're removed, and so is every file that's found on the drive before anything else is changed. Listing the source's files, and the rule that recognizes a link, are only tested.
+   - Apart from the report, files are only changed through a drive's own folder, once that's known not to be one of the source's folders. Until the same is known of every folder on the drive, only the program's own two files are removed. The further check that their paths don't overlap is only tested.
+   - Those two files are each checked for being a hard link to a file of the source before they're removed, and so is every file that's found on the drive before anything else is changed. Recognizing such a link is only tested.
    - Without `--delete`, all that's removed or replaced is the program's own two files, and files whose names the source has. With it, the step that removes the rest takes only what the survey lists, and the survey never lists a file or a folder that the source has.
-   - Nothing is removed to make room on a drive that's been judged too small. Judging that is only tested.
+   - A drive that's judged too small loses no map before the copying starts. Judging that, and then keeping the drive out of the copying, are only tested.
 8. **Protected things stay.**
-   - Nothing that a pattern covers is removed, unless it has the name of one of the source's files or of the program's own two. Only those names are ever renamed or replaced, and only the temporary file is written to. Matching the patterns, and keeping the folders that hold protected things, are only tested.
+   - Nothing that a pattern covers is removed, unless it has the name of one of the source's files or of the program's own two. Only those names are ever renamed or replaced, and only the temporary file is written to. Keeping the folders that hold protected things is only tested.
    - No map is removed, written or renamed until the survey's protected things have been checked, and none has the exact name of one of the source's files or folders. Recognizing another spelling of such a name, or of the program's own two, and leaving protected files out of the room, are only tested.
 9. **A dry run changes nothing.** It only opens, locks and reads, and drops files from the kernel's cache. When a load's removal step succeeds, it has removed just what its survey listed. That a dry run's list and table are the same as the load's is only tested.
-10. **The report agrees with the table.** Both are made from the same run. Each drive has its own row, in the same order and with the same state. A READY row has the edition that was written in that drive's mark, and no other row has one. The other columns, and laying out the rows as CSV, are only tested.
+10. **The report agrees with the table.** Both are made from the same run. Each drive has its own row, in the same order and with the same state. A READY row has the edition that this run wrote in that drive's mark, and no other row has one. The other columns, and laying out the rows as CSV, are only tested.
 11. **The report is old or whole.**
-    - It's only written by the library's atomic, synced save, which is trusted, and only to the file that `--report` names. A dry run, or one that returns 2, never saves it.
+    - It's only written by the library's atomic, synced save, which is trusted, and only to the file that `--report` names. On FAT, a power cut can still lose it (see Limits). A dry run, or a run that returns 2, never saves it.
     - The save is tried before the table is printed, and the run returns 3 if it fails.
-    - Its place is checked before any drive is touched, and again before the save. That those checks keep it out of the source and the drives is only tested, and what's said above of rules 1, 6, 7 and 8 leaves the report to them.
+    - A check of its place is run before any drive is touched, and again before the save. That those checks refuse a wrong place is only tested.
 
 ## What's only tested
 - **On a simulated machine:** stalled, slow, full and corrupting drives; a drive that ignores case, or that somebody changes during the run; a source that changes or hangs; hard links among the source and the drives; overlapping folders, and several runs at once on folders inside each other; generated trees and older sets; generated patterns, against a plain matcher; a dry run and then a load of generated trees with protected things, against a plain model; nearly full drives, each compared with one that lacks its outdated maps; reports that lead into the source or a drive, that two runs save at once, or whose disk is full or hangs; and a kill, a power cut or an error at each file operation.
