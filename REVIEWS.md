@@ -49,3 +49,51 @@ README.md or NOTES.md names each of these but the last. All were seen.
 - **A READY drive may hold old files in `lost+found`,** even with `--delete`.
 - **A protected mark in a subfolder** still names its old edition after the maps beside it are replaced. The owner has accepted this.
 - **A drive that's SET ASIDE can have a true, new mark,** if Ctrl-C comes during the mark's last sync. If it's handed out by its mark, the report has no edition for it.
+
+## 2027-01-07, second review, at e7dd3a3
+Four more bugs, each seen in the built program. The code hasn't changed since the review above, so its five are still open.
+
+### What was tried
+- 1,200 generated loads of nearly full drives, with hard links and a protected file. Each was ready just when the edition fitted, and none lost a matching map or a protected file.
+- 300 loads, of which 268 were killed partway, each then run again. Every map was whole and every mark true.
+- Up to 12 laggards among 36 drives, and `--memory` from 72K up. The peak was at most about 7 MiB over the limit.
+- Thirteen kinds of change to the source or a drive during a load, a stalled drive that wakes beside a second run, and a source that another run is loading.
+- 22 injected faults, such as calls that an older kernel lacks. Limits on open files and file size, extreme dates, odd patterns, 200,000 files in a folder, and 50,000 folders.
+
+Small disks and bad sectors were simulated by changing the answers to system calls. Real USB drives, FAT, second mounts, a disk that's really full and a user other than root still weren't tried.
+
+### Bugs, worst first
+1. **A load can delete files that its dry run didn't list, if one drive is inside another.**
+   - Input: `maps/north`, an older `d/maps/north`, and the crew's `d/photos/pole.jpg`. Run `fanout maps d/maps d --delete --dry-run`, as when the mount point is named too by mistake. Then run it without `--dry-run`.
+   - Right: the load "removes exactly what it listed for removal" (rule 9). NOTES.md lets just one of the two drives load, but it has to be the same one both times.
+   - Seen: in 26 of 200 tries, the dry run listed nothing, and said that `d/maps` would load and `d` was set aside. The load did the opposite: it made `d` READY, and removed the photo and all of `d/maps`. In another 42, it kept what had been listed. With `d` named first, the counts were 30 and 44.
+2. **A map that's half old and half new goes out as READY, if it's edited through a memory mapping during the load.**
+   - Input: `maps/zone` is 1 GiB, and `d` is empty. Another program has the map open, as a database may, and has already made an edit:
+
+         f = open("maps/zone", "r+b"); m = mmap.mmap(f.fileno(), 0)
+         m[0] = m[-1] = 1
+         load = subprocess.Popen(["fanout", "maps", "d"]); time.sleep(0.2)
+         m[0] = m[-1] = 2
+         m.flush(); m.close(); f.close(); load.wait()
+
+   - Right: "If anything in the source changes before the shared read ends, no drive is ready" (NOTES.md). README.md says that the check goes by names, sizes and times, but its limits allow no such edit to pass.
+   - Seen: READY and exit 0, five times of five. `d/zone` began with 1 and ended with 2, which is neither version. With a map of 16 MiB that was all rewritten, `--memory 8M` and a drive that paused for a second, it got 3 MiB of the old and 13 MiB of the new.
+3. **A drive that's far too small loses its old maps, if they have second names or it holds a sparse file.**
+   - Input: a drive of 11 MiB has ten old maps of 1 MiB in `by-feeder`, each with a hard link in `by-town`. The source has the same twenty names, each of 1 MiB + 4 KiB. Run `fanout maps d --dry-run`, and then `fanout maps d`.
+   - Right: both set it aside "with its old maps intact", as they do if it has no `by-town`. README.md excepts a drive that "only just lacks the room", and this one has 11 MiB for 20.
+   - Seen: the dry run said WOULD LOAD. The load ended with `full: it ran out of space`, leaving ten new maps and none of the old. Only the next run said `it needs 9519104 more bytes`.
+   - Likewise, with no links, give that drive a sparse 100 MiB file `cache`, and load ten maps of 5 MiB over its ten with `--delete`. The dry run said WOULD LOAD, and the load left two maps.
+4. **A drive is never loaded if one of its outdated maps can't be read.**
+   - Input: `maps/a` holds `new`. `d/a` holds `old`, and reading it fails, as with a bad sector. The rest of the drive works. This shows the failure, though it would fail reads of a replacement too:
+
+         strace -f -qq -o /dev/null -P $PWD/d/a -e inject=preadv2:error=EIO fanout maps d
+
+   - Right: READY, with 1 copied. "A drive that would be loaded without its outdated maps is loaded with them" (NOTES.md), and this isn't among README.md's limits. If the owner would sooner count it as a failing drive, that rule needs the exception.
+   - Seen, with reads failing for the old file's inode alone: SET ASIDE, `d/a: the system reported an error`, in each of three runs, even with `--delete`. When the unreadable map was a byte shorter, the drive was READY at once.
+
+### For the owner to decide
+All were seen.
+- **A source that another run is still loading is accepted.** While `fanout new stage` paused for two seconds, `fanout stage crew` made `crew` READY with two new maps and two old ones.
+- **A source folder that's swapped during the shared read isn't noticed.** After `mv maps maps.old`, with a corrected `maps` put in its place, the run exited 0 with no warning. Replacing a folder inside the source sets the drives aside.
+- **A dry run can pass an empty drive that has a third of the room.** It said WOULD LOAD for 300 maps of 200 bytes on 100 free blocks of 4 KiB. The load ran out after 100.
+- **Laggards that come back at different times share few reads.** Six that woke 0.7 s apart, with `--memory 16M`, read 1.9 GiB again from a source of 372 MiB.
