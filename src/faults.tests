@@ -191,6 +191,17 @@ test "whenever the source hangs, the run ends in one timeout, and no drive is bl
   })
 }
 
+test "a drive whose cache can't be dropped for want of a thread is the only one set aside"
+    with PageCache = FakeCache { starved: each("a", "b") } {
+  sim.allow_panics(1)
+  with_drives(100, () => {
+    (starved, other) = if PageCache.starved == "a" { ("a", "b") } else { ("b", "a") }
+    result = run_command("maps a b")
+    expect result.exit_code == 1 and is_marked(other) and not is_marked(starved)
+    expect row_of(result.stdout, starved).ends_with("ran short of open files, threads or file size")
+  })
+}
+
 test "a drive that's too small keeps its old maps" {
   with_drives(60_000, () => {
     main_host().edit_disk(disk => disk.free_bytes = 1000)

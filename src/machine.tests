@@ -14,12 +14,14 @@ import ./page_cache { PageCache }
 pub data FakeCache {
   forgetful: Text = "",  // a drive on which `index` turns out to hold these bytes
   really_holds: Text = "",
-  slow: Text = "",  // a drive that takes 10 s over each file
+  slow: Text = "",     // a drive that takes 10 s over each file
+  starved: Text = "",  // a drive for which the runtime can't make the call, and so panics
 }
 
 pub FakeCache is PageCache {
   fn evict(self, top: [u8], path: [u8], _device: Int, _inode: Int) -> PageCache.evict {
     if sim.should_fail("evict") { return :failed(glue.LibraryError { message: "no" }) }
+    if top == @starved.bytes { panic("no thread could be started") }
     if top == @slow.bytes { _ = tasks.sleep(10s) }
     if top == @forgetful.bytes and path == "index".bytes {
       main_host().edit_disk(disk => disk.files["{@forgetful}/index"] = copy @really_holds.bytes)

@@ -5,7 +5,7 @@ import os
 import shutil
 import subprocess
 
-from helpers import PROGRAM, assert_loaded, is_marked, make_drives, row, write
+from helpers import PROGRAM, assert_loaded, is_marked, make_drives, need_strace, row, write
 
 
 def ulimit(option):
@@ -38,3 +38,14 @@ write("maps/index", b"2027")
 load(ulimit("-f 64"), 1)
 for _ in range(20):
     load(ulimit("-n 64"), 40)
+
+# Wherever the descriptors, the size of a file or the threads run out.
+for descriptors in [32, 40, 48, 56, 72, 80, 96, 128, 160, 192, 256]:
+    load(ulimit(f"-n {descriptors}"), 40)
+for kib in [1, 4, 512, 1024]:
+    load(ulimit(f"-f {kib}"), 3)
+
+need_strace()
+for call, error, firsts in [("clone3", "EAGAIN", range(3, 10)), ("memfd_create", "ENOMEM", range(1, 4))]:
+    for first in firsts:
+        load(["strace", "-f", "-qq", "-o", "/dev/null", "-e", f"inject={call}:error={error}:when={first}+"], 10)
