@@ -5,6 +5,7 @@ import file_details
 import glue
 import io
 import system
+import tasks
 
 pub port PageCache {
   // Drops the synced pages of the file at `path` below `top`. It fails unless that file has this
@@ -49,7 +50,21 @@ pub fn try_to_evict(top: io.Folder, path: Str, file: io.File) -> Bool {
 
   opened = file_details.metadata_of(file)
   (top_bytes, path_bytes) = (system.raw_name_bytes(top.name), system.raw_name_bytes(path))
-  match PageCache.evict(top_bytes, path_bytes, opened.device, opened.inode) {
+
+  // The runtime panics if it can't get what a call into C needs. That mustn't end the whole run.
+  answer = tasks.isolated(
+    () => PageCache.evict(top_bytes, path_bytes, opened.device, opened.inode)
+  ) catch stop {
+    reason = if stop.reason is :panic {
+      "the program ran short of open files, threads or file size"
+    } else {
+      "no answer"
+    }
+
+    fail StillCached { path, reason }
+  }
+
+  match answer {
     :ok(kept_pages) => kept_pages == 0
     :failed(e) => fail StillCached { path, reason: e.message }
     :timed_out | :canceled | :malformed => fail StillCached { path, reason: "no answer" }
