@@ -84,6 +84,19 @@ pub fn prepare(top: io.Folder, listing: Listing, patterns: [Pattern], may_delete
     name == part_file or any measure_fit returned fit { fit is not :short(_) }
   }
 
+  // Until the subfolders' marks have gone for good, nothing else below the top is changed.
+  claim before io.Folder.remove(_, name, _) {
+    name == part_file or any take_survey returned survey {
+      survey.is_mark(name) or has_lost_marks(top, survey)
+    }
+  }
+
+  claim before io.Folder.make_folders(_, _, _, _) {
+    any take_survey returned survey { has_lost_marks(top, survey) }
+  }
+
+  claim if succeeds { has_lost_marks(top, result) }
+
   watchdog.begin("removing {part_file}")
   check_own_name(top, part_file, listing, patterns)
   top.remove(part_file, durable: false)  // A run that was cut off may have left it.
@@ -99,6 +112,14 @@ pub fn prepare(top: io.Folder, listing: Listing, patterns: [Pattern], may_delete
   }
 
   survey
+}
+
+spec fn has_lost_marks(top: io.Folder, survey: Survey) -> Bool {
+  every path in survey.extras {
+    not survey.is_mark(path) or any io.Folder.remove(folder, removed, durable) returned _ {
+      folder.name == top.name and removed == path and durable
+    }
+  }
 }
 
 // Fails if one of the program's own files mustn't be removed.

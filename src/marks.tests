@@ -68,3 +68,61 @@ test "a load that's cut off leaves no mark on a subfolder that has lost a map" {
     expect read_file("d/maps/.fanout-ready") is none or files_in("d/maps") == ["1=old", "2=old"]
   })
 }
+
+// Each folder is inside the one before. One of its maps sorts before the mark, and one after.
+const folders: List<Text> = ["north", "north/east", "north/east/7"]
+
+type Contents = nothing | usual | other | longer
+type Folder { is_marked: Bool, first: Contents, last: Contents }
+type Tree = List<Folder> where it.size <= 3
+type Changes = Int where 0 <= it <= 30
+
+fn plant(top: Str, tree: Tree) {
+  write_file("{top}/index", top)
+  for depth, folder in tree {
+    path = "{top}/{folders[depth]}"
+    if folder.is_marked { write_file("{path}/.fanout-ready", "edition of {path}\n") }
+    for (name, contents) in [("#1", folder.first), ("zone", folder.last)] {
+      if contents is not :nothing { write_file("{path}/{name}", contents.name) }
+    }
+  }
+}
+
+// What each of the drive's marked subfolders holds.
+fn marked_folders() -> List<(Text, List<Text>)> {
+  folders.filter_map(folder => (try read_file("d/{folder}/.fanout-ready"), files_in("d/{folder}")))
+}
+
+test "wherever the power is cut, a subfolder only has a mark if nothing in it has changed" (
+  source: Tree,
+  held: Tree,
+  may_delete: Bool,
+  cut_after: Changes,
+  seed: u8,
+) {
+  scenarios.run(main.main, autostart: false, () => {
+    plant("maps", source)
+    plant("d", held)
+    before = marked_folders()
+    main_host().edit_disk(disk => disk.power_loss_after = cut_after)
+    _ = run_command(if may_delete { "maps d --delete" } else { "maps d" })
+    main_host().edit_disk(disk => disk.restart(seed))
+    expect marked_folders().all(folder => before.has(folder))
+    expect may_delete or marked_folders() == before
+
+    expect run_command("maps d --delete").exit_code == 0 and marked_folders().is_empty()
+    expect files_in("d") == files_in("maps").filter(file => not file.contains(".fanout-ready"))
+  })
+}
+
+test "whatever fails, a subfolder only has a mark if nothing in it has changed" {
+  set_time_limit(300s)
+  scenarios.run(main.main, autostart: false, () => {
+    plant("maps", [Folder { is_marked: true, first: :other, last: :nothing }])
+    plant("d", List.filled(2, Folder { is_marked: true, first: :usual, last: :usual }))
+    before = marked_folders()
+    _ = simulate(() => run_command("maps d --delete"))
+    scenarios.power_loss()
+    expect marked_folders().all(folder => before.has(folder))
+  })
+}

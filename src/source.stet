@@ -26,6 +26,9 @@ pub fn open(path: Path) -> io.Folder {
 }
 
 pub fn list(top: io.Folder) -> Listing {
+  // A mark is never part of the edition, so it's never copied.
+  claim before Listing.add_file(_, path, _, _, _) { not tree.is_inner_mark(path, :file) }
+
   watchdog.begin("looking at {top.name}")
   var found = Listing.new(id_of(file_details.metadata_of(top)))
   tree.walk(top, (path, metadata) => match metadata.kind {

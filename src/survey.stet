@@ -3,6 +3,7 @@
 import system
 import ./listing { FileId, Listing }
 import ./pattern { Pattern, covers }
+import ./tree
 
 // What a drive has under the name of one of the source's files.
 pub type Held = nothing | same_size | other_size(space: Size)
@@ -97,6 +98,11 @@ pub spec fn Survey.protects_only(self, patterns: [Pattern]) -> Bool {
 
 spec fn is_in(path: Str, folder: Str) -> Bool {
   path.cut_last('/') is (above, some(_)) and above == folder
+}
+
+// Whether something that the source lacks is a subfolder's mark.
+pub fn Survey.is_mark(self, path: Str) -> Bool {
+  @lacked.get(path) is some(found) and tree.is_inner_mark(path, found.kind)
 }
 
 // Takes an extra as gone.
