@@ -86,9 +86,8 @@ pub fn prepare(top: io.Folder, listing: Listing, patterns: [Pattern], may_delete
 
   // Until the subfolders' marks have gone for good, nothing else below the top is changed.
   claim before io.Folder.remove(_, name, _) {
-    name == part_file or any take_survey returned survey {
-      survey.is_mark(name) or has_lost_marks(top, survey)
-    }
+    name == part_file
+      or any take_survey returned survey { survey.is_mark(name) or has_lost_marks(top, survey) }
   }
 
   claim before io.Folder.make_folders(_, _, _, _) {
@@ -165,16 +164,31 @@ fn free_space(top: io.Folder) -> Int? {
 fn remove_extras(top: io.Folder, survey: Survey) {
   claim before io.Folder.remove(_, path, _) { survey.extras.has(path) }
   claim if succeeds {
-    every path in survey.extras {
-      any io.Folder.remove(_, removed, _) returned _ { removed == path }
-    }
+    every path in survey.extras { was_removed(path) }
   }
 
-  for path in reverse survey.extras {
-    watchdog.begin("removing {path}")
-    top.remove(path, durable: survey.linked.has(path))
-    Tally.count_removed()
+  // A mark has to be gone for good before anything in its folder changes, even a deeper mark.
+  for path in survey.extras {
+    if survey.is_mark(path) { remove_extra(top, path, durable: true) }
   }
+
+  for at, path in reverse survey.extras {
+    invariant every i in 0..survey.extras.size {
+      if i >= at or survey.is_mark(survey.extras[i]) { was_removed(survey.extras[i]) }
+    }
+
+    if not survey.is_mark(path) { remove_extra(top, path, durable: survey.linked.has(path)) }
+  }
+}
+
+spec fn was_removed(path: Str) -> Bool {
+  any io.Folder.remove(_, removed, _) returned _ { removed == path }
+}
+
+fn remove_extra(top: io.Folder, path: Str, durable: Bool) {
+  watchdog.begin("removing {path}")
+  top.remove(path, durable: durable)
+  Tally.count_removed()
 }
 
 // Removes the old maps of the wrong size, from this position in the listing on.

@@ -33,6 +33,7 @@ pub fn list(top: io.Folder) -> Listing {
   var found = Listing.new(id_of(file_details.metadata_of(top)))
   tree.walk(top, (path, metadata) => match metadata.kind {
     :folder => found.add_folder(path, id_of(metadata))
+    :file if tree.is_inner_mark(path, metadata.kind) => {}
     :file => {
       _ = top.open(path)  // An unreadable file is best found before any drive is changed.
       found.add_file(path, id_of(metadata), metadata.size, stamp_of(metadata)) catch TooLarge(_) {

@@ -11,7 +11,7 @@ pub type Held = nothing | same_size | other_size(space: Size)
 pub type Survey {
   pub readonly held: List<Held>,  // one for each of the listing's files
   pub readonly missing_folders: Set<Text>,
-  pub readonly extras: List<Text> = [],     // each folder comes before its contents
+  pub readonly extras: List<Text> = [],     // a folder, then its contents, then theirs
   pub readonly protected: List<Text> = [],  // what `protect` has taken out of the extras
   // The files that have another name. Such a name has to be removed for good, or a power cut could
   // bring it back after the file has been written over under its last one.
