@@ -1,10 +1,12 @@
 #!/usr/bin/env python3
 """Edits the source through a memory mapping during a load, which the fake disk can't."""
+import itertools
 import mmap
+import os
 import subprocess
 import time
 
-from helpers import MIB, PROGRAM, is_in_memory, is_marked, lease, row, skip, write
+from helpers import MIB, PROGRAM, assert_loaded, is_in_memory, is_marked, lease, row, skip, write
 
 if is_in_memory():
     skip("an edit through a mapping leaves no trace on tmpfs")
@@ -40,3 +42,28 @@ with open_map("maps/zone") as zone:
 
     result = load(edit_and_save)
     assert "the source failed" in result and not is_marked("d"), result
+
+# However the editor has used a map so far, and wherever the shared read is, an edit is noticed.
+write("maps/zz/last", b"feeder 12")
+os.link("maps/zone", "second-name")
+for path, at, earlier in itertools.product(
+    ["maps/index", "maps/zone", "maps/zz/last", "second-name"], [0, -1], ["read", "edited", "saved"]
+):
+    with open_map(path) as opened:
+
+        def edit():
+            opened[at] ^= 1
+
+        opened.read()
+        if earlier != "read":
+            edit()
+        if earlier == "saved":
+            opened.flush()
+        result = load(edit)
+        assert "the source failed" in result and not is_marked("d"), (path, at, earlier, result)
+
+# An edit that came before the load is part of the edition, saved or not.
+with open_map("maps/zone") as zone:
+    zone[0] = zone[-1] = 3
+    assert load(lambda: zone.read()).startswith("READY")
+assert_loaded("maps", "d")
