@@ -79,6 +79,19 @@ pub fn open_feed(path: Path, settings: Settings) -> Feed {
   }
 }
 
+// Gets the source ready for a load. No drive has been touched if this fails.
+pub fn settle_source(feed: Feed) {
+  claim if succeeds {
+    any source.settle(top, listing) returned _ {
+      top.name == feed.top.name and identical(listing, feed.listing)
+    }
+  }
+
+  with Pulse = watchdog.new(feed.stall_timeout) {
+    watchdog.run(() => source.settle(feed.top, feed.listing))
+  }
+}
+
 pub fn load_all(feed: Feed, drives: [Path], settings: Settings) -> Run {
   claim before Relay.new(shares, _, _) { shares == settings.budget }
   claim result.drives.size == drives.size and result.is_dry_run == settings.is_dry_run

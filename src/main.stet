@@ -28,13 +28,14 @@ claim never uses drive.Part.reuse except [drive.compare]
 claim never uses drive.compare except [drive.update_file]
 
 // Apart from the report, only `load_one` changes files, and its claims keep it to its own drive.
-// `preview_one` and `lock_outside_drives` only lock.
+// `preview_one` and `lock_outside_drives` only lock, and `settle` only syncs.
 claim never uses files except [
   files.read,
   load.load_one,
   load.preview_one,
   places.lock_outside_drives,
   report_file.save,
+  source.settle,
 ]
 
 // A watchdog's clock is only stopped for the length of a wait.
@@ -115,6 +116,13 @@ fn main() -> u8 {
     }
   }
 
+  // A load's source is synced after it's listed and before it's read.
+  claim before load.load_all(opened, _, given) {
+    given.is_dry_run or any load.settle_source(settled) returned _ {
+      settled.top.name == opened.top.name and identical(settled.listing, opened.listing)
+    }
+  }
+
   // Deleting is allowed only by --delete, and never of what --protect names.
   claim before load.load_one(_, _, _, given) {
     any cli.read<Options> returned options {
@@ -167,9 +175,7 @@ fn main() -> u8 {
     is_dry_run: dry_run,
   }
 
-  feed = load.open_feed(options.source.path(), chosen) catch e {
-    return io.report(2, "fanout: can't use the source: {system.unquoted_line("{e}")}")
-  }
+  feed = load.open_feed(options.source.path(), chosen) catch e { return refuse_source("{e}") }
 
   drives = options.drives.map(folder => folder.path())
   off_limits = report_file.OffLimits {
@@ -183,6 +189,10 @@ fn main() -> u8 {
     return cli.report(
       cli.invalid("fanout", "--report can't be used: {system.unquoted_line(mistake)}")
     )
+  }
+
+  if not dry_run {
+    load.settle_source(feed) catch e { return refuse_source("{e}") }
   }
 
   // After Ctrl-C, the table still says which drives had finished.
@@ -211,4 +221,8 @@ fn main() -> u8 {
 
   if signal is some(received) { Signals.exit_with_signal(received) }
   if run.success_count() == run.drives.size { 0 } else { 1 }
+}
+
+fn refuse_source(reason: Str) -> u8 {
+  io.report(2, "fanout: can't use the source: {system.unquoted_line(reason)}")
 }

@@ -48,6 +48,31 @@ pub fn list(top: io.Folder) -> Listing {
   found
 }
 
+// An edit through a memory mapping only moves a file's times if the page had been saved. So once
+// this has saved them all, any further edit shows. It has to come after the listing, or an edit
+// between the two would leave a page unsaved again.
+pub fn settle(top: io.Folder, listing: Listing) {
+  claim never uses files except [files.read, io.File.sync]
+  claim if succeeds {
+    every listed in listing.files {
+      any sync(file) returned _ { file.name == top.name_of(listed.path) }
+    }
+  }
+
+  for listed in listing.files {
+    watchdog.begin("syncing {top.name_of(listed.path)}")
+    sync(top.open(listed.path))
+  }
+}
+
+// A file system that can't be written, such as a DVD's, may have no sync.
+fn sync(file: io.File) {
+  claim io.File.sync called
+  claim before io.File.sync(synced) { synced.name == file.name }
+
+  file.sync() catch io.Error { reason: :unsupported | :invalid | :read_only, .. } {}
+}
+
 // Reads part of the stream. It fails if a file is no longer the one that was listed.
 pub fn read(top: io.Folder, listing: Listing, pieces: [Piece]) -> List<u8> {
   proved require every piece in pieces { piece.file < listing.files.size }

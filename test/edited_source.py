@@ -6,7 +6,7 @@ import os
 import subprocess
 import time
 
-from helpers import MIB, PROGRAM, assert_loaded, is_in_memory, is_marked, lease, row, skip, write
+from helpers import MIB, PROGRAM, assert_loaded, is_in_memory, is_marked, lease, need_strace, row, skip, write
 
 if is_in_memory():
     skip("an edit through a mapping leaves no trace on tmpfs")
@@ -67,3 +67,10 @@ with open_map("maps/zone") as zone:
     zone[0] = zone[-1] = 3
     assert load(lambda: zone.read()).startswith("READY")
 assert_loaded("maps", "d")
+
+# A source that has no sync, as on a DVD, is still loaded. One whose sync fails touches no drive.
+need_strace()
+for error, exit_code in [("EINVAL", 0), ("EROFS", 0), ("EOPNOTSUPP", 0), ("EIO", 2)]:
+    command = ["strace", "-f", "-qq", "-o", "/dev/null", "-P", os.path.abspath("maps/zone")]
+    command += ["-e", f"inject=fsync,fdatasync:error={error}", PROGRAM, "maps", "d"]
+    assert subprocess.run(command).returncode == exit_code and is_marked("d"), error

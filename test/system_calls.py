@@ -93,7 +93,9 @@ for drive in ["new", "old"]:
 # The old mark is gone for good before anything else changes.
 assert inside("old", calls)[:2] == [("remove", "old/.fanout-ready", 0), ("sync", "old", 0)]
 
-# The source is only read, and just once.
-assert {call.kind for call in inside("maps", calls)} == {"read"}
+# Each file of the source is synced first. Then it's only read, and just once.
+on_source = inside("maps", calls)
+assert sorted(on_source[: len(MAPS)]) == [("sync", f"maps/{name}", 0) for name in MAPS]
+assert {call.kind for call in on_source[len(MAPS) :]} == {"read"}
 for name, data in MAPS.items():
     assert sum(call.size for call in inside(f"maps/{name}", calls)) == len(data), name
