@@ -1,5 +1,6 @@
 // The whole program, with a source that's another run's drive.
-import server/scenarios { run_command, start_command, wait, write_file }
+import tasks
+import server/scenarios { main_host, read_file, run_command, start_command, wait, write_file }
 import ./machine { FakeCache, disk_state, files_in, make_folders }
 import ./main
 import ./page_cache { PageCache }
@@ -24,5 +25,101 @@ test "a source that another run has half loaded is refused"
     expect second.exit_code == 2 and second.stdout == "" and disk_state() == before
     expect second.stderr == "fanout: can't use the source: another run is loading it\n"
     expect first.wait_for_exit(5m) == 0
+  })
+}
+
+table Place   | path: Str {
+  top         | "stage"
+  inside      | "stage/x"
+  deep_inside | "stage/x/y"
+  beside      | "stage/z"
+}
+
+fn Place.holds(self, other: Place) -> Bool { "{other.path}/".starts_with("{@path}/") }
+
+// Each place has two old maps, and `new` has what `loaded` is to become.
+fn with_stage(loaded: Place, scene: fn()) {
+  scenarios.run(main.main, autostart: false, () => {
+    for place in Place.all {
+      for name in ["1", "2"] {
+        path = "{place.path}/{name}"
+        write_file(path, "old")
+        if path.strip_prefix("{loaded.path}/") is some(below) { write_file("new/{below}", "new") }
+      }
+    }
+
+    make_folders(["crew"])
+    scene()
+  })
+}
+
+type Seconds = Int where 1 <= it <= 35
+
+test "a source is refused just if another run is loading it, or a folder inside or above it" (
+  loaded: Place,
+  source: Place,
+  after: Seconds,
+) with PageCache = FakeCache { slow: loaded.path } {
+  with_stage(loaded, () => {
+    first = start_command("new {loaded.path}")
+    wait(1s * after)
+    second = run_command("{source.path} crew")
+    if loaded.holds(source) or source.holds(loaded) {
+      expect second.exit_code == 2 and second.stderr.contains("another run is loading it")
+      expect files_in("crew").is_empty()
+    } else {
+      expect second.exit_code == 0
+    }
+
+    expect first.wait_for_exit(5m) == 0
+  })
+}
+
+type Maps = Int where 0 <= it <= 3
+type Millis = Int where 0 <= it <= 100
+
+test "however two runs are timed, a ready drive has its source from before the other or after" (
+  loaded: Place,
+  source: Place,
+  reader_waits: Millis,
+  loader_waits: Millis,
+  maps_loaded: Maps,
+) with PageCache = FakeCache { slow: loaded.path } {
+  with_stage(loaded, () => {
+    before = files_in(source.path)
+    starts = [
+      (1ms * loader_waits, "new {loaded.path}"),
+      (1ms * reader_waits + 12s * maps_loaded, "{source.path} crew"),
+    ]
+
+    runs = tasks.map(starts, ((delay, command)) => {
+      wait(delay)
+      start_command(command)
+    })
+
+    for run in runs { _ = run.wait_for_exit(5m) }
+    if read_file("crew/.fanout-ready") is not none {
+      expect files_in("crew") == before
+        or files_in("crew") == files_in(source.path).filter(file => not file.contains(".fanout"))
+    }
+  })
+}
+
+test "runs may share a source, even one that's ready or inside a ready drive"
+    with PageCache = FakeCache { slow: "crew" } {
+  with_stage(:top, () => {
+    expect run_command("new stage").exit_code == 0
+    make_folders(["other"])
+    first = start_command("{each("stage", "stage/x")} crew")
+    wait(1s)
+    expect run_command("{each("stage", "stage/x")} other").exit_code == 0
+    expect first.wait_for_exit(5m) == 0
+  })
+}
+
+test "a source may be on a disk that has no locks" {
+  with_stage(:top, () => {
+    main_host().edit_disk(disk => disk.has_flock = false)
+    expect run_command("stage gone").exit_code == 1
   })
 }
