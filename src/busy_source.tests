@@ -105,6 +105,19 @@ test "however two runs are timed, a ready drive has its source from before the o
   })
 }
 
+test "the other run is the reason given, even if it has left the source with no files"
+    with PageCache = FakeCache { slow: "stage/x" } {
+  scenarios.run(main.main, autostart: false, () => {
+    write_file("new/1", "new")
+    make_folders(["stage/x", "crew"])
+    first = start_command("new stage/x")
+    wait(1s)
+    main_host().edit_disk(disk => _ = disk.files.swap_remove("stage/x/1"))
+    expect run_command("stage crew").stderr.contains("another run is loading it")
+    _ = first.wait_for_exit(5m)
+  })
+}
+
 test "runs may share a source, even one that's ready or inside a ready drive"
     with PageCache = FakeCache { slow: "crew" } {
   with_stage(:top, () => {

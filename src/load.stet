@@ -62,12 +62,23 @@ pub fn Run.success_count(self) -> Int {
 // Lists the source. No drive has been touched if this fails.
 pub fn open_feed(path: Path, settings: Settings) -> Feed {
   claim if succeeds { result.chunk_bytes == settings.budget.chunk_bytes }
+  claim if succeeds {
+    after source.list returned _ { places.check_not_loading(path) returned _ }
+  }
 
   with Pulse = watchdog.new(settings.stall_timeout) {
     watchdog.run(() => {
       top = source.open(path)
       real_path = io.real_path(path)
-      listing = source.list(top)
+
+      // Another run's load may also be why the listing fails, as when it has no files yet.
+      listing = source.list(top) catch e {
+        places.check_not_loading(path, top)
+        fail e
+      }
+
+      // This comes second, so a load that it misses has ended or has yet to begin.
+      places.check_not_loading(path, top)
       Feed {
         top,
         real_path,

@@ -28,11 +28,12 @@ claim never uses drive.Part.reuse except [drive.compare]
 claim never uses drive.compare except [drive.update_file]
 
 // Apart from the report, only `load_one` changes files, and its claims keep it to its own drive.
-// `preview_one` and `lock_outside_drives` only lock, and `settle` only syncs.
+// `settle` only syncs, and the others only lock.
 claim never uses files except [
   files.read,
   load.load_one,
   load.preview_one,
+  places.check_not_loading,
   places.lock_outside_drives,
   report_file.save,
   source.settle,

@@ -1,5 +1,5 @@
 // Keeps two drives, or a drive and the source, from being the same folder or one inside the other.
-// It also keeps the report out of them.
+// It also keeps the report out of them, and the source out of another run's drive.
 //
 // Each drive reserves its own place when it gets that far. Comparing them all beforehand would mean
 // waiting for one that has hung.
@@ -143,18 +143,46 @@ pub fn lock_outside_drives(path: Path) -> List<io.Lock> {
   }
 }
 
+// Fails if another run is loading the source, or a folder inside or above it. No lock is kept. A
+// load that begins later is a change to the source like any other, which the shared read notices.
+pub fn check_not_loading(path: Path, top: io.Folder) {
+  claim never uses files except [files.read, io.Folder.lock]
+
+  watchdog.begin("locking {path}")
+  try_lock(top)
+  visit_folders_above(path, top, (_, folder) => try_lock(folder))
+
+  // The lock that a load has on the folders above its drive is shared, so it doesn't show there.
+  tree.walk(top, (below, found) => if found.kind is :folder { try_lock(top.subfolder(below)) })
+}
+
+// A folder that can't be locked can't be loaded either.
+fn try_lock(folder: io.Folder) {
+  { _lock = lock(folder, shared: true) } catch io.Error { reason: :denied | :unsupported, .. } {}
+}
+
 // A change to this drive is also a change to each folder above it, so none of those may be another
 // run's drive, or be marked ready. The locks are shared with other drives in the same folders.
 fn lock_folders_above(path: Path, top: io.Folder) -> List<io.Lock> {
-  var locks = List<io.Lock>(), above = path, below = id_of(file_details.metadata_of(top))
+  var locks = List<io.Lock>()
+  visit_folders_above(path, top, (above, folder) => locks.push(lock_unmarked(above, folder)))
+  locks
+}
+
+fn visit_folders_above<E>(
+  path: Path,
+  top: io.Folder,
+  visit: fn(Path, io.Folder) fails E | io.Error,
+) {
+  var above = path, below = id_of(file_details.metadata_of(top))
   loop {
     // No drive can hold a folder that can't be read, or another disk.
     above = "{above}/.."
-    folder = io.Folder.open_to_read(above) catch io.Error { reason: :denied, .. } { return locks }
+    folder = io.Folder.open_to_read(above) catch io.Error { reason: :denied, .. } { return }
     id = id_of(file_details.metadata_of(folder))
-    if id == below or id.device != below.device { return locks }
+    if id == below or id.device != below.device { return }
 
-    locks.push(lock_unmarked(above, folder))
+    visit(above, folder)
     below = id
   }
 }
