@@ -1,6 +1,6 @@
 // The whole program, with drives that are inside each other or named twice.
-import server/scenarios { read_file, run_command }
-import ./machine { FakeCache, write_files }
+import server/scenarios { read_file, run_command, set_disk_fault, start_command, wait, write_file }
+import ./machine { FakeCache, files_in, row_of, symlink, write_files }
 import ./main
 import ./page_cache { PageCache }
 
@@ -78,5 +78,104 @@ test "of two names for one folder, the later is set aside" {
         Ready to hand out: 2 of 3
 
         """
+  })
+}
+
+// `folder` is where the name leads, and is empty if that's no folder.
+table Name    | text: Str      | folder: Str {
+  outer       | "d"            | "d"
+  outer_again | "./d/"         | "d"
+  inner       | "d/maps"       | "d/maps"
+  inner_link  | "link"         | "d/maps"
+  deep        | "d/maps/north" | "d/maps/north"
+  sibling     | "d/mapsake"    | "d/mapsake"
+  apart       | "d/../e"       | "e"
+  missing     | "d/gone"       | ""
+  file        | "d/pole.jpg"   | ""
+}
+
+type Names = List<Name> where 2 <= it.size <= 4
+type Tenths = Int where 0 <= it <= 15
+
+// Each folder has a crew's photo. The source has the folder that's missing.
+fn with_folders(scene: fn()) {
+  scenarios.run(main.main, autostart: false, () => {
+    write_file("maps/gone/index", "new")
+    for name in Name.all {
+      if not name.folder.is_empty() { write_file("{name.folder}/pole.jpg", "pole 17") }
+    }
+
+    symlink("d/maps", "link")
+    scene()
+  })
+}
+
+fn photos() -> List<Text> {
+  Name.all.map(name => "{name.folder}/pole.jpg").filter(path => read_file(path) is not none)
+}
+
+// Returns the note of each drive, or none if it has to load.
+fn notes_for(names: [Name]) -> List<Text?> {
+  List.filled_by(names.size, seat => {
+    folder = names[seat].folder
+    if folder.is_empty() { return "folder" }
+    other = names.first_where(name => name.folder.starts_with("{folder}/"))
+      else try names[..seat].first_where(name => name.folder == folder)
+    "it overlaps {other.text}"
+  })
+}
+
+// Returns what the run printed, with one folder slow to answer.
+fn run_with_delay(command: Str, slow: Name, delay: Tenths) -> Text {
+  if not slow.folder.is_empty() { set_disk_fault(:stalled(slow.folder), optional: true) }
+  process = start_command(command)
+  wait(100ms * delay)
+  set_disk_fault(:ok)
+  _ = process.wait_for_exit(1m)
+  process.stdout()
+}
+
+test "whichever drive answers first, the same ones load, and lose just what the dry run listed" (
+  names: Names,
+  slow_in_dry_run: Name,
+  slow_in_load: Name,
+  delay: Tenths,
+) {
+  with_folders(() => {
+    command = "maps {names.map(name => name.text).join(" ")} --delete"
+    before = photos()
+    dry = run_with_delay("{command} --dry-run", slow_in_dry_run, delay)
+    real = run_with_delay(command, slow_in_load, delay)
+
+    for (output, success) in [(dry, "WOULD LOAD"), (real, "READY")] {
+      rows = output.lines().last_items(names.size + 2)
+      for seat, note in notes_for(names) {
+        expect if note is some(ending) {
+          rows[seat].contains("SET ASIDE") and rows[seat].ends_with(ending)
+        } else {
+          rows[seat].contains(success)
+        }
+      }
+    }
+
+    listed = dry.lines().filter_map(line => {
+      (drive, path) = line.cut_text(": remove ")
+      "{(try names.first_where(name => name.text == drive)).folder}/{try path}"
+    })
+
+    expect photos() == before.filter(path => not listed.has(path))
+  })
+}
+
+test "a drive whose lookup hangs is placed by its name, and doesn't stop the rest" {
+  with_folders(() => {
+    set_disk_fault(:stalled("d/maps"))
+    outer = each("d", "./d/")
+    process = start_command("maps {outer} {each("d/maps", "/here/d/maps")} e --delete")
+    wait(3s)
+    expect files_in("e") == files_in("maps") and read_file("e/.fanout-ready") is not none
+    expect process.wait_for_exit(70s) == 1
+    expect row_of(process.stdout(), outer).contains("SET ASIDE 0 0 B 0 0 it overlaps")
+    expect read_file("d/pole.jpg") == "pole 17"
   })
 }
