@@ -14,6 +14,7 @@ import ./places { Places }
 import ./preview { Plan }
 import ./ready
 import ./relay { Relay }
+import ./roster { Drives }
 import ./source
 import ./tally { Counts, Tally }
 import ./tree { part_file, ready_mark }
@@ -110,6 +111,7 @@ pub fn load_all(feed: Feed, drives: [Path], settings: Settings) -> Run {
 
   with Buffers = Relay.new(settings.budget, drives.size, feed.listing.bytes),
       Reading = Progress.new(),
+      Drives = roster.new(drives),
       Places = places.new(feed.real_path),
       CatchUpTurn = semaphore.Semaphore.new(1) {
     (_, results) = tasks.all(
@@ -136,8 +138,12 @@ fn load_watched(feed: Feed, seat: Size, path: Path, settings: Settings) -> Drive
   // However it ends, the shared read is told not to wait for it.
   claim Buffers.leave(seat) called
 
+  // A load and its dry run ask the same question before they open the drive.
+  claim before io.Folder.open_to_edit(opened) { roster.check_apart(seat, opened) returned _ }
+
   with Pulse = watchdog.new(settings.stall_timeout), Tally = Counts {} {
     verdict = watchdog.run(() => {
+      roster.check_apart(seat, path, feed.real_path)
       if settings.is_dry_run {
         preview_one(feed, seat, path, settings)
       } else {

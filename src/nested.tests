@@ -167,7 +167,7 @@ test "whichever drive answers first, the same ones load, and lose just what the 
   })
 }
 
-test "a drive whose lookup hangs is placed by its name, and doesn't stop the rest" {
+test "a drive that holds a hung one is set aside, and the rest go on" {
   with_folders(() => {
     set_disk_fault(:stalled("d/maps"))
     outer = each("d", "./d/")

@@ -1,8 +1,8 @@
 // Keeps two drives, or a drive and the source, from being the same folder or one inside the other.
 // It also keeps the report out of them, and the source out of another run's drive.
 //
-// Each drive reserves its own place when it gets that far. Comparing them all beforehand would mean
-// waiting for one that has hung.
+// The roster chooses between drives that overlap, but can't wait for one that has hung. So each
+// drive also reserves its place here before it's changed.
 import file_details
 import io
 import unix
@@ -60,7 +60,9 @@ pub fn Reserved.find_around(self, real_path: Str) -> Text? {
   @places.first_where(place => is_within(real_path, place.real_path))?.name
 }
 
-fn overlap(first: Str, second: Str) -> Bool { is_within(first, second) or is_within(second, first) }
+pub fn overlap(first: Str, second: Str) -> Bool {
+  is_within(first, second) or is_within(second, first)
+}
 
 pub fn is_within(path: Str, folder: Str) -> Bool {
   "{path}/".starts_with("{folder.trim_suffix("/")}/")
