@@ -1,5 +1,6 @@
 #!/usr/bin/env python3
-"""Has strace hide where a drive is, while --report names a crew's file on it."""
+"""Has strace hide where a drive is, as the fake disk can't. The report may then replace no file."""
+import itertools
 import os
 import subprocess
 from concurrent.futures import ThreadPoolExecutor
@@ -37,9 +38,33 @@ def check_protected(here, drive, fault, ctrl_c):
     assert result.returncode in (2, 3) and "--report" in result.stderr, result
 
 
+def check_new_name(here, drive):
+    result = load(here, drive, HANG, "new.csv")
+    assert result.returncode == 1 and "SET ASIDE" in read(f"{here}/new.csv"), result
+
+
+def check_old_report(here, drive):
+    write(f"{here}/load.csv", b"last month")
+    result = load(here, drive, HANG, "load.csv")
+    assert result.returncode == 3 and "--report" in result.stderr and "SET ASIDE" in result.stdout, result
+    assert read(f"{here}/load.csv") == "last month"
+
+
+def check_named_in_full(here):
+    result = load(here, "d", HANG, "d/new.csv")
+    assert result.returncode == 2 and os.listdir(f"{here}/d") == ["hours.csv"], result
+
+
+HANG = "delay_enter=10s"
+DRIVES = ["d", "link"]
+DELAYS = ["delay_enter=1500ms", "delay_enter=2500ms", HANG]
+ERRORS = ["error=EIO", "error=EACCES", "error=EMFILE", "error=ENOTCONN", "error=ENOMEM"]
 CASES = [
     (check_protected, "d", "delay_enter=1500ms", 3.5),
-    (check_protected, "link", "delay_enter=10s", None),
+    *itertools.product([check_protected], DRIVES, DELAYS, [None, 6]),
+    *itertools.product([check_protected], DRIVES, ERRORS, [None]),
+    *itertools.product([check_new_name, check_old_report], DRIVES),
+    (check_named_in_full,),
 ]
 
 with ThreadPoolExecutor(len(CASES)) as pool:
