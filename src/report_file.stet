@@ -1,16 +1,11 @@
 // Saves the file of --report, and keeps it out of the source and the drives. There it could replace
 // a map or a protected file, make a mark false, or go out with the next edition.
-import cores
 import file_details
 import io
-import tasks
 import ./listing { Listing, id_of }
 import ./places { Conflict, Reserved }
+import ./roster { Roster }
 import ./watchdog { Pulse }
-
-// A drive that has hung mustn't hold up the load. One that holds the report is likely to answer at
-// once, since the way to the report has just been looked up.
-const drive_lookup_limit = 1s
 
 // What the report has to stay out of.
 pub data OffLimits { listing: read Listing, drives: [Path], opened: Reserved }
@@ -29,12 +24,24 @@ pub Unfit is Shown {
   }
 }
 
+// The file that's there may be one of that drive's.
+pub data MayBeInside { drive: Text }
+
+pub MayBeInside is Shown {
+  fn text(self) -> Text {
+    "it would replace a file, and {@drive} didn't say where it is"
+  }
+}
+
+// `folder` is the one that a save would change, which is another if the path is a link.
+data Checked { folder: Path, unplaced_drive: Text? }
+
 // Returns what makes this a wrong option, if anything. A place that can't be looked at now may work
 // by the end, and is no reason to keep the maps from the crews.
 pub fn find_mistake(path: Path, off_limits: OffLimits, stall_timeout: Duration) -> Text? {
   with Pulse = watchdog.new(stall_timeout) {
     {
-      folder = check(path, off_limits)
+      folder = check(path, off_limits).folder
       watchdog.run(() => { _locks = lock(folder) })
       none
     } catch e {
@@ -48,29 +55,38 @@ pub fn find_mistake(path: Path, off_limits: OffLimits, stall_timeout: Duration) 
 
 pub fn save(path: Path, text: Str, off_limits: OffLimits, stall_timeout: Duration) {
   // All that's changed is this file, by a save that leaves it old or whole even after a power cut.
-  claim never uses files except [files.read, io.Folder.lock, io.save]
+  claim never uses files except [files.read, io.Folder.lock, io.save, io.save_new]
   claim before io.save(saved, bytes, durable) { saved == path and bytes == text.bytes and durable }
-  claim if succeeds { io.save returned _ }
+  claim before io.save_new(saved, bytes, _) { saved == path and bytes == text.bytes }
+  claim if succeeds { io.save returned _ or io.save_new returned _ }
 
-  // Its place has just been checked.
-  claim before io.save(_, _, _) {
-    any check(checked, _) returned folder {
-      checked == path and places.lock_outside_drives(folder) returned _
-    }
-  }
+  // Its place has just been checked, and a file is only replaced if every drive's is known.
+  claim before io.save_new(_, _, _) { is_checked(path) }
+  claim before io.save(_, _, _) { is_checked(path) and Roster.find_unplaced returned none }
 
   with Pulse = watchdog.new(stall_timeout) {
-    folder = check(path, off_limits)  // A load takes long enough for things to have moved.
+    checked = check(path, off_limits)  // A load takes long enough for things to have moved.
     watchdog.run(() => {
-      _locks = lock(folder)
+      _locks = lock(checked.folder)
       watchdog.begin("writing {path}")
-      io.save(path, text)
+      if checked.unplaced_drive is some(drive) {
+        io.save_new(path, text) catch io.Error { reason: :exists, .. } {
+          fail MayBeInside { drive }
+        }
+      } else {
+        io.save(path, text)
+      }
     })
   }
 }
 
-// Returns the folder that a save would change, which is another if the path is a link.
-fn check(path: Path, off_limits: OffLimits) -> Path {
+spec fn is_checked(path: Path) -> Bool {
+  any check(asked, _) returned checked {
+    asked == path and places.lock_outside_drives(checked.folder) returned _
+  }
+}
+
+fn check(path: Path, off_limits: OffLimits) -> Checked {
   (folder, real_path) = watchdog.run(() => {
     watchdog.begin("looking at {path}")
     found = locate(path, off_limits.listing)
@@ -79,10 +95,11 @@ fn check(path: Path, off_limits: OffLimits) -> Path {
 
   if is_written_in_place(real_path) { fail Unfit.special_file }
 
-  holder =
-    off_limits.opened.find_around(real_path) else find_drive_around(real_path, off_limits.drives)
-  if holder is some(name) { fail Unfit.inside(name) }
-  folder
+  if off_limits.opened.find_around(real_path) is some(name) { fail Unfit.inside(name) }
+
+  drives = roster.look_up_all(off_limits.drives)
+  if drives.find_around(real_path) is some(name) { fail Unfit.inside(name) }
+  Checked { folder, unplaced_drive: drives.find_unplaced() }
 }
 
 fn locate(path: Path, listing: Listing) -> Path {
@@ -129,21 +146,6 @@ test is_written_in_place {
   "/sys/power"       => true
   "/dev/shm/records" => false
   "/development"     => false
-}
-
-fn find_drive_around(real_path: Str, drives: [Path]) -> Text? {
-  are_around = tasks.map(drives, drive => {
-    top = tasks.limit_waits(
-      drive_lookup_limit,
-      () => cores.without_blocking(() => io.real_path(drive)),
-    ) catch _ {
-      return false  // That's for the drive's own row to report.
-    }
-
-    places.is_within(real_path, top)
-  })
-
-  drives[try are_around.find(true)].display()
 }
 
 fn lock(folder: Path) -> List<io.Lock> {

@@ -1,13 +1,14 @@
 // Where each of the named drives is. Which of two overlapping drives is loaded goes by that and by
-// the order of their names, and never by which answers first.
+// the order of their names, and never by which answers first. The report goes by it too.
 import backoff
+import cores
 import io
 import tasks
 import ./places { Conflict }
 import ./watchdog { Stopped }
 
 // A drive that has hung mustn't hold up the rest for longer than this.
-pub const lookup_limit = 2s
+const lookup_limit = 2s
 
 pub locked port Drives = Roster { record, is_complete, find_overlap }
 
@@ -38,6 +39,22 @@ fn Roster.find_overlap(self, seat: Size, real_path: Str) -> Text? {
   @entries[first].name
 }
 
+// Returns the first drive that a folder is in, or is.
+pub fn Roster.find_around(self, real_path: Str) -> Text? {
+  @entries.first_where(entry => match entry.site {
+    :at(top) => places.is_within(real_path, top)
+    :nowhere => false
+    :awaited | :unknown => depth_below(real_path, entry.name) is not none
+  })?.name
+}
+
+// Returns a drive that could be anywhere.
+pub fn Roster.find_unplaced(self) -> Text? {
+  claim (result is none) == every entry in @entries { entry.site is :at(_) | :nowhere }
+
+  @entries.first_where(entry => entry.site is :awaited | :unknown)?.name
+}
+
 // A drive that hasn't said where it is can only be placed by how its name is spelled.
 fn Entry.depth_in(self, folder_name: Str, folder_real_path: Str) -> Size? {
   match @site {
@@ -48,7 +65,7 @@ fn Entry.depth_in(self, folder_name: Str, folder_real_path: Str) -> Size? {
 }
 
 // Returns how many steps a path goes down from a folder, or none if it isn't spelled as inside it.
-pub fn depth_below(path: Str, folder: Str) -> Size? {
+fn depth_below(path: Str, folder: Str) -> Size? {
   (inner, outer) = (steps(path), steps(folder))
   if inner.first_items(outer.size) != outer or inner[outer.size..].has("..") { return none }
   inner.size - outer.size
@@ -88,6 +105,25 @@ pub fn check_apart(seat: Size, path: Path, source_real_path: Str) {
   if Drives.find_overlap(seat, real_path) is some(other) { fail Conflict.overlaps(other) }
 }
 
+// Looks up all the drives afresh, outside a load.
+pub fn look_up_all(drives: [Path]) -> Roster {
+  Roster {
+    entries: tasks.map(drives, path => Entry { name: path.display(), site: find_site(path) }),
+  }
+}
+
+fn find_site(path: Path) -> Site {
+  tasks.limit_waits(
+    lookup_limit,
+    () => cores.without_blocking(() => Site.at(look_up(path))),
+  ) catch e {
+    match e {
+      io.Error(failure) => site_after(failure)
+      cores.Interrupted(_) => :awaited
+    }
+  }
+}
+
 fn announce(seat: Size, site: Site) {
   Drives.record(seat, site)
   site_recorded.wake_all()
@@ -100,7 +136,7 @@ fn look_up_folder(path: Path) -> Text {
 }
 
 // All the drives are looked up at once, and each takes a descriptor for a moment.
-pub fn look_up(path: Path) -> Text {
+fn look_up(path: Path) -> Text {
   var retries = backoff.Backoff.new(max_attempts: 8, first_delay: 10ms)
   loop {
     return io.real_path(path) catch e {
@@ -110,6 +146,6 @@ pub fn look_up(path: Path) -> Text {
   }
 }
 
-pub fn site_after(failure: io.Error) -> Site {
+fn site_after(failure: io.Error) -> Site {
   if failure.reason is :missing | :not_folder | :invalid { :nowhere } else { :unknown }
 }

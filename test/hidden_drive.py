@@ -9,6 +9,8 @@ from helpers import PROGRAM, need_strace, write
 
 need_strace()
 
+HANG = "delay_enter=10s"
+
 
 def load(here, drive, fault, report, ctrl_c=None):
     """Loads d by its full path, or by that of a link. The fault hits each open of that path."""
@@ -22,7 +24,7 @@ def load(here, drive, fault, report, ctrl_c=None):
     if ctrl_c:
         command += ["timeout", "--foreground", "--preserve-status", "-s", "INT", str(ctrl_c)]
     command += [PROGRAM, "maps", drive, "--protect", "*.csv", "--report", report]
-    if not ctrl_c:
+    if fault == HANG and not ctrl_c:
         command += ["--stall-timeout", "3s"]
     return subprocess.run(command, cwd=here, capture_output=True, text=True)
 
@@ -55,7 +57,14 @@ def check_named_in_full(here):
     assert result.returncode == 2 and os.listdir(f"{here}/d") == ["hours.csv"], result
 
 
-HANG = "delay_enter=10s"
+def check_known_from_load(here):
+    """The drive is too slow for both of the report's checks, but not for its own load."""
+    result = load(here, "link", "delay_enter=2500ms", "d/new.csv")
+    assert result.returncode == 3 and result.stdout.endswith("Ready to hand out: 1 of 1\n"), result
+    assert f"--report wasn't saved: it's inside {os.path.abspath(here)}/link" in result.stderr, result
+    assert not os.path.exists(f"{here}/d/new.csv")
+
+
 DRIVES = ["d", "link"]
 DELAYS = ["delay_enter=1500ms", "delay_enter=2500ms", HANG]
 ERRORS = ["error=EIO", "error=EACCES", "error=EMFILE", "error=ENOTCONN", "error=ENOMEM"]
@@ -65,6 +74,7 @@ CASES = [
     *itertools.product([check_protected], DRIVES, ERRORS, [None]),
     *itertools.product([check_new_name, check_old_report], DRIVES),
     (check_named_in_full,),
+    (check_known_from_load,),
 ]
 
 with ThreadPoolExecutor(len(CASES)) as pool:

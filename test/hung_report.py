@@ -17,8 +17,7 @@ def start(delay, slow, *arguments):
 
 
 write("maps/index", b"2027")
-make_drives("good")
-write("slow/hours.csv", b"the crew's")
+make_drives("good", "slow")
 slow = os.path.abspath("slow")
 
 # A drive that doesn't say where it is keeps no other from being loaded.
@@ -29,11 +28,3 @@ try:
 finally:
     os.killpg(process.pid, signal.SIGKILL)
     process.wait()
-
-# One that's too slow for both checks, and gets no mark, is still known from its load.
-process = start("1500ms", slow, "--report", "slow/hours.csv")
-table, errors = process.communicate()
-assert process.returncode == 3 and f"--report wasn't saved: it's inside {slow}" in errors, errors
-assert table.endswith("Ready to hand out: 0 of 1\n"), table
-with open("slow/hours.csv") as file:
-    assert file.read() == "the crew's"
