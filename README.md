@@ -68,24 +68,47 @@ Whenever a load gets as far as its table, even with drives set aside, this repla
 
 - The rows are the table's, but `bytes` is exact, and a READY drive has its edition. A field is only quoted if it has a comma, a double quote or a line break.
 - It's a wrong option if FILE is empty text, a folder or a special file, if its folder doesn't exist, or with `--dry-run`. So it is if FILE is inside the source or a drive, where it could replace a map or make a mark false.
+- While a drive's lookup hangs or fails, the report may be saved under a new name, but replaces no file (see Limits).
 - If it can't be saved at the end, the table is still printed, and the exit code is 3. FILE is always as it was, or holds the whole new report.
-- Import `drive`, `edition` and `note` as text. Otherwise a spreadsheet may take an id such as `1234567890123e45` for a number, or a name that starts with `=` for a formula.
+- Import `drive`, `edition` and `note` as text. Otherwise a spreadsheet may take an id such as `1234567890123e45` for a number, or a name that starts with `=` for a formula. Split only at commas, since a `;` in a name isn't quoted.
 
 ## Limits
+### The source
+- An edit is noticed by a file's size and times. One that's made through a memory mapping only moves those if the page had been saved, so a load first syncs each of the source's files. A very large file that was only just written may take longer than `--stall-timeout` to sync, and the source is then refused.
+- **An edit through a memory mapping can't be detected** if the source is on tmpfs, ramfs or hugetlbfs, which never save a page, or on a share or a FUSE file system that doesn't move a file's times at once, as when the editor is on another machine. A map may then go out half old and half new, so close the editor first. A dry run doesn't sync, and may miss such an edit on any disk.
+- No edit is noticed if it leaves the times as they were, as it can within two seconds of the last on FAT, or a few milliseconds before Linux 6.13. Nor is one that stays half done for the whole of the shared read, or a source that an earlier run left half loaded when it was cut off.
+- If the source's folder is renamed during a load, and another is put in its place, the load goes on with the old one.
+
+### The drives
+- Drives wait up to two seconds for each other to say where they are, so a hung one starts the rest that much later. One that hasn't answered, or whose lookup failed, is only known to be inside another if its name shows that, as `d/maps` does beside `d`. If it doesn't, as with a link, the outer drive or the later name is loaded, and the slow one is set aside. A dry run and a load may then differ.
+- A drive isn't inside another just because it's named by a link that's there. If `--delete` removes that link, the drive is set aside, though its dry run said that it would load.
+- Each drive needs about eight open files. Those that don't get them under `ulimit -n` are set aside, or all of them if the source doesn't. A `ulimit -f` below 516 KiB sets aside every drive that would be read back, since the call that drops the cache needs a file of that size in memory. The runtime logs such a call as a panic, but the run goes on. With fewer than about 20 open files, the report can't be saved.
 - `--memory` covers buffered file data alone. The list of files and the program itself come on top. So does the kernel's cache, where each drive has at most 8 MiB that isn't yet synced.
 - Any existing folder may be a drive, so an empty mount point with no drive in it is loaded like any other folder.
 - A drive may be ready when the kernel won't say whether it has dropped a file's cache. That's so before Linux 6.5, and for a file that the user neither owns nor may write. A map that another program has mapped is then read back from memory, so close any map viewer first.
+- Drives that have hard links to each other's large maps keep them in the cache for each other, so some may be set aside. Load those one at a time.
+- A map that another program changes after its read-back, keeping its size, goes out on a READY drive.
+- A READY drive may hold old files in `lost+found`, even with `--delete`.
+- A drive that's SET ASIDE can have a true, new mark, if Ctrl-C comes during the mark's last sync. The report has no edition for it.
 - Room is judged for each drive alone, by the free space that it reports. A quota, or another drive on the same disk, can still make it run out. So can a file system that compresses or packs its files, or needs new space to write over one, and an old map that has more space reserved than its size.
+- An old map with two names, or a sparse file, counts as more room than it frees. So a drive that's far too small may pass the survey and a dry run, and then lose old maps before it runs out.
+- An outdated map of the same size that can't be read sets its drive aside on every run. Remove it by hand.
 - An old map that the user neither owns nor may write can't be written over. If room is tight it's removed, and there has to be room for the part before its first difference. Otherwise the drive is set aside as full, and the next run loads it.
-- A dry run doesn't write or read back, so it can't foresee a drive that's read-only or faulty, one that only just lacks the room, a map that stays in the cache, or source names that a drive refuses or can't tell from each other or from the mark's. Its reads may move a file's access time.
+- A dry run doesn't write or read back, so it can't foresee a drive that's read-only or faulty, one that only just lacks the room, a map that stays in the cache, or source names that a drive refuses or can't tell from each other or from the mark's. It may also pass an empty drive that has too few blocks for many small maps. Its reads may move a file's access time.
 - If every drive is set aside before the source has been read, the first line says `Unfinished edition`. That depends on timing, as the notes on falling behind do, so a dry run and a load may differ there.
 - Protection goes by what the survey finds. A file that another program puts on a drive during a load may be replaced, if the drive takes its name for a map's.
+- Many small maps are slow to load onto many drives: 20,000 on 36 drives take minutes.
+- Laggards that come back at different times share few of their reads, so the source may be read several times over.
+
+### The report
+- If a drive hasn't said where it is within two seconds of the save, or its lookup fails for any reason but that it's missing, any file could be on it. The report then replaces no file, and the exit code is 3. It's still saved under a new name, which may turn out to be inside that drive if it was named by a link or a relative path.
+- The report names the edition that this run put on each drive. Another run may have loaded a drive again by the time that it's saved.
 - The report is written to a hidden file beside FILE, and then renamed. A kill or a hung disk may leave that file until the next save. On a disk with no journal, such as FAT, a power cut during the rename can lose both reports.
 - If the report's own disk hangs, the load starts a stall timeout late, and the table waits for another.
 - A report that's named by way of a second mount of a drive isn't recognized as inside it, unless that mount shows the drive's mark.
 
 ## How it works
-1. **Survey.** Each drive's names and sizes are compared with the source's, and what the source lacks is sorted into protected and not. One that has a hard link to a file of the source, as after `cp -al`, isn't a copy, and is set aside. One that can't hold the edition's files is set aside with its old maps intact. One that only just lacks the room may find out as it's written, after some old maps have gone.
+1. **Survey.** The source is listed, checked for another run's locks and synced. A drive that holds another named drive, or that was named before, is set aside untouched. Each other drive's names and sizes are compared with the source's, and what the source lacks is sorted into protected and not. One that has a hard link to a file of the source, as after `cp -al`, isn't a copy, and is set aside. One that can't hold the edition's files is set aside with its old maps intact. One that only just lacks the room may find out as it's written, after some old maps have gone.
 2. **Shared read.** The source is read once, into a window of recent chunks, and the SHA-256 of each file defines the edition. A drive compares the files that it may already have with the stream, and writes the others under a temporary name. If there's no room for two copies of a map that differs, the old one takes that name and is written over, so a failure may leave that map missing.
 3. **Catch-up.** A drive that's a whole window behind, while another waits for data, is left behind once the patience runs out. Such drives read the source again, share those reads, and rejoin if they reach the window.
 4. **Read-back.** Every file is synced, dropped from the kernel's cache, and read from the drive. If they all match, the drive gets a file `.fanout-ready` that names the edition.
@@ -96,18 +119,20 @@ A dry run takes the first three steps, and only counts what it would write or re
 The numbers are those of the rules in NOTES.md. The proofs are about the calls that the program makes. They tell files and folders apart by name, and trust the kernel and the C call to do as they're asked. They say what can't happen, and don't promise that a good drive becomes ready.
 
 Several rules rest on three jobs that are only tested:
-- Finding the files and folders in the source and on each drive. At the top of each, that skips `lost+found`, `System Volume Information` and the program's own two files, which are the mark and the temporary file.
+- Finding the files and folders in the source and on each drive. At the top of each, that skips `lost+found`, `System Volume Information` and the program's own two files, which are the mark and the temporary file. Recognizing a mark in a subfolder is part of it.
 - Matching the `--protect` patterns.
 - Keeping the report out of the source and the drives. What's proved of rules 1, 6, 7 and 8 doesn't cover the report's save.
 
 1. **A ready drive has been read back.**
    - Before the mark is written, each of the source's files and folders is synced on that drive. Then the kernel is asked to drop each file from its cache, and the file is read back and matches the edition's SHA-256. If the kernel won't say whether it dropped the file, it's taken to have done so (see Limits).
    - A survey of that drive must also have found each file at the source's size, each folder, and nothing else but what a pattern covers and the folders that hold it.
-   - A run changes no map after the read-back, and none before the old mark's removal has been synced. That's the mark at the top of the drive's folder: one in a subfolder isn't covered. Keeping other runs out of the drive is only tested. If another program changes a map after it has been read back, and keeps its size, that isn't noticed.
+   - A run changes no map after the read-back, and none before the old mark's removal has been synced. That's the mark at the top of the drive's folder. Keeping other runs out of the drive is only tested. If another program changes a map after it has been read back, and keeps its size, that isn't noticed.
+   - A mark in one of the source's subfolders is never listed as a map. The unprotected ones that a survey finds on a drive are all removed and synced before anything else below its top is removed or made, and before the copying can start. That the outer ones go first is only tested.
    - Each drive has its own row, which says READY only if that drive was marked in this run. Another run may load it again before this one prints its table or saves its report. A run that loads drives returns 0 only if they were all marked, and a dry run only if every row says WOULD LOAD. The rest of the table, and printing it, are only tested.
-2. **A run has at most one edition.** It's only made once every chunk has been read, and the source has then been listed again with the same names, sizes and times. It's made from the same bytes that the shared read offers to the drives. Working out each file's SHA-256 from them is only tested, and so is giving different editions different ids.
+2. **A run has at most one edition.** It's only made once every chunk has been read, and the source has then been listed again with the same names, sizes and times. Before a load reads anything, it has asked for a sync of each listed file, and the check for other runs has passed since the listing. That the sync makes an edit through a mapping show, and that the check finds another run, are only tested. The edition is made from the same bytes that the shared read offers to the drives. Working out each file's SHA-256 from them is only tested, and so is giving different editions different ids.
 3. **One drive doesn't hold up the rest.**
-   - A drive's failure isn't passed on to the others' tasks, and the shared read is always told when a drive has gone. A panic, which only a bug should cause, would still end the whole run.
+   - A drive's failure isn't passed on to the others' tasks, and the shared read is always told when a drive has gone. That a panic in the call into C only sets its drive aside is only tested. Any other, which only a bug should cause, would still end the whole run.
+   - That drives wait no more than two seconds for each other's lookups is only tested.
    - While a drive is waiting for data, the shared read is only told to wait a limited time for a slower one. That's at most `--patience` at once, and in all at most `--patience` plus a tenth of the run so far. That it waits no longer than it's told to is only tested.
    - A drive's stall timer is paused while it waits for something else, such as the source, and is always started again. That a stalled drive is set aside in time is only tested.
 4. **The buffers fit.**
@@ -119,22 +144,22 @@ Several rules rest on three jobs that are only tested:
    - An old map is only written over if its room was judged tight, a read of it has differed from the source's bytes, it had just one name, and its move to the temporary name has been synced. Judging the room, and that a power cut can't bring back a name that it had before, are only tested.
    - That a map which already matches is never removed or rewritten is only tested.
 7. **The source is left alone.**
-   - Apart from the report, files are only changed through a drive's own folder, once that's known not to be one of the source's folders. Until the same is known of every folder on the drive, only the program's own two files are removed. The further check that their paths don't overlap is only tested.
+   - Apart from the report and the sync of the source, files are only changed through a drive's own folder, once that's known not to be one of the source's folders. Until the same is known of every folder on the drive, only the program's own two files are removed. The further check that their paths don't overlap is only tested.
    - Those two files are each checked for being a hard link to a file of the source before they're removed, and so is every file that's found on the drive before anything else is changed. Recognizing such a link is only tested.
    - Without `--delete`, all that's removed or replaced is the program's own two files, and files whose names the source has. With it, the step that removes the rest takes only what the survey lists, and the survey never lists a file or a folder that the source has.
    - A drive that's judged too small loses no map before the copying starts. Judging that, and then keeping the drive out of the copying, are only tested.
 8. **Protected things stay.**
    - Nothing that a pattern covers is removed, unless it has the name of one of the source's files or of the program's own two. Only those names are ever renamed or replaced, and only the temporary file is written to. Keeping the folders that hold protected things is only tested.
    - No map is removed, written or renamed until the survey's protected things have been checked, and none has the exact name of one of the source's files or folders. Recognizing another spelling of such a name, or of the program's own two, and leaving protected files out of the room, are only tested.
-9. **A dry run changes nothing.** It only opens, locks and reads, and drops files from the kernel's cache. When a load's removal step succeeds, it has removed just what its survey listed. That a dry run's list and table are the same as the load's is only tested.
+9. **A dry run changes nothing.** It only opens, locks and reads, and drops files from the kernel's cache. When a load's removal step succeeds, it has removed just what its survey listed. Neither opens a drive until it has passed the check for other drives inside it. That check, and that a dry run's list and table are the same as the load's, are only tested.
 10. **The report agrees with the table.** Both are made from the same run. Each drive has its own row, in the same order and with the same state. A READY row has the edition that this run wrote in that drive's mark, and no other row has one. The other columns, and laying out the rows as CSV, are only tested.
 11. **The report is old or whole.**
     - It's only written by the library's atomic, synced save, which is trusted, and only to the file that `--report` names. On FAT, a power cut can still lose it (see Limits). A dry run, or a run that returns 2, never saves it.
     - The save is tried before the table is printed, and the run returns 3 if it fails.
-    - A check of its place is run before any drive is touched, and again before the save. That those checks refuse a wrong place is only tested.
+    - A check of its place is run before any drive is touched, and again before the save. A file is only replaced if the second had every drive down as found or as missing. Looking the drives up, and that those checks refuse a wrong place, are only tested.
 
 ## What's only tested
-- **On a simulated machine:** stalled, slow, full and corrupting drives; a drive that ignores case, or that somebody changes during the run; a source that changes or hangs; hard links among the source and the drives; overlapping folders, and several runs at once on folders inside each other; generated trees and older sets; generated patterns, against a plain matcher; a dry run and then a load of generated trees with protected things, against a plain model; nearly full drives, each compared with one that lacks its outdated maps; reports that lead into the source or a drive, that two runs save at once, or whose disk is full or hangs; and a kill, a power cut or an error at each file operation.
-- **On the built program,** in test/: each kind of system call hanging or failing, and the order of the real writes, syncs, reads and renames, both by way of strace; a drive that's swapped during the run; a linked copy of the source; a dry run and a load of 20,000 photos and retired maps; a map that another program has mapped; paths too long for one call; reports with odd names, read back by another CSV reader, and beside a drive that's slow to be looked up; a drive with too few blocks, and one with no room for a second copy; and 36 drives, with the kernel's own counts of peak memory, of bytes read, and of bytes that came from the disk. A script skips itself if the machine lacks what it needs, such as strace or Linux 6.5.
+- **On a simulated machine:** stalled, slow, full and corrupting drives; a drive that ignores case, or that somebody changes during the run; a source that changes or hangs; hard links among the source and the drives; overlapping folders, in any order, and several runs at once on folders inside each other or on each other's source; marks in subfolders, with the power cut at any point; generated trees and older sets; generated patterns, against a plain matcher; a dry run and then a load of generated trees with protected things, against a plain model; nearly full drives, each compared with one that lacks its outdated maps; reports that lead into the source or a drive, that two runs save at once, or whose disk is full or hangs; and a kill, a power cut or an error at each file operation.
+- **On the built program,** in test/: each kind of system call hanging or failing, and the order of the real writes, syncs, reads and renames, both by way of strace; a drive that's swapped during the run; a linked copy of the source; a dry run and a load of 20,000 photos and retired maps; a map that another program has mapped, on a drive or in the source; a drive whose lookup is slow, hangs or fails; low limits on open files, file size and threads; paths too long for one call; reports with odd names, read back by another CSV reader; a drive with too few blocks, and one with no room for a second copy; and 36 drives, with the kernel's own counts of peak memory, of bytes read, and of bytes that came from the disk. A script skips itself if the machine lacks what it needs, such as strace or Linux 6.5.
 
 It hasn't been tried on real USB drives, FAT, exFAT, a disk that's really full or a real bind mount. Only the files' contents are dropped from the kernel's cache, and not the folders. A cache inside the drive itself, or below a FUSE file system, is beyond its reach.
