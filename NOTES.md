@@ -22,7 +22,7 @@
 - So is a source that another run is loading, or if that run is loading a folder inside or above it. Another run's dry run counts, since it takes the same locks. Runs may share a source, and a load that begins later is a change to the source like any other.
 - A load syncs each of the source's files first, and refuses the source if that fails. A dry run doesn't sync.
 - `lost+found`, `System Volume Information`, `.fanout-ready` and `.fanout-part` are ignored at the top of the source and of each drive.
-- A file named `.fanout-ready` is ignored at any depth in the source. So one in a drive's subfolder is something that the source lacks, and removing it needs `--delete`. A folder of that name is an ordinary one.
+- A file named `.fanout-ready` is ignored at any depth in the source. So one in a drive's subfolder is something that the source lacks, and removing it needs `--delete`. A folder of that name, or a file in other letters, is an ordinary one there.
 - A drive that can't tell a map's name from the mark's, as FAT can't with `.FANOUT-READY`, is set aside.
 - If anything in the source changes before the shared read ends, no drive is ready. After that, only a laggard that still has to read a changed file is set aside.
 - A source that stalls is given up on after the stall timeout too. If it stalls on one laggard, every drive that still has to read it again is set aside.

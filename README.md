@@ -88,6 +88,7 @@ Whenever a load gets as far as its table, even with drives set aside, this repla
 - A drive may be ready when the kernel won't say whether it has dropped a file's cache. That's so before Linux 6.5, and for a file that the user neither owns nor may write. A map that another program has mapped is then read back from memory, so close any map viewer first.
 - Drives that have hard links to each other's large maps keep them in the cache for each other, so some may be set aside. Load those one at a time.
 - A map that another program changes after its read-back, keeping its size, goes out on a READY drive.
+- If a run is killed, or its sync fails, just as it has removed a subfolder's mark, the next run doesn't know to sync that removal first. On a disk with no journal, a power cut during that run could bring the mark back.
 - A READY drive may hold old files in `lost+found`, even with `--delete`.
 - A drive that's SET ASIDE can have a true, new mark, if Ctrl-C comes during the mark's last sync. The report has no edition for it.
 - Room is judged for each drive alone, by the free space that it reports. A quota, or another drive on the same disk, can still make it run out. So can a file system that compresses or packs its files, or needs new space to write over one, and an old map that has more space reserved than its size.
@@ -127,7 +128,7 @@ Several rules rest on three jobs that are only tested:
    - Before the mark is written, each of the source's files and folders is synced on that drive. Then the kernel is asked to drop each file from its cache, and the file is read back and matches the edition's SHA-256. If the kernel won't say whether it dropped the file, it's taken to have done so (see Limits).
    - A survey of that drive must also have found each file at the source's size, each folder, and nothing else but what a pattern covers and the folders that hold it.
    - A run changes no map after the read-back, and none before the old mark's removal has been synced. That's the mark at the top of the drive's folder. Keeping other runs out of the drive is only tested. If another program changes a map after it has been read back, and keeps its size, that isn't noticed.
-   - A mark in one of the source's subfolders is never listed as a map. The unprotected ones that a survey finds on a drive are all removed and synced before anything else below its top is removed or made, and before the copying can start. That the outer ones go first is only tested.
+   - A mark in one of the source's subfolders is never listed as a map. The step that clears a drive removes and syncs all the unprotected marks that its survey finds, before it makes or removes anything else but the temporary file. That the outer ones go first, and that the copying comes after that step, are only tested.
    - Each drive has its own row, which says READY only if that drive was marked in this run. Another run may load it again before this one prints its table or saves its report. A run that loads drives returns 0 only if they were all marked, and a dry run only if every row says WOULD LOAD. The rest of the table, and printing it, are only tested.
 2. **A run has at most one edition.** It's only made once every chunk has been read, and the source has then been listed again with the same names, sizes and times. Before a load reads anything, it has asked for a sync of each listed file, and the check for other runs has passed since the listing. That the sync makes an edit through a mapping show, and that the check finds another run, are only tested. The edition is made from the same bytes that the shared read offers to the drives. Working out each file's SHA-256 from them is only tested, and so is giving different editions different ids.
 3. **One drive doesn't hold up the rest.**

@@ -9,19 +9,14 @@ from helpers import PROGRAM, make_drives, need_strace, write
 
 need_strace()
 
-
-def start(delay, slow, *arguments):
-    command = ["strace", "-f", "-qq", "-o", "/dev/null", "-P", slow]
-    command += ["-e", f"inject=openat2:delay_enter={delay}", PROGRAM, "maps", slow, *arguments]
-    return subprocess.Popen(command, stdout=subprocess.PIPE, stderr=subprocess.PIPE, text=True, start_new_session=True)
-
-
 write("maps/index", b"2027")
 make_drives("good", "slow")
 slow = os.path.abspath("slow")
 
 # A drive that doesn't say where it is keeps no other from being loaded.
-process = start("300s", slow, "good", "--report", "load.csv", "--stall-timeout", "1h")
+command = ["strace", "-f", "-qq", "-o", "/dev/null", "-P", slow, "-e", "inject=openat2:delay_enter=300s"]
+command += [PROGRAM, "maps", slow, "good", "--report", "load.csv", "--stall-timeout", "1h"]
+process = subprocess.Popen(command, stdout=subprocess.PIPE, stderr=subprocess.PIPE, text=True, start_new_session=True)
 try:
     assert select.select([process.stderr], [], [], 40)[0]
     assert process.stderr.readline() == "fanout: good is ready\n"
