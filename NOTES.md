@@ -1,7 +1,4 @@
 # Notes
-## Open questions
-- Should a drive whose lookup fails, as with an I/O error or a denied folder, keep the report from replacing a file, as one that hangs does? For now it does, since the file could be a protected one on that drive (rule 8).
-
 ## Rules that must always hold
 1. A drive is marked ready only when every file has been read back from it and matches the edition, and it holds nothing else that isn't protected. A subfolder's unprotected mark is gone for good before anything else under that folder changes.
 2. All the ready drives of a run hold the same edition, and none holds a mix of two, even if somebody changes the source meanwhile.
@@ -14,7 +11,7 @@
 9. A dry run changes nothing. If nothing else changes or fails, the real run then removes exactly what it listed for removal.
 10. The report says READY for exactly the drives that the table does, with the edition that their marks name.
 11. Whatever fails, the report's file is as it was or holds the whole new report. No run that exits 2 creates or changes it.
-12. A report never goes inside the source or a drive. README.md has the limits.
+12. A report never goes inside the source or a drive, and replaces no file while a drive's lookup hangs or fails. README.md has the limits.
 
 ## Other rules
 - Only names and contents are copied, including empty folders. Times, owners and modes aren't, so a new file gets the umask's mode.
