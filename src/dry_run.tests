@@ -127,6 +127,37 @@ test "a dry run shows what each kind of pattern matches" {
   })
 }
 
+test "a dry run only passes over the program's and the system's names at the top" {
+  scenarios.run(main.main, autostart: false, () => {
+    write_files([
+      ("maps/east.pdf", "feeder 11\n"),
+      ("maps/.fanout-part", "feed"),
+      ("maps/lost+found/1", "scrap\n"),
+      ("maps/north/lost+found", "feeder 12\n"),
+      ("crew1/east.pdf", "feeder 11\n"),
+      ("crew1/lost+found/2", "scrap\n"),
+      ("crew1/System Volume Information/guid", "1\n"),
+      ("crew1/north/.fanout-part", "feed"),
+      ("crew1/north/System Volume Information/guid", "1\n"),
+    ])
+
+    result = run_command("maps crew1 --delete --dry-run")
+    expect result.exit_code == 0 and result.stdout == """
+        Edition d707e7e8160dda60: 2 files, 20 B
+
+        crew1: remove north/.fanout-part
+        crew1: remove north/System Volume Information
+        crew1: remove north/System Volume Information/guid
+
+        DRIVE  STATE       COPIED  BYTES  KEPT  REMOVED  NOTE
+        crew1  WOULD LOAD       1   10 B     1        3
+
+        Would load: 1 of 1. Nothing was changed.
+
+        """
+  })
+}
+
 test "each path takes one line, in byte order, whatever its name holds" {
   scenarios.run(main.main, autostart: false, () => {
     write_file("maps/index", "new")

@@ -2,7 +2,7 @@
 import server/scenarios {
   CommandResult, main_host, read_file, run_command, start_command, wait, write_file,
 }
-import ./machine { FakeCache, files_in, long_map, make_folders, row_of }
+import ./machine { FakeCache, files_in, long_map, make_folders, row_of, write_files }
 import ./page_cache { PageCache }
 
 with scenarios, PageCache = FakeCache {}
@@ -66,6 +66,47 @@ test "what the source lacks is only removed with --delete" {
 
     expect run_command("maps b --delete").exit_code == 0
     expect files_in("b") == ["index=new", "lost+found/1=the system's", "north/12=feeder 12"]
+  })
+}
+
+test "a folder in a map's place, or a file in a folder's, is only replaced with --delete" {
+  scenarios.run(main, autostart: false, () => {
+    write_files([
+      ("maps/blank", ""),
+      ("maps/zone", "feeder 21\n"),
+      ("maps/north/f12.pdf", "feeder 12\n"),
+      ("crew1/zone/old.pdf", "retired\n"),
+      ("crew1/blank", ""),
+      ("crew2/north", "retired\n"),
+      ("crew2/blank", "x"),
+      ("crew3/zone", "feeder 20\n"),
+    ])
+
+    refused = run_command("maps crew1 crew2 crew3")
+    expect refused.exit_code == 1 and refused.stdout == """
+        Edition 26769c5a8cf7046f: 3 files, 20 B
+
+        DRIVE  STATE      COPIED  BYTES  KEPT  REMOVED  NOTE
+        crew1  SET ASIDE       0    0 B     0        0  the source doesn't have zone or 1 more (--delete removes them)
+        crew2  SET ASIDE       0    0 B     0        0  the source doesn't have north (--delete removes it)
+        crew3  READY           3   20 B     0        0
+
+        Ready to hand out: 1 of 3
+
+        """
+
+    loaded = run_command("maps crew1 crew2 crew3 --delete")
+    expect loaded.exit_code == 0 and loaded.stdout == """
+        Edition 26769c5a8cf7046f: 3 files, 20 B
+
+        DRIVE  STATE  COPIED  BYTES  KEPT  REMOVED  NOTE
+        crew1  READY       2   20 B     1        2
+        crew2  READY       3   20 B     0        1
+        crew3  READY       0    0 B     3        0
+
+        Ready to hand out: 3 of 3
+
+        """
   })
 }
 

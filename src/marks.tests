@@ -59,6 +59,44 @@ test "a mark in a subfolder isn't copied, and only --delete removes one" {
   })
 }
 
+test "a protected mark stays in its subfolder, though the maps beside it change" {
+  scenarios.run(main.main, autostart: false, () => {
+    write_files([
+      ("maps/north/f12.pdf", "feeder 12\n"),
+      ("crew1/north/f12.pdf", "feeder 10\n"),
+      ("crew1/north/f9.pdf", "retired\n"),
+      ("crew1/north/.fanout-ready", "edition 0000000000000000\n"),
+    ])
+
+    result = run_command("maps crew1 --delete --protect '.*'")
+    expect result.exit_code == 0 and result.stdout == """
+        Edition 0dc1eb1ba24c81e5: 1 file, 10 B
+
+        DRIVE  STATE  COPIED  BYTES  KEPT  REMOVED  NOTE
+        crew1  READY       1   10 B     0        1  1 protected
+
+        Ready to hand out: 1 of 1
+
+        """
+
+    expect read_file("crew1/north/.fanout-ready") == "edition 0000000000000000\n"
+  })
+}
+
+test "a source that has nothing but marks is refused" {
+  scenarios.run(main.main, autostart: false, () => {
+    write_files([
+      ("maps/.fanout-ready", "edition 0000000000000000\n"),
+      ("maps/north/.fanout-ready", "edition 0000000000000000\n"),
+      ("crew1/f9.pdf", "retired\n"),
+    ])
+
+    result = run_command("maps crew1 --delete")
+    expect result.exit_code == 2 and result.stdout == ""
+    expect result.stderr.contains("it has no files") and files_in("crew1") == ["f9.pdf=retired\n"]
+  })
+}
+
 test "a load that's cut off leaves no mark on a subfolder that has lost a map" {
   scenarios.run(main.main, autostart: false, () => {
     write_files([("maps/index", "new"), ("d/maps/1", "old"), ("d/maps/2", "old")])

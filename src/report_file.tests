@@ -103,6 +103,41 @@ test "the report has exact bytes, quotes where they're needed, and no edition if
   })
 }
 
+test "the report has the drives that are set aside, and a later one can't go on the ready drive" {
+  scenarios.run(main.main, autostart: false, () => {
+    write_files([
+      ("maps/east.pdf", "feeder 11\n"),
+      ("maps/north/f12.pdf", "feeder 12\n"),
+      ("crew1/east.pdf", "feeder 10\n"),
+      ("records/load.csv", "old\n"),
+      ("archive/load.csv", "old\n"),
+    ])
+
+    result = run_command("maps gone maps/north crew1 --report records/load.csv")
+    expect result.exit_code == 1 and result.stdout == """
+        Edition b2da7523de09dae4: 2 files, 20 B
+
+        DRIVE       STATE      COPIED  BYTES  KEPT  REMOVED  NOTE
+        gone        SET ASIDE       0    0 B     0        0  gone: no such file or folder
+        maps/north  SET ASIDE       0    0 B     0        0  it overlaps the source
+        crew1       READY           2   20 B     0        0
+
+        Ready to hand out: 1 of 3
+
+        """
+
+    expect files_in("records").size == 1 and read_file("records/load.csv") == """
+        drive,state,edition,copied,bytes,kept,removed,note
+        gone,SET ASIDE,,0,0,0,0,gone: no such file or folder
+        maps/north,SET ASIDE,,0,0,0,0,it overlaps the source
+        crew1,READY,b2da7523de09dae4,2,20,0,0,
+
+        """
+
+    expect_refusal("maps archive --delete --report crew1/load.csv", "marked ready")
+  })
+}
+
 test "there's a report even if no drive could be opened" {
   with_drives(() => {
     expect run_command("maps gone --report load.csv").exit_code == 1
