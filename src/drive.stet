@@ -5,7 +5,7 @@ import system
 import unix
 import ./budget { ChunkBytes }
 import ./feed { Feed, Stream }
-import ./listing { File, Listing, id_of }
+import ./listing { File, Listing, SharedFile, id_of }
 import ./names
 import ./page_cache
 import ./pattern { Pattern, covers }
@@ -57,7 +57,7 @@ pub fn take_survey(top: io.Folder, listing: Listing, patterns: [Pattern]) -> Sur
       places.keep_out_of_source(metadata, listing)
     }
 
-    if listing.shares(metadata) { fail places.Conflict.shares(path) }
+    if listing.shares(metadata) { fail SharedFile { path } }
 
     survey.add(listing, path, Found {
       id: id_of(metadata),

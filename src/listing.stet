@@ -65,6 +65,13 @@ pub fn Listing.add_file(edit self, path: Str, id: FileId, size: Int, stamp: Stam
   @file_ids.add(id)
 }
 
+// A drive's hard link to a file of the source. A change to it would be a change to the source.
+pub data SharedFile { path: Text }
+
+pub SharedFile is Shown {
+  fn text(self) -> Text { "it shares {@path} with the source (a hard link)" }
+}
+
 // Whether a drive's file is a hard link to one of the source's. The id alone isn't enough, since a
 // new file may be given that of one that the source has lost.
 pub fn Listing.shares(self, found: unix.Metadata) -> Bool {

@@ -7,6 +7,7 @@ import tasks
 import ./budget { Budget }
 import ./drive
 import ./feed { Buffers, CatchUpTurn, Feed, Progress, Reading, Stream, leave, wait_for_edition }
+import ./locks
 import ./names
 import ./page_cache
 import ./pattern { Pattern, covers }
@@ -64,7 +65,7 @@ pub fn Run.success_count(self) -> Int {
 pub fn open_feed(path: Path, settings: Settings) -> Feed {
   claim if succeeds { result.chunk_bytes == settings.budget.chunk_bytes }
   claim if succeeds {
-    after source.list returned _ { places.check_not_loading(path) returned _ }
+    after source.list returned _ { locks.check_not_loading(path) returned _ }
   }
 
   with Pulse = watchdog.new(settings.stall_timeout) {
@@ -74,12 +75,12 @@ pub fn open_feed(path: Path, settings: Settings) -> Feed {
 
       // Another run's load may also be why the listing fails, as when it has no files yet.
       listing = source.list(top) catch e {
-        places.check_not_loading(path, top)
+        locks.check_not_loading(path, top)
         fail e
       }
 
       // This comes second, so a load that it misses has ended or has yet to begin.
-      places.check_not_loading(path, top)
+      locks.check_not_loading(path, top)
       Feed {
         top,
         real_path,
@@ -183,7 +184,7 @@ fn preview_one(feed: Feed, seat: Size, path: Path, settings: Settings) -> Verdic
 
   watchdog.begin("opening the drive")
   top = io.Folder.open_to_edit(path)
-  _locks = places.take_over(path, top, feed.listing)
+  _locks = locks.take_over(path, top, feed.listing)
   :would_load(preview.plan(top, feed, settings.patterns, settings.may_delete, Stream.new(seat)))
 }
 
@@ -270,7 +271,7 @@ fn load_one(feed: Feed, seat: Size, path: Path, settings: Settings) -> Verdict {
 
   watchdog.begin("opening the drive")
   top = io.Folder.open_to_edit(path)
-  _locks = places.take_over(path, top, feed.listing)
+  _locks = locks.take_over(path, top, feed.listing)
   ready.remove_mark(top, feed.listing, settings.patterns)
   survey = drive.prepare(top, feed.listing, settings.patterns, settings.may_delete)
   drive.update(top, feed, survey, Stream.new(seat))
@@ -278,7 +279,7 @@ fn load_one(feed: Feed, seat: Size, path: Path, settings: Settings) -> Verdict {
 }
 
 spec fn is_taken(top: io.Folder, feed: Feed) -> Bool {
-  any places.take_over(_, taken, listing) returned _ {
+  any locks.take_over(_, taken, listing) returned _ {
     taken.name == top.name and identical(listing, feed.listing)
   }
 }

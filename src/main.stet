@@ -10,6 +10,7 @@ import ./drive
 import ./edition
 import ./feed
 import ./load
+import ./locks
 import ./pattern { Pattern }
 import ./places
 import ./ready
@@ -33,8 +34,8 @@ claim never uses files except [
   files.read,
   load.load_one,
   load.preview_one,
-  places.check_not_loading,
-  places.lock_outside_drives,
+  locks.check_not_loading,
+  locks.lock_outside_drives,
   report_file.save,
   source.settle,
 ]

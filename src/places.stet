@@ -1,14 +1,12 @@
 // Keeps two drives, or a drive and the source, from being the same folder or one inside the other.
-// It also keeps the report out of them, and the source out of another run's drive.
+// It also keeps the report out of them.
 //
 // The roster chooses between drives that overlap, but can't wait for one that has hung. So each
 // drive also reserves its place here before it's changed.
 import file_details
 import io
 import unix
-import ./listing { Listing, id_of }
-import ./tree { ready_mark }
-import ./watchdog
+import ./listing { Listing, SharedFile, id_of }
 
 pub locked port Places = Reserved { reserve, so_far }
 
@@ -19,21 +17,10 @@ pub type Reserved { places: List<Place> }
     every j in 0..i { not overlap(@places[j].real_path, @places[i].real_path) }
   }
 
-pub type Conflict =
-  | overlaps(name: Text)
-  | shares(path: Text)
-  | in_use
-  | inside_ready(real_path: Text)
+pub data Overlap { other: Text }
 
-pub Conflict is Shown {
-  fn text(self) -> Text {
-    match self {
-      :overlaps(name) => "it overlaps {name}"
-      :shares(path) => "it shares {path} with the source (a hard link)"
-      :in_use => "another run is loading it"
-      :inside_ready(real_path) => "it's inside {real_path}, which is marked ready"
-    }
-  }
+pub Overlap is Shown {
+  fn text(self) -> Text { "it overlaps {@other}" }
 }
 
 pub fn new(source_real_path: Str) -> Reserved {
@@ -79,7 +66,7 @@ test overlap {
 // Fails if a folder on a drive is one of the source's. Real paths don't show that if the folder is
 // mounted in two places.
 pub fn keep_out_of_source(folder: unix.Metadata, listing: Listing) {
-  if listing.folder_ids.has(id_of(folder)) { fail Conflict.overlaps("the source") }
+  if listing.folder_ids.has(id_of(folder)) { fail Overlap { other: "the source" } }
 }
 
 // Fails if one of the program's own names is a hard link to a file of the source. The survey passes
@@ -94,109 +81,6 @@ pub fn check_own_name(top: io.Folder, name: Str, listing: Listing) {
   }
 
   if file_details.metadata_in(top, name) is some(found) and listing.shares(found) {
-    fail Conflict.shares(name)
-  }
-}
-
-// Makes a drive this task's alone, until the locks are dropped.
-pub fn take_over(path: Path, top: io.Folder, listing: Listing) -> List<io.Lock> {
-  claim if succeeds {
-    any file_details.metadata_of<io.Folder>(folder) returned found {
-      folder.name == top.name and not listing.folder_ids.has(id_of(found))
-    }
-  }
-
-  claim if succeeds {
-    any io.real_path(asked) returned real_path {
-      asked == path and Places.reserve(real_path) returned none
-    }
-  }
-
-  claim if succeeds {
-    any io.Folder.lock(locked, _, is_shared) returned _ {
-      locked.name == top.name and not is_shared
-    }
-  }
-
-  watchdog.begin("locking the drive")
-  keep_out_of_source(file_details.metadata_of(top), listing)
-  if Places.reserve(io.real_path(path), path.display()) is some(other) {
-    fail Conflict.overlaps(other)
-  }
-
-  var locks: List<io.Lock> = [lock(top, shared: false)]
-  locks.append(lock_folders_above(path, top))
-  locks
-}
-
-// Fails if a change to this folder would be one to a drive that's ready or being loaded. No run can
-// make it so until the locks are dropped.
-pub fn lock_outside_drives(path: Path) -> List<io.Lock> {
-  claim never uses files except [files.read, io.Folder.lock]
-
-  // A folder that can't be read or locked can't be loaded either.
-  {
-    folder = io.Folder.open_to_read(path)
-    var locks: List<io.Lock> = [lock_unmarked(path, folder)]
-    locks.append(lock_folders_above(path, folder))
-    locks
-  } catch io.Error { reason: :denied | :unsupported, .. } {
-    []
-  }
-}
-
-// Fails if another run is loading the source, or a folder inside or above it. No lock is kept. A
-// load that begins later is a change to the source like any other, which the shared read notices.
-pub fn check_not_loading(path: Path, top: io.Folder) {
-  claim never uses files except [files.read, io.Folder.lock]
-
-  watchdog.begin("locking {path}")
-  try_lock(top)
-  visit_folders_above(path, top, (_, folder) => try_lock(folder))
-
-  // The lock that a load has on the folders above its drive is shared, so it doesn't show there.
-  tree.walk(top, (below, found) => if found.kind is :folder { try_lock(top.subfolder(below)) })
-}
-
-// A folder that can't be locked can't be loaded either.
-fn try_lock(folder: io.Folder) {
-  { _lock = lock(folder, shared: true) } catch io.Error { reason: :denied | :unsupported, .. } {}
-}
-
-// A change to this drive is also a change to each folder above it, so none of those may be another
-// run's drive, or be marked ready. The locks are shared with other drives in the same folders.
-fn lock_folders_above(path: Path, top: io.Folder) -> List<io.Lock> {
-  var locks = List<io.Lock>()
-  visit_folders_above(path, top, (above, folder) => locks.push(lock_unmarked(above, folder)))
-  locks
-}
-
-fn visit_folders_above<E>(
-  path: Path,
-  top: io.Folder,
-  visit: fn(Path, io.Folder) fails E | io.Error,
-) {
-  var above = path, below = id_of(file_details.metadata_of(top))
-  loop {
-    // No drive can hold a folder that can't be read, or another disk.
-    above = "{above}/.."
-    folder = io.Folder.open_to_read(above) catch io.Error { reason: :denied, .. } { return }
-    id = id_of(file_details.metadata_of(folder))
-    if id == below or id.device != below.device { return }
-
-    visit(above, folder)
-    below = id
-  }
-}
-
-fn lock_unmarked(path: Path, folder: io.Folder) -> io.Lock {
-  held = lock(folder, shared: true)
-  if folder.exists(ready_mark) { fail Conflict.inside_ready(io.real_path(path)) }
-  held
-}
-
-fn lock(folder: io.Folder, shared: Bool) -> io.Lock {
-  folder.lock(wait: 0s, shared: shared) catch io.Error { reason: :busy, .. } {
-    fail Conflict.in_use
+    fail SharedFile { path: name }
   }
 }

@@ -3,7 +3,8 @@
 import file_details
 import io
 import ./listing { Listing, id_of }
-import ./places { Conflict, Reserved }
+import ./locks { Conflict }
+import ./places { Reserved }
 import ./roster { Roster }
 import ./watchdog { Pulse }
 
@@ -82,7 +83,7 @@ pub fn save(path: Path, text: Str, off_limits: OffLimits, stall_timeout: Duratio
 
 spec fn is_checked(path: Path) -> Bool {
   any check(asked, _) returned checked {
-    asked == path and places.lock_outside_drives(checked.folder) returned _
+    asked == path and locks.lock_outside_drives(checked.folder) returned _
   }
 }
 
@@ -150,7 +151,7 @@ test is_written_in_place {
 
 fn lock(folder: Path) -> List<io.Lock> {
   watchdog.begin("locking {folder}")
-  places.lock_outside_drives(folder) catch Conflict(:in_use) {
+  locks.lock_outside_drives(folder) catch Conflict(:in_use) {
     fail Unfit.inside("a folder that another run is loading")
   }
 }

@@ -4,7 +4,7 @@ import backoff
 import cores
 import io
 import tasks
-import ./places { Conflict }
+import ./places { Overlap }
 import ./watchdog { Stopped }
 
 // A drive that has hung mustn't hold up the rest for longer than this.
@@ -98,11 +98,11 @@ pub fn check_apart(seat: Size, path: Path, source_real_path: Str) {
   }
 
   announce(seat, :at(real_path))
-  if places.overlap(real_path, source_real_path) { fail Conflict.overlaps("the source") }
+  if places.overlap(real_path, source_real_path) { fail Overlap { other: "the source" } }
 
   _ = watchdog.paused(() => site_recorded.wait_until(lookup_limit, () => Drives.is_complete()))
   if tasks.is_canceled() { fail Stopped.interrupted }
-  if Drives.find_overlap(seat, real_path) is some(other) { fail Conflict.overlaps(other) }
+  if Drives.find_overlap(seat, real_path) is some(other) { fail Overlap { other } }
 }
 
 // Looks up all the drives afresh, outside a load.
