@@ -11,7 +11,7 @@ import ./locks
 import ./names
 import ./page_cache
 import ./pattern { Pattern, covers }
-import ./places { Places }
+import ./places { Place }
 import ./preview { Plan }
 import ./ready
 import ./relay { Relay }
@@ -47,7 +47,7 @@ pub data Run {
   reread_bytes: Int,
   drives: List<DriveResult>,
   is_dry_run: Bool,
-  opened: places.Reserved,  // the source and the drives, by their real paths
+  reserved: List<Place>,  // the drives that were taken over, and where each was
 }
 
 pub fn Run.ready_count(self) -> Int { @drives.count(result => result.verdict is :ready(_)) }
@@ -112,8 +112,7 @@ pub fn load_all(feed: Feed, drives: [Path], settings: Settings) -> Run {
 
   with Buffers = Relay.new(settings.budget, drives.size, feed.listing.bytes),
       Reading = Progress.new(),
-      Drives = roster.new(drives),
-      Places = places.new(feed.real_path),
+      Drives = roster.new(feed.real_path, drives),
       CatchUpTurn = semaphore.Semaphore.new(1) {
     (_, results) = tasks.all(
       () => feed.broadcast(settings.patience),
@@ -127,7 +126,7 @@ pub fn load_all(feed: Feed, drives: [Path], settings: Settings) -> Run {
       reread_bytes: Reading.reread_bytes(),
       drives: results,
       is_dry_run: settings.is_dry_run,
-      opened: Places.so_far(),
+      reserved: Drives.reserved_drives(),
     }
   }
 }

@@ -3,7 +3,8 @@
 import file_details
 import io
 import ./listing { Listing, id_of }
-import ./places { Overlap, Places }
+import ./places { Overlap }
+import ./roster { Drives }
 import ./tree { ready_mark }
 import ./watchdog
 
@@ -28,7 +29,7 @@ pub fn take_over(path: Path, top: io.Folder, listing: Listing) -> List<io.Lock> 
 
   claim if succeeds {
     any io.real_path(asked) returned real_path {
-      asked == path and Places.reserve(real_path) returned none
+      asked == path and Drives.reserve(real_path) returned none
     }
   }
 
@@ -40,7 +41,7 @@ pub fn take_over(path: Path, top: io.Folder, listing: Listing) -> List<io.Lock> 
 
   watchdog.begin("locking the drive")
   places.keep_out_of_source(file_details.metadata_of(top), listing)
-  if Places.reserve(io.real_path(path), path.display()) is some(other) { fail Overlap { other } }
+  if Drives.reserve(io.real_path(path), path.display()) is some(other) { fail Overlap { other } }
 
   var locks: List<io.Lock> = [lock(top, shared: false)]
   locks.append(lock_folders_above(path, top))

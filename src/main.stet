@@ -12,7 +12,6 @@ import ./feed
 import ./load
 import ./locks
 import ./pattern { Pattern }
-import ./places
 import ./ready
 import ./report
 import ./report_file
@@ -141,7 +140,7 @@ fn main() -> u8 {
 
   // Only a load saves a report, and only where --report says.
   claim result != 2 or report_file.save never called
-  claim before report_file.save(path, text, _, _) {
+  claim before report_file.save(path, text, _, _, _) {
     (any cli.read<Options> returned options {
       not options.dry_run and options.report is some(file) and path == file.path()
     })
@@ -180,14 +179,8 @@ fn main() -> u8 {
   feed = load.open_feed(options.source.path(), chosen) catch e { return refuse_source("{e}") }
 
   drives = options.drives.map(folder => folder.path())
-  off_limits = report_file.OffLimits {
-    listing: feed.listing,
-    drives,
-    opened: places.new(feed.real_path),
-  }
-
   if options.report is some(file)
-      and report_file.find_mistake(file.path(), off_limits, stall_timeout) is some(mistake) {
+      and report_file.find_mistake(file.path(), feed, drives) is some(mistake) {
     return cli.report(
       cli.invalid("fanout", "--report can't be used: {system.unquoted_line(mistake)}")
     )
@@ -205,10 +198,9 @@ fn main() -> u8 {
   // it a cleanup's 5 s, so the grace has to be longer.
   var signal = first_signal, losses = List<LogLine>()
   if options.report is some(file) {
-    known = report_file.OffLimits { ..off_limits, opened: run.opened }
     (_, late_signal) = sockets.until_signal(stop_signals, 10s, () => {
       as_cleanup(
-        () => report_file.save(file.path(), report.csv(run), known, stall_timeout)
+        () => report_file.save(file.path(), report.csv(run), feed, drives, run.reserved)
       ) catch e {
         losses.push("fanout: --report wasn't saved: {system.unquoted_line("{e}")}")
       }

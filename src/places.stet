@@ -1,21 +1,19 @@
-// Keeps two drives, or a drive and the source, from being the same folder or one inside the other.
-// It also keeps the report out of them.
-//
-// The roster chooses between drives that overlap, but can't wait for one that has hung. So each
-// drive also reserves its place here before it's changed.
+// Where a drive or the source is, and whether one folder is inside another.
 import file_details
 import io
 import unix
 import ./listing { Listing, SharedFile, id_of }
 
-pub locked port Places = Reserved { reserve, so_far }
+pub type Site =
+  | awaited  // the lookup hasn't answered
+  | at(real_path: Text)
+  | nowhere  // the name leads to no folder
+  | unknown  // the lookup failed
 
-data Place { real_path: Text, name: Text }
+// A drive's `name` is its path as the user gave it.
+pub data Place { name: Text, site: Site = :awaited }
 
-pub type Reserved { places: List<Place> }
-  claim every i in 0..@places.size {
-    every j in 0..i { not overlap(@places[j].real_path, @places[i].real_path) }
-  }
+pub fn of_source(real_path: Str) -> Place { Place { name: "the source", site: :at(real_path) } }
 
 pub data Overlap { other: Text }
 
@@ -23,36 +21,34 @@ pub Overlap is Shown {
   fn text(self) -> Text { "it overlaps {@other}" }
 }
 
-pub fn new(source_real_path: Str) -> Reserved {
-  Reserved { places: [Place { real_path: source_real_path, name: "the source" }] }
+// Returns the name of the first place that a folder is in, or is.
+pub fn find_around(places: [Place], real_path: Str) -> Text? {
+  places.first_where(place => match place.site {
+    :at(top) => is_within(real_path, top)
+    :nowhere => false
+    :awaited | :unknown => is_within(real_path, place.name)
+  })?.name
 }
 
-// Returns the name of what's in the way, if the place can't be reserved.
-fn Reserved.reserve(edit self, real_path: Str, name: Str) -> Text? {
-  claim @places
-    == if result is none { old @places + [Place { real_path, name }] } else { old @places }
+// Returns the name of a drive that could be anywhere.
+pub fn find_unplaced(places: [Place]) -> Text? {
+  claim (result is none) == every place in places { place.site is :at(_) | :nowhere }
 
-  if @places.first_where(place => overlap(place.real_path, real_path)) is some(other) {
-    return other.name
+  places.first_where(place => place.site is :awaited | :unknown)?.name
+}
+
+// Returns how far this place is below a folder. A drive that hasn't said where it is can only be
+// placed by how its name is spelled.
+pub fn Place.depth_in(self, folder_name: Str, folder_real_path: Str) -> Size? {
+  match @site {
+    :at(real_path) => depth_below(real_path, folder_real_path)
+    :nowhere => none
+    :awaited | :unknown => depth_below(@name, folder_name) else depth_below(@name, folder_real_path)
   }
-
-  @places.push(Place { real_path, name })
-  none
-}
-
-fn Reserved.so_far(self) -> Reserved { self }
-
-// Returns the name of the place that a folder is in, or is.
-pub fn Reserved.find_around(self, real_path: Str) -> Text? {
-  @places.first_where(place => is_within(real_path, place.real_path))?.name
 }
 
 pub fn overlap(first: Str, second: Str) -> Bool {
   is_within(first, second) or is_within(second, first)
-}
-
-pub fn is_within(path: Str, folder: Str) -> Bool {
-  "{path}/".starts_with("{folder.trim_suffix("/")}/")
 }
 
 test overlap {
@@ -61,6 +57,32 @@ test overlap {
   "/media/a/maps", "/media"   => true
   "/", "/media"               => true
   "/media/a", "/media/ab"     => false
+}
+
+pub fn is_within(path: Str, folder: Str) -> Bool { depth_below(path, folder) is not none }
+
+// Returns how many steps a path goes down from a folder, or none if it isn't spelled as inside it.
+fn depth_below(path: Str, folder: Str) -> Size? {
+  (inner, outer) = (steps(path), steps(folder))
+  if inner.first_items(outer.size) != outer or inner[outer.size..].has("..") { return none }
+  inner.size - outer.size
+}
+
+fn steps(path: Str) -> List<Str> {
+  [if path.starts_with("/") { "/" } else { "." }]
+    + path.split('/').filter(step => step != "" and step != ".")
+}
+
+test depth_below {
+  "d/maps/north", "./d/" => 2
+  "d//.", "d"            => 0
+  "../d/maps", "../d"    => 1
+  "/media", "/"          => 1
+  "d", "."               => 1
+  "/d", "."              => none
+  "d/../e", "d"          => none
+  "dd", "d"              => none
+  "d", "d/maps"          => none
 }
 
 // Fails if a folder on a drive is one of the source's. Real paths don't show that if the folder is

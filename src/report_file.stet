@@ -2,14 +2,12 @@
 // a map or a protected file, make a mark false, or go out with the next edition.
 import file_details
 import io
+import ./feed { Feed }
 import ./listing { Listing, id_of }
 import ./locks { Conflict }
-import ./places { Reserved }
-import ./roster { Roster }
+import ./places { Place }
+import ./roster
 import ./watchdog { Pulse }
-
-// What the report has to stay out of.
-pub data OffLimits { listing: read Listing, drives: [Path], opened: Reserved }
 
 pub type Unfit = folder | special_file | no_folder | inside(name: Text) | shares_source
 
@@ -39,10 +37,10 @@ data Checked { folder: Path, unplaced_drive: Text? }
 
 // Returns what makes this a wrong option, if anything. A place that can't be looked at now may work
 // by the end, and is no reason to keep the maps from the crews.
-pub fn find_mistake(path: Path, off_limits: OffLimits, stall_timeout: Duration) -> Text? {
-  with Pulse = watchdog.new(stall_timeout) {
+pub fn find_mistake(path: Path, feed: Feed, drives: [Path]) -> Text? {
+  with Pulse = watchdog.new(feed.stall_timeout) {
     {
-      folder = check(path, off_limits).folder
+      folder = check(path, feed, drives, reserved: []).folder
       watchdog.run(() => { _locks = lock(folder) })
       none
     } catch e {
@@ -54,7 +52,7 @@ pub fn find_mistake(path: Path, off_limits: OffLimits, stall_timeout: Duration) 
   }
 }
 
-pub fn save(path: Path, text: Str, off_limits: OffLimits, stall_timeout: Duration) {
+pub fn save(path: Path, text: Str, feed: Feed, drives: [Path], reserved: [Place]) {
   // All that's changed is this file, by a save that leaves it old or whole even after a power cut.
   claim never uses files except [files.read, io.Folder.lock, io.save, io.save_new]
   claim before io.save(saved, bytes, durable) { saved == path and bytes == text.bytes and durable }
@@ -63,10 +61,11 @@ pub fn save(path: Path, text: Str, off_limits: OffLimits, stall_timeout: Duratio
 
   // Its place has just been checked, and a file is only replaced if every drive's is known.
   claim before io.save_new(_, _, _) { is_checked(path) }
-  claim before io.save(_, _, _) { is_checked(path) and Roster.find_unplaced returned none }
+  claim before io.save(_, _, _) { is_checked(path) and places.find_unplaced returned none }
 
-  with Pulse = watchdog.new(stall_timeout) {
-    checked = check(path, off_limits)  // A load takes long enough for things to have moved.
+  with Pulse = watchdog.new(feed.stall_timeout) {
+    // A load takes long enough for things to have moved.
+    checked = check(path, feed, drives, reserved)
     watchdog.run(() => {
       _locks = lock(checked.folder)
       watchdog.begin("writing {path}")
@@ -82,25 +81,34 @@ pub fn save(path: Path, text: Str, off_limits: OffLimits, stall_timeout: Duratio
 }
 
 spec fn is_checked(path: Path) -> Bool {
-  any check(asked, _) returned checked {
+  any check(asked, _, _, _) returned checked {
     asked == path and locks.lock_outside_drives(checked.folder) returned _
   }
 }
 
-fn check(path: Path, off_limits: OffLimits) -> Checked {
+// `reserved` has the drives that the load took over, if it has run.
+fn check(path: Path, feed: Feed, drives: [Path], reserved: [Place]) -> Checked {
   (folder, real_path) = watchdog.run(() => {
     watchdog.begin("looking at {path}")
-    found = locate(path, off_limits.listing)
+    found = locate(path, feed.listing)
     (found, io.real_path(found))
   })
 
   if is_written_in_place(real_path) { fail Unfit.special_file }
 
-  if off_limits.opened.find_around(real_path) is some(name) { fail Unfit.inside(name) }
+  // A drive that was loaded may be too slow for the lookup below, or its name may now lead
+  // elsewhere. So the report stays out of where the run found it.
+  keep_out([places.of_source(feed.real_path)] + reserved, real_path)
 
-  drives = roster.look_up_all(off_limits.drives)
-  if drives.find_around(real_path) is some(name) { fail Unfit.inside(name) }
-  Checked { folder, unplaced_drive: drives.find_unplaced() }
+  // The run has no place for a drive that it didn't take over, or hasn't yet. So the report also
+  // stays out of wherever the names lead now.
+  current = roster.look_up_all(drives)
+  keep_out(current, real_path)
+  Checked { folder, unplaced_drive: places.find_unplaced(current) }
+}
+
+fn keep_out(off_limits: [Place], real_path: Str) {
+  if places.find_around(off_limits, real_path) is some(name) { fail Unfit.inside(name) }
 }
 
 fn locate(path: Path, listing: Listing) -> Path {

@@ -1,92 +1,67 @@
-// Where each of the named drives is. Which of two overlapping drives is loaded goes by that and by
-// the order of their names, and never by which answers first. The report goes by it too.
+// Looks up the named drives, and keeps those that overlap from both being loaded.
+//
+// Which of two is loaded goes by where they are and by the order of their names, and never by which
+// answers first. But that choice can't wait for a drive that has hung, so each drive also reserves
+// its place before it's changed.
 import backoff
 import cores
 import io
 import tasks
-import ./places { Overlap }
+import ./places { Overlap, Place, Site, overlap }
 import ./watchdog { Stopped }
 
 // A drive that has hung mustn't hold up the rest for longer than this.
 const lookup_limit = 2s
 
-pub locked port Drives = Roster { record, is_complete, find_overlap }
+pub locked port Drives = Roster { record, is_complete, find_overlap, reserve, reserved_drives }
 
 const site_recorded = tasks.Notify.new()
 
-pub type Site =
-  | awaited
-  | at(real_path: Text)
-  | nowhere  // the name leads to no folder
-  | unknown  // the lookup failed
-
-data Entry { name: Text, site: Site = :awaited }
-
-pub type Roster { entries: List<Entry> }
-
-pub fn new(drives: [Path]) -> Roster {
-  Roster { entries: drives.map(path => Entry { name: path.display() }) }
+pub type Roster {
+  drives: List<Place>,    // by seat, which is a drive's position among those that were named
+  reserved: List<Place>,  // the source, and then each drive as it's taken over
 }
+  claim every i in 0..@reserved.size {
+    @reserved[i].site is :at(later) and every j in 0..i {
+      @reserved[j].site is :at(earlier) and not overlap(earlier, later)
+    }
+  }
 
-fn Roster.record(edit self, seat: Size, take site: Site) { @entries[seat].site = site }
-
-fn Roster.is_complete(self) -> Bool { @entries.all(entry => entry.site is not :awaited) }
-
-// Returns the first drive that this one holds, or else an earlier name for the same folder.
-fn Roster.find_overlap(self, seat: Size, real_path: Str) -> Text? {
-  depths = @entries.map(other => other.depth_in(@entries[seat].name, real_path))
-  first = depths.find_where(depth => depth is some(1..)) else try depths[..seat].find(0)
-  @entries[first].name
-}
-
-// Returns the first drive that a folder is in, or is.
-pub fn Roster.find_around(self, real_path: Str) -> Text? {
-  @entries.first_where(entry => match entry.site {
-    :at(top) => places.is_within(real_path, top)
-    :nowhere => false
-    :awaited | :unknown => depth_below(real_path, entry.name) is not none
-  })?.name
-}
-
-// Returns a drive that could be anywhere.
-pub fn Roster.find_unplaced(self) -> Text? {
-  claim (result is none) == every entry in @entries { entry.site is :at(_) | :nowhere }
-
-  @entries.first_where(entry => entry.site is :awaited | :unknown)?.name
-}
-
-// A drive that hasn't said where it is can only be placed by how its name is spelled.
-fn Entry.depth_in(self, folder_name: Str, folder_real_path: Str) -> Size? {
-  match @site {
-    :at(real_path) => depth_below(real_path, folder_real_path)
-    :nowhere => none
-    :awaited | :unknown => depth_below(@name, folder_name) else depth_below(@name, folder_real_path)
+pub fn new(source_real_path: Str, drives: [Path]) -> Roster {
+  Roster {
+    drives: drives.map(path => Place { name: path.display() }),
+    reserved: [places.of_source(source_real_path)],
   }
 }
 
-// Returns how many steps a path goes down from a folder, or none if it isn't spelled as inside it.
-fn depth_below(path: Str, folder: Str) -> Size? {
-  (inner, outer) = (steps(path), steps(folder))
-  if inner.first_items(outer.size) != outer or inner[outer.size..].has("..") { return none }
-  inner.size - outer.size
+fn Roster.record(edit self, seat: Size, take site: Site) { @drives[seat].site = site }
+
+fn Roster.is_complete(self) -> Bool { @drives.all(drive => drive.site is not :awaited) }
+
+// Returns the first drive that this one holds, or else an earlier name for the same folder.
+fn Roster.find_overlap(self, seat: Size, real_path: Str) -> Text? {
+  depths = @drives.map(other => other.depth_in(@drives[seat].name, real_path))
+  first = depths.find_where(depth => depth is some(1..)) else try depths[..seat].find(0)
+  @drives[first].name
 }
 
-fn steps(path: Str) -> List<Str> {
-  [if path.starts_with("/") { "/" } else { "." }]
-    + path.split('/').filter(step => step != "" and step != ".")
+// Returns the name of what's in the way, if the place can't be reserved.
+fn Roster.reserve(edit self, real_path: Str, name: Str) -> Text? {
+  claim @reserved
+    == if result is none {
+      old @reserved + [Place { name, site: :at(real_path) }]
+    } else {
+      old @reserved
+    }
+
+  in_the_way = @reserved.first_where(place => place.site is :at(top) and overlap(top, real_path))
+  if in_the_way is some(other) { return other.name }
+
+  @reserved.push(Place { name, site: :at(real_path) })
+  none
 }
 
-test depth_below {
-  "d/maps/north", "./d/" => 2
-  "d//.", "d"            => 0
-  "../d/maps", "../d"    => 1
-  "/media", "/"          => 1
-  "d", "."               => 1
-  "/d", "."              => none
-  "d/../e", "d"          => none
-  "dd", "d"              => none
-  "d", "d/maps"          => none
-}
+fn Roster.reserved_drives(self) -> List<Place> { copy @reserved[1..] }
 
 // Fails if this drive overlaps the source, holds another drive or was named before. It has to run
 // under a watchdog.
@@ -98,7 +73,7 @@ pub fn check_apart(seat: Size, path: Path, source_real_path: Str) {
   }
 
   announce(seat, :at(real_path))
-  if places.overlap(real_path, source_real_path) { fail Overlap { other: "the source" } }
+  if overlap(real_path, source_real_path) { fail Overlap { other: "the source" } }
 
   _ = watchdog.paused(() => site_recorded.wait_until(lookup_limit, () => Drives.is_complete()))
   if tasks.is_canceled() { fail Stopped.interrupted }
@@ -106,10 +81,8 @@ pub fn check_apart(seat: Size, path: Path, source_real_path: Str) {
 }
 
 // Looks up all the drives afresh, outside a load.
-pub fn look_up_all(drives: [Path]) -> Roster {
-  Roster {
-    entries: tasks.map(drives, path => Entry { name: path.display(), site: find_site(path) }),
-  }
+pub fn look_up_all(drives: [Path]) -> List<Place> {
+  tasks.map(drives, path => Place { name: path.display(), site: find_site(path) })
 }
 
 fn find_site(path: Path) -> Site {
