@@ -153,15 +153,15 @@ pub fn wait_for_edition() -> Frozen<Edition> {
 }
 
 // Says that a drive wants no more of the stream.
-pub fn leave(drive: Size) {
-  Buffers.leave(drive)
+pub fn leave(seat: Size) {
+  Buffers.leave(seat)
   drive_moved.wake_all()
 }
 
-// One drive's place in the stream.
-pub type Stream { drive: Size, chunk: Chunk = Frozen.of([]), at: Size = 0 }
+// How far one drive has got in the stream.
+pub type Stream { seat: Size, chunk: Chunk = Frozen.of([]), at: Size = 0 }
 
-pub fn Stream.new(drive: Size) -> Stream { Stream { drive } }
+pub fn Stream.new(seat: Size) -> Stream { Stream { seat } }
 
 // Passes the next `size` bytes to `use` a part at a time, each with its offset among them.
 pub fn Stream.read<E>(
@@ -190,13 +190,13 @@ pub fn Stream.read<E>(
 fn Stream.next_chunk(edit self, feed: Feed) -> Chunk {
   claim never uses files except [Feed.catch_up]
   claim before Feed.catch_up(_, number) {
-    any Buffers.advance(drive) returned some(:behind(missed)) {
-      drive == old @drive and missed == number
+    any Buffers.advance(seat) returned some(:behind(missed)) {
+      seat == old @seat and missed == number
     }
   }
 
   :ok(answer) =
-    source_moved.wait_for_item(() => try_to_advance(@drive)) else fail Stopped.interrupted
+    source_moved.wait_for_item(() => try_to_advance(@seat)) else fail Stopped.interrupted
   match answer {
     :shared(chunk) => chunk
     :behind(number) => {
@@ -206,9 +206,9 @@ fn Stream.next_chunk(edit self, feed: Feed) -> Chunk {
   }
 }
 
-fn try_to_advance(drive: Size) -> relay.Answer? {
+fn try_to_advance(seat: Size) -> relay.Answer? {
   if Reading.ending() is some(:failed(failure)) { fail failure }
-  answer = Buffers.advance(drive)
+  answer = Buffers.advance(seat)
   drive_moved.wake_all()
   answer
 }

@@ -31,7 +31,7 @@ fn feed_drives(delays: [Duration]) -> Run {
       CatchUpTurn = semaphore.Semaphore.new(1) {
     (_, ends) = tasks.all(
       () => feed.broadcast(2s),
-      () => tasks.map_index(delays.size, drive => follow(feed, drive, delays[drive])),
+      () => tasks.map_index(delays.size, seat => follow(feed, seat, delays[seat])),
     )
 
     Run {
@@ -42,10 +42,10 @@ fn feed_drives(delays: [Duration]) -> Run {
   }
 }
 
-fn follow(feed: Feed, drive: Size, delay: Duration) -> (Duration, Bool) {
+fn follow(feed: Feed, seat: Size, delay: Duration) -> (Duration, Bool) {
   with Pulse = watchdog.new(60s), Tally = Counts {} {
     started = Clock.monotonic()
-    var stream = Stream.new(drive), received = List<u8>()
+    var stream = Stream.new(seat), received = List<u8>()
     stream.read(feed, map.size, (offset, bytes) => {
       expect offset == received.size
       received.extend(bytes)

@@ -9,12 +9,12 @@ pub type Chunk = Frozen<List<u8>>
 
 type Activity = busy | waiting | gone
 
-data Seat { next: Size = 0, activity: Activity = :busy }
+data Drive { next: Size = 0, activity: Activity = :busy }
 data Reread { number: Size, chunk: Chunk }
 
 pub type Relay {
   budget: Budget,
-  seats: List<Seat>,  // one for each drive
+  drives: List<Drive>,  // by seat, which is a drive's position among those that were named
   published: Size = 0,
   window: Deque<Chunk> = Deque(),
   rereads: List<Reread?>,  // a chunk's slot is its number modulo the size
@@ -27,11 +27,15 @@ pub type Relay {
     if slot is some(kept) { kept.chunk.size <= @budget.chunk_bytes }
   }
 
-pub fn Relay.new(budget: Budget, drives: Size, stream_bytes: Size) -> Relay {
+pub fn Relay.new(budget: Budget, drive_count: Size, stream_bytes: Size) -> Relay {
   claim result.budget == budget
 
   slots = min(budget.catch_up_chunks, stream_bytes / budget.chunk_bytes + 1)
-  Relay { budget, seats: List.filled(drives, Seat {}), rereads: List<Reread?>.filled(slots, none) }
+  Relay {
+    budget,
+    drives: List.filled(drive_count, Drive {}),
+    rereads: List<Reread?>.filled(slots, none),
+  }
 }
 
 fn Relay.oldest(self) -> Int { @published - @window.size }
@@ -39,25 +43,25 @@ fn Relay.oldest(self) -> Int { @published - @window.size }
 pub type Answer = shared(Chunk) | behind(number: Size)
 
 // Moves a drive on to its next chunk, or returns none if that hasn't been published yet.
-pub fn Relay.advance(edit self, drive: Size) -> Answer? {
-  require drive < @seats.size
+pub fn Relay.advance(edit self, seat: Size) -> Answer? {
+  require seat < @drives.size
 
   // A drive is only sent back to the source for a chunk that has left the window.
-  claim (result is some(:behind(_))) == (old @seats[drive].next < old @published - old @window.size)
-  claim if result is some(:behind(number)) { number == old @seats[drive].next }
-  claim (result is none) == (old @seats[drive].next >= old @published)
+  claim (result is some(:behind(_))) == (old @drives[seat].next < old @published - old @window.size)
+  claim if result is some(:behind(number)) { number == old @drives[seat].next }
+  claim (result is none) == (old @drives[seat].next >= old @published)
 
-  number = @seats[drive].next
+  number = @drives[seat].next
   if number >= @published {
-    @seats[drive].activity = :waiting
+    @drives[seat].activity = :waiting
     return none
   }
 
-  @seats[drive] = Seat { next: number + 1, activity: :busy }
+  @drives[seat] = Drive { next: number + 1, activity: :busy }
   if number < @oldest() { :behind(number) } else { :shared(@window[number - @oldest()]) }
 }
 
-pub fn Relay.leave(edit self, drive: Size) { @seats[drive].activity = :gone }
+pub fn Relay.leave(edit self, seat: Size) { @drives[seat].activity = :gone }
 
 // Whether the shared read may publish another chunk, which pushes the oldest out of a full window.
 pub type Room =
@@ -68,32 +72,32 @@ pub type Room =
 
 pub fn Relay.room(self) -> Room {
   // A drive that has run out of data is never left to wait on the others indefinitely.
-  claim if any seat in @seats { seat.activity is :waiting and seat.next == @published } {
+  claim if any drive in @drives { drive.activity is :waiting and drive.next == @published } {
     result is :free | :contested
   }
 
   // No drive is left behind unless it's holding up another.
   claim if result is :free and @window.size == @budget.window_chunks {
-    every seat in @seats {
-      seat.activity is :gone or seat.next != @published - @window.size
+    every drive in @drives {
+      drive.activity is :gone or drive.next != @published - @window.size
     }
   }
 
   claim if result is :contested {
-    any seat in @seats { seat.activity is :waiting }
+    any drive in @drives { drive.activity is :waiting }
   }
 
-  if @seats.all(seat => seat.activity is :gone) { return :deserted }
+  if @drives.all(drive => drive.activity is :gone) { return :deserted }
   if @window.size < @budget.window_chunks { return :free }
 
   oldest = @oldest()
-  if @seats.any(seat => seat.activity is not :gone and seat.next == oldest) {
-    is_wanted = @seats.any(seat => seat.activity is :waiting and seat.next == @published)
+  if @drives.any(drive => drive.activity is not :gone and drive.next == oldest) {
+    is_wanted = @drives.any(drive => drive.activity is :waiting and drive.next == @published)
     return if is_wanted { :contested } else { :not_yet }
   }
 
   // If only the catch-up group is left, the window waits for it.
-  is_followed = @seats.any(seat => seat.activity is not :gone and seat.next > oldest)
+  is_followed = @drives.any(drive => drive.activity is not :gone and drive.next > oldest)
   if is_followed { :free } else { :not_yet }
 }
 

@@ -31,20 +31,20 @@ test "the window waits for the catch-up group once nobody else is left" {
   expect relay.room() is :deserted
 }
 
-type Drive = Int where 0 <= it < 3
-type Step = publish | advance(Drive)
+type Seat = Int where 0 <= it < 3
+type Step = publish | advance(Seat)
 
 test "each drive gets every chunk in order, by one way or the other" (steps: List<Step>) {
   var relay = small_relay(3), received = [0; 3], published = 0
   for step in steps {
-    :advance(drive) = step else {
+    :advance(seat) = step else {
       relay.publish(numbered(published))
       published += 1
       continue
     }
 
-    expected = received[drive]
-    match relay.advance(drive) {
+    expected = received[seat]
+    match relay.advance(seat) {
       none => {
         expect expected == published
         continue
@@ -58,7 +58,7 @@ test "each drive gets every chunk in order, by one way or the other" (steps: Lis
       }
     }
 
-    received[drive] += 1
+    received[seat] += 1
   }
 }
 
