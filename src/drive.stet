@@ -2,17 +2,17 @@
 import file_details
 import io
 import system
-import unix
 import ./budget { ChunkBytes }
 import ./feed { Feed, Stream }
-import ./listing { File, Listing, SharedFile, id_of }
+import ./listing { File, Listing, SharedFile, id_of, space_of }
 import ./names
 import ./page_cache
+import ./own_files { part_file, ready_mark }
 import ./pattern { Pattern, covers }
 import ./places
 import ./survey { Found, Held, Survey }
 import ./tally { Tally }
-import ./tree { part_file }
+import ./tree
 import ./watchdog
 
 // The kernel lets writes to a slow drive pile up in memory, and then slows every writer down.
@@ -72,33 +72,37 @@ pub fn take_survey(top: io.Folder, listing: Listing, patterns: [Pattern]) -> Sur
   survey
 }
 
-// Some file systems don't count blocks.
-pub fn space_of(top: io.Folder, path: Str, found: unix.Metadata) -> Size {
-  Size.of(max(i128(found.blocks) * 512, found.size)) else fail top.error(path, :too_large)
+// This has to come before any other change to the drive. The mark goes first and for good, so that
+// a power cut can't leave a false one.
+pub fn remove_own_files(top: io.Folder, listing: Listing, patterns: [Pattern]) {
+  watchdog.begin("removing {ready_mark}")
+  own_files.check_removable(top, ready_mark, listing, patterns)
+  top.remove(ready_mark)
+
+  watchdog.begin("removing {part_file}")
+  own_files.check_removable(top, part_file, listing, patterns)
+  top.remove(part_file, durable: false)
 }
 
 // Makes room for the edition, and makes its folders. A drive that's refused keeps all its maps.
 pub fn prepare(top: io.Folder, listing: Listing, patterns: [Pattern], may_delete: Bool) -> Survey {
   claim if not may_delete { remove_extras never called }
-  claim before io.Folder.remove(_, name, _) {
-    name == part_file or any measure_fit returned fit { fit is not :short(_) }
+  claim before io.Folder.remove(_, _, _) {
+    any measure_fit returned fit { fit is not :short(_) }
   }
 
-  // Until the subfolders' marks have gone for good, nothing else below the top is changed.
+  // Until the inner marks have gone for good, nothing else is changed.
   claim before io.Folder.remove(_, name, _) {
-    name == part_file
-      or any take_survey returned survey { survey.is_mark(name) or has_lost_marks(top, survey) }
+    any take_survey returned survey {
+      survey.is_inner_mark(name) or has_lost_inner_marks(top, survey)
+    }
   }
 
   claim before io.Folder.make_folders(_, _, _, _) {
-    any take_survey returned survey { has_lost_marks(top, survey) }
+    any take_survey returned survey { has_lost_inner_marks(top, survey) }
   }
 
-  claim if succeeds { has_lost_marks(top, result) }
-
-  watchdog.begin("removing {part_file}")
-  check_own_name(top, part_file, listing, patterns)
-  top.remove(part_file, durable: false)  // A run that was cut off may have left it.
+  claim if succeeds { has_lost_inner_marks(top, result) }
 
   survey = take_survey(top, listing, patterns)
   fit = admit(top, listing, survey, may_delete, own_space: 0)
@@ -113,18 +117,12 @@ pub fn prepare(top: io.Folder, listing: Listing, patterns: [Pattern], may_delete
   survey
 }
 
-spec fn has_lost_marks(top: io.Folder, survey: Survey) -> Bool {
+spec fn has_lost_inner_marks(top: io.Folder, survey: Survey) -> Bool {
   every path in survey.extras {
-    not survey.is_mark(path) or any io.Folder.remove(folder, removed, durable) returned _ {
+    not survey.is_inner_mark(path) or any io.Folder.remove(folder, removed, durable) returned _ {
       folder.name == top.name and removed == path and durable
     }
   }
-}
-
-// Fails if one of the program's own files mustn't be removed.
-pub fn check_own_name(top: io.Folder, name: Str, listing: Listing, patterns: [Pattern]) {
-  places.check_own_name(top, name, listing)
-  names.check_own_name(top, name, listing, patterns)
 }
 
 // Fails if the survey shows that the drive can't be loaded. A dry run goes by this too, and
@@ -169,15 +167,15 @@ fn remove_extras(top: io.Folder, survey: Survey) {
 
   // A mark has to be gone for good before anything in its folder changes, even a deeper mark.
   for path in survey.extras {
-    if survey.is_mark(path) { remove_extra(top, path, durable: true) }
+    if survey.is_inner_mark(path) { remove_extra(top, path, durable: true) }
   }
 
   for at, path in reverse survey.extras {
     invariant every i in 0..survey.extras.size {
-      if i >= at or survey.is_mark(survey.extras[i]) { was_removed(survey.extras[i]) }
+      if i >= at or survey.is_inner_mark(survey.extras[i]) { was_removed(survey.extras[i]) }
     }
 
-    if not survey.is_mark(path) { remove_extra(top, path, durable: survey.linked.has(path)) }
+    if not survey.is_inner_mark(path) { remove_extra(top, path, durable: survey.linked.has(path)) }
   }
 }
 

@@ -1,5 +1,6 @@
 // What the source holds. Its files are laid end to end as one stream of bytes, so that thousands of
 // small files are buffered as cheaply as one large one.
+import io
 import system
 import unix
 
@@ -12,6 +13,11 @@ pub data FileId { device: Int, inode: Int }
 
 pub fn id_of(metadata: unix.Metadata) -> FileId {
   FileId { device: metadata.device, inode: metadata.inode }
+}
+
+// How much of its disk a file or a folder takes up. Some file systems don't count blocks.
+pub fn space_of(top: io.Folder, path: Str, found: unix.Metadata) -> Size {
+  Size.of(max(i128(found.blocks) * 512, found.size)) else fail top.error(path, :too_large)
 }
 
 pub data File {

@@ -9,6 +9,7 @@ import ./drive
 import ./feed { Buffers, CatchUpTurn, Feed, Progress, Reading, Stream, leave, wait_for_edition }
 import ./locks
 import ./names
+import ./own_files { part_file, ready_mark }
 import ./page_cache
 import ./pattern { Pattern, covers }
 import ./places { Place }
@@ -18,7 +19,6 @@ import ./relay { Relay }
 import ./roster { Drives }
 import ./source
 import ./tally { Counts, Tally }
-import ./tree { part_file, ready_mark }
 import ./watchdog { Pulse }
 
 pub data Settings {
@@ -271,7 +271,7 @@ fn load_one(feed: Feed, seat: Size, path: Path, settings: Settings) -> Verdict {
   watchdog.begin("opening the drive")
   top = io.Folder.open_to_edit(path)
   _locks = locks.take_over(path, top, feed.listing)
-  ready.remove_mark(top, feed.listing, settings.patterns)
+  drive.remove_own_files(top, feed.listing, settings.patterns)
   survey = drive.prepare(top, feed.listing, settings.patterns, settings.may_delete)
   drive.update(top, feed, survey, Stream.new(seat))
   :ready(ready.certify(top, feed.listing, settings.patterns, wait_for_edition(), feed.chunk_bytes))
@@ -284,7 +284,7 @@ spec fn is_taken(top: io.Folder, feed: Feed) -> Bool {
 }
 
 spec fn is_unshared(top: io.Folder, name: Str, feed: Feed) -> Bool {
-  any places.check_own_name(folder, checked, listing) returned _ {
+  any own_files.check_unshared(folder, checked, listing) returned _ {
     folder.name == top.name and checked == name and identical(listing, feed.listing)
   }
 }

@@ -3,9 +3,10 @@
 import file_details
 import io
 import ./listing { Listing, id_of }
+import ./own_files { ready_mark }
 import ./places { Overlap }
 import ./roster { Drives }
-import ./tree { ready_mark }
+import ./tree
 import ./watchdog
 
 pub type Conflict = in_use | inside_ready(real_path: Text)

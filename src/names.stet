@@ -5,15 +5,9 @@ import io
 import unicode
 import unix
 import ./listing { FileId, Listing, id_of }
-import ./pattern { Pattern, covers }
+import ./pattern { NameNeeded }
 import ./survey { Survey }
 import ./watchdog
-
-pub data Needed { path: Text }
-
-pub Needed is Shown {
-  fn text(self) -> Text { "{@path} is protected, and the source needs its name" }
-}
 
 // Fails if something protected has a name that the source needs.
 pub fn check_source_names(top: io.Folder, listing: Listing, survey: Survey) {
@@ -23,7 +17,7 @@ pub fn check_source_names(top: io.Folder, listing: Listing, survey: Survey) {
 
   if survey.protected.is_empty() { return }
   for path in survey.protected {
-    if listing.find(path) is not none or listing.folders.has(path) { fail Needed { path } }
+    if listing.find(path) is not none or listing.folders.has(path) { fail NameNeeded { path } }
   }
 
   // Whatever answers to a name that the walk didn't find is there under another spelling.
@@ -31,7 +25,9 @@ pub fn check_source_names(top: io.Folder, listing: Listing, survey: Survey) {
   for path in survey.missing(listing) {
     if survey.lacked.has(path) { continue }
     found = look_up(top, path) else continue
-    if spellings.find_protected(path, id_of(found)) is some(listed) { fail Needed { path: listed } }
+    if spellings.find_protected(path, id_of(found)) is some(listed) {
+      fail NameNeeded { path: listed }
+    }
   }
 }
 
@@ -67,18 +63,4 @@ fn Spellings.find_protected(self, path: Str, id: FileId) -> Text? {
   }
 
   @protected_ids.get(id) else alike.first_where(lacked => lacked.is_protected)?.path
-}
-
-// Fails if removing one of the program's own files would remove something protected instead.
-pub fn check_own_name(top: io.Folder, name: Str, listing: Listing, patterns: [Pattern]) {
-  if not covers(patterns, name) { return }
-  path = other_spelling(top, name) else return
-  if listing.find(path) is none { fail Needed { path } }
-}
-
-// Returns the name in other letters that the drive takes for one of the program's own, if any.
-pub fn other_spelling(top: io.Folder, own_name: Str) -> Text? {
-  if not top.exists(own_name) { return none }
-  names = top.list_names()
-  if names.has(own_name) { none } else { names.first_where(name => name.lower_ascii() == own_name) }
 }

@@ -1,4 +1,5 @@
 import ./listing { FileId, Listing }
+import ./pattern { Pattern }
 import ./survey { Found }
 
 fn id(inode: Int) -> FileId { FileId { device: 1, inode } }

@@ -38,3 +38,10 @@ fn Pattern.covers(self, names: [Str]) -> Bool {
   @names.size <= names.size
     and every i in 0..@names.size { glob.matches_wildcard(@names[i], names[i]) }
 }
+
+// A load would have to remove or replace this protected thing.
+pub data NameNeeded { path: Text }
+
+pub NameNeeded is Shown {
+  fn text(self) -> Text { "{@path} is protected, and the source needs its name" }
+}

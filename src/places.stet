@@ -1,8 +1,6 @@
 // Where a drive or the source is, and whether one folder is inside another.
-import file_details
-import io
 import unix
-import ./listing { Listing, SharedFile, id_of }
+import ./listing { Listing, id_of }
 
 pub type Site =
   | awaited  // the lookup hasn't answered
@@ -89,20 +87,4 @@ test depth_below {
 // mounted in two places.
 pub fn keep_out_of_source(folder: unix.Metadata, listing: Listing) {
   if listing.folder_ids.has(id_of(folder)) { fail Overlap { other: "the source" } }
-}
-
-// Fails if one of the program's own names is a hard link to a file of the source. The survey passes
-// over those names, but removing one would change that file.
-pub fn check_own_name(top: io.Folder, name: Str, listing: Listing) {
-  claim if succeeds {
-    any file_details.metadata_in(folder, asked) returned answer {
-      folder.name == top.name
-        and asked == name
-        and not (answer is some(found) and listing.shares(found))
-    }
-  }
-
-  if file_details.metadata_in(top, name) is some(found) and listing.shares(found) {
-    fail SharedFile { path: name }
-  }
 }

@@ -1,16 +1,13 @@
 // Works out what a load would do to one drive, and only reads. Everything here runs under a
 // watchdog.
-import file_details
 import io
-import unix
 import ./drive
 import ./feed { Feed, Stream, wait_for_edition }
-import ./listing { File, Listing, id_of }
-import ./names
+import ./listing { File }
+import ./own_files
 import ./pattern { Pattern }
 import ./survey { Held }
 import ./tally { Tally }
-import ./tree { part_file, ready_mark }
 import ./watchdog
 
 // What the source lacks on a drive that would load.
@@ -25,12 +22,11 @@ pub fn plan(
   take stream: Stream,
 ) -> Plan {
   // A load removes these before its survey.
-  own_files =
-    [ready_mark, part_file].filter_map(name => find_own(top, name, feed.listing, patterns))
+  leftovers = own_files.find_leftovers(top, feed.listing, patterns)
   var survey = drive.take_survey(top, feed.listing, patterns)
-  for own in own_files { survey.forget(own.path) }
+  for leftover in leftovers { survey.forget(leftover.path) }
 
-  _ = drive.admit(top, feed.listing, survey, may_delete, space_freed(own_files))
+  _ = drive.admit(top, feed.listing, survey, may_delete, own_files.space_freed(leftovers))
   for _ in survey.extras { Tally.count_removed() }
 
   for position, file in feed.listing.files {
@@ -44,33 +40,6 @@ pub fn plan(
   _ = wait_for_edition()
   Tally.count_protected(survey.protected.size)
   Plan { removed: survey.extras, protected: survey.protected }
-}
-
-// An old mark or a leftover part file, as the drive spells it.
-data OwnFile { path: Text, found: unix.Metadata, space: Size }
-
-// Fails if a load would refuse to remove it, or couldn't.
-fn find_own(top: io.Folder, name: Str, listing: Listing, patterns: [Pattern]) -> OwnFile? {
-  watchdog.begin("looking at {name}")
-  drive.check_own_name(top, name, listing, patterns)
-  found = try file_details.metadata_in(top, name)
-  if found.kind is :folder and not top.list_names(name).is_empty() {
-    fail top.error(name, :not_empty)
-  }
-
-  path = names.other_spelling(top, name) else name
-  OwnFile { path, found, space: drive.space_of(top, name, found) }
-}
-
-// A file's space only comes back with the last of its names.
-fn space_freed(own_files: [OwnFile]) -> Int {
-  var total = 0
-  for position, own in own_files {
-    removed = own_files[..=position].count(other => id_of(other.found) == id_of(own.found))
-    if own.found.kind is :folder or own.found.links == removed { total += own.space }
-  }
-
-  total
 }
 
 // Follows the stream past one file, and returns whether the drive already has it.

@@ -7,10 +7,10 @@ import ./drive
 import ./edition { Edition }
 import ./hasher { Digest, Hasher }
 import ./listing { File, Listing }
+import ./own_files { part_file, ready_mark }
 import ./page_cache
 import ./pattern { Pattern }
 import ./tally { Tally }
-import ./tree { part_file, ready_mark }
 import ./watchdog { Stopped }
 
 // Only `certify` can make one.
@@ -20,13 +20,6 @@ pub data Mismatch { path: Text }
 
 pub Mismatch is Shown {
   fn text(self) -> Text { "{@path} didn't match when it was read back" }
-}
-
-// This has to come before any change to the drive, so that a power cut can't leave a false mark.
-pub fn remove_mark(top: io.Folder, listing: Listing, patterns: [Pattern]) {
-  watchdog.begin("removing {ready_mark}")
-  drive.check_own_name(top, ready_mark, listing, patterns)
-  top.remove(ready_mark)
 }
 
 pub fn certify(

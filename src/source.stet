@@ -4,6 +4,7 @@ import io
 import system
 import unix
 import ./listing { File, Listing, Piece, Stamp, TooLarge, id_of, total_size }
+import ./own_files
 import ./tree
 import ./watchdog
 
@@ -27,13 +28,13 @@ pub fn open(path: Path) -> io.Folder {
 
 pub fn list(top: io.Folder) -> Listing {
   // A mark is never part of the edition, so it's never copied.
-  claim before Listing.add_file(_, path, _, _, _) { not tree.is_inner_mark(path, :file) }
+  claim before Listing.add_file(_, path, _, _, _) { not own_files.is_inner_mark(path, :file) }
 
   watchdog.begin("looking at {top.name}")
   var found = Listing.new(id_of(file_details.metadata_of(top)))
   tree.walk(top, (path, metadata) => match metadata.kind {
     :folder => found.add_folder(path, id_of(metadata))
-    :file if tree.is_inner_mark(path, metadata.kind) => {}
+    :file if own_files.is_inner_mark(path, metadata.kind) => {}
     :file => {
       _ = top.open(path)  // An unreadable file is best found before any drive is changed.
       found.add_file(path, id_of(metadata), metadata.size, stamp_of(metadata)) catch TooLarge(_) {

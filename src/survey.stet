@@ -2,8 +2,8 @@
 // stream goes by, since a file's time says nothing reliable about them.
 import system
 import ./listing { FileId, Listing }
+import ./own_files
 import ./pattern { Pattern, covers }
-import ./tree
 
 // What a drive has under the name of one of the source's files.
 pub type Held = nothing | same_size | other_size(space: Size)
@@ -101,8 +101,8 @@ spec fn is_in(path: Str, folder: Str) -> Bool {
 }
 
 // Whether something that the source lacks is a subfolder's mark.
-pub fn Survey.is_mark(self, path: Str) -> Bool {
-  @lacked.get(path) is some(found) and tree.is_inner_mark(path, found.kind)
+pub fn Survey.is_inner_mark(self, path: Str) -> Bool {
+  @lacked.get(path) is some(found) and own_files.is_inner_mark(path, found.kind)
 }
 
 // Takes an extra as gone.

@@ -1,21 +1,12 @@
 // Walks the source or a drive.
 import file_details
 import io
-import system
 import unix
+import ./own_files { part_file, ready_mark }
 import ./watchdog
-
-// These two names are the program's own, at the top of a drive.
-pub const ready_mark = ".fanout-ready"
-pub const part_file = ".fanout-part"
 
 // Systems put the last two at the top of a drive by themselves.
 const skipped: List<Text> = [ready_mark, part_file, "lost+found", "System Volume Information"]
-
-// A subfolder has a mark if it was once loaded as a drive of its own.
-pub fn is_inner_mark(path: Str, kind: system.FileKind) -> Bool {
-  kind is :file and path.ends_with("/{ready_mark}")
-}
 
 // Calls `visit` with the path of everything below `top`, each folder before its contents. It
 // follows no link, and looks at one name in each step, so a large folder isn't taken for a stall.
