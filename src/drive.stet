@@ -1,76 +1,20 @@
 // Brings one drive's files into line with the source. Everything here runs under a watchdog.
 import file_details
 import io
-import system
+import ./admission
 import ./budget { ChunkBytes }
 import ./feed { Feed, Stream }
-import ./listing { File, Listing, SharedFile, id_of, space_of }
-import ./names
-import ./page_cache
+import ./listing { File, Listing }
+import ./old_copy
 import ./own_files { part_file, ready_mark }
-import ./pattern { Pattern, covers }
-import ./places
-import ./survey { Found, Held, Survey }
+import ./pattern { Pattern }
+import ./survey { Held, Survey }
 import ./tally { Tally }
-import ./tree
 import ./watchdog
 
 // The kernel lets writes to a slow drive pile up in memory, and then slows every writer down.
 // Syncing this often prevents that, and keeps each sync short enough to be told from a stall.
 const max_unsynced_bytes = 8 << 20
-
-pub type Refusal =
-  | has_extras(count: Size, first: Text)
-  | has_mount(path: Text)
-  | no_room(short_by: i128)
-
-pub Refusal is Shown {
-  fn text(self) -> Text {
-    match self {
-      :has_extras(1, first) => "the source doesn't have {first} (--delete removes it)"
-      :has_extras(count, first) =>
-        "the source doesn't have {first} or {count - 1} more (--delete removes them)"
-      :has_mount(path) => "another disk is mounted at {path}"
-      :no_room(short_by) => "full: it needs {short_by} more bytes"
-    }
-  }
-}
-
-pub fn take_survey(top: io.Folder, listing: Listing, patterns: [Pattern]) -> Survey {
-  claim if succeeds {
-    result.protects_only(patterns) and every path in result.extras { not covers(patterns, path) }
-  }
-
-  device = file_details.metadata_of(top).device
-  var survey = Survey.new(listing)
-  tree.walk(top, (path, metadata) => {
-    claim if succeeds and metadata.kind is :folder { not listing.folder_ids.has(id_of(metadata)) }
-    claim if succeeds { not listing.shares(metadata) }
-    claim if succeeds {
-      any Survey.add(_, _, added, found) returned _ {
-        added == path and found.kind == metadata.kind and found.size == metadata.size
-      }
-    }
-
-    if metadata.kind is :folder {
-      if metadata.device != device { fail Refusal.has_mount(path) }
-      places.keep_out_of_source(metadata, listing)
-    }
-
-    if listing.shares(metadata) { fail SharedFile { path } }
-
-    survey.add(listing, path, Found {
-      id: id_of(metadata),
-      kind: metadata.kind,
-      size: metadata.size,
-      space: space_of(top, path, metadata),
-      links: metadata.links,
-    })
-  })
-
-  survey.protect(patterns)
-  survey
-}
 
 // This has to come before any other change to the drive. The mark goes first and for good, so that
 // a power cut can't leave a false one.
@@ -88,24 +32,24 @@ pub fn remove_own_files(top: io.Folder, listing: Listing, patterns: [Pattern]) {
 pub fn prepare(top: io.Folder, listing: Listing, patterns: [Pattern], may_delete: Bool) -> Survey {
   claim if not may_delete { remove_extras never called }
   claim before io.Folder.remove(_, _, _) {
-    any measure_fit returned fit { fit is not :short(_) }
+    any admission.measure_fit returned fit { fit is not :short(_) }
   }
 
   // Until the inner marks have gone for good, nothing else is changed.
   claim before io.Folder.remove(_, name, _) {
-    any take_survey returned survey {
+    any admission.take_survey returned survey {
       survey.is_inner_mark(name) or has_lost_inner_marks(top, survey)
     }
   }
 
   claim before io.Folder.make_folders(_, _, _, _) {
-    any take_survey returned survey { has_lost_inner_marks(top, survey) }
+    any admission.take_survey returned survey { has_lost_inner_marks(top, survey) }
   }
 
   claim if succeeds { has_lost_inner_marks(top, result) }
 
-  survey = take_survey(top, listing, patterns)
-  fit = admit(top, listing, survey, may_delete, own_space: 0)
+  survey = admission.take_survey(top, listing, patterns)
+  fit = admission.admit(top, listing, survey, may_delete, own_space: 0)
   if may_delete { remove_extras(top, survey) }
   if fit is :tight { remove_outdated(top, listing, survey, from: 0) }
 
@@ -122,40 +66,6 @@ spec fn has_lost_inner_marks(top: io.Folder, survey: Survey) -> Bool {
     not survey.is_inner_mark(path) or any io.Folder.remove(folder, removed, durable) returned _ {
       folder.name == top.name and removed == path and durable
     }
-  }
-}
-
-// Fails if the survey shows that the drive can't be loaded. A dry run goes by this too, and
-// `own_space` is then what the program's own files still take up.
-pub fn admit(
-  top: io.Folder,
-  listing: Listing,
-  survey: Survey,
-  may_delete: Bool,
-  own_space: Int,
-) -> survey.Fit {
-  names.check_source_names(top, listing, survey)
-  if not may_delete and survey.extras.first() is some(first) {
-    fail Refusal.has_extras(survey.extras.size, first)
-  }
-
-  fit = measure_fit(top, listing, survey, own_space)
-  if fit is :short(bytes) { fail Refusal.no_room(bytes) }
-  fit
-}
-
-fn measure_fit(top: io.Folder, listing: Listing, survey: Survey, own_space: Int) -> survey.Fit {
-  free = free_space(top) else return :ample  // Only writing will tell.
-  survey.fit(listing, free + own_space, file_details.metadata_of(top).block_size)
-}
-
-// This is none if the file system doesn't say.
-fn free_space(top: io.Folder) -> Int? {
-  watchdog.begin("measuring the free space")
-  match Disk.free_space(top.handle) {
-    :ok(free) => free
-    :failed(:unsupported) => none
-    :failed(reason) => fail top.error("", reason)
   }
 }
 
@@ -217,12 +127,12 @@ pub fn update(top: io.Folder, feed: Feed, survey: Survey, take stream: Stream) {
   for position, file in feed.listing.files {
     // The file system's own records take some room too.
     needed = i128(block_size) * 2 + file.size + file.size / 128
-    if free < needed { free = free_space(top) else needed }
+    if free < needed { free = admission.free_space(top) else needed }
 
     // The survey may have counted on an old map that freed nothing, as it had another name.
     if free < needed and not has_made_room {
       remove_outdated(top, feed.listing, survey, from: position)
-      (free, has_made_room) = (free_space(top) else needed, true)
+      (free, has_made_room) = (admission.free_space(top) else needed, true)
     }
 
     slot = Slot {
@@ -286,7 +196,7 @@ fn update_file(top: io.Folder, feed: Feed, file: File, slot: Slot, edit stream: 
     return part.install(top, durable: slot.is_linked)
   }
 
-  var stage = Stage.comparing(open_to_compare(top, file))
+  var stage = Stage.comparing(old_copy.open(top, file))
   stream.read(feed, file.size, (offset, bytes) => {
     if stage is :comparing(kept) {
       stage = :writing(
@@ -302,19 +212,6 @@ fn update_file(top: io.Folder, feed: Feed, file: File, slot: Slot, edit stream: 
   } else {
     Tally.count_kept()
   }
-}
-
-// The cache could hide damage that a new copy would mend. What stays in it is left to the
-// read-back.
-pub fn open_to_compare(top: io.Folder, file: File) -> io.File {
-  opened = top.open(file.path)
-  _ = page_cache.try_to_evict(top, file.path, opened)
-  opened
-}
-
-pub fn has_bytes(file: File, kept: io.File, offset: Size, bytes: [u8]) -> Bool {
-  watchdog.begin("comparing {file.path}")
-  kept.read_exact(offset, bytes.size) is some(had) and had == bytes
 }
 
 // Returns none if the old copy has these bytes at `offset`. Otherwise it starts the replacement.
@@ -333,7 +230,7 @@ fn compare(
     differs(kept, offset, bytes) and started.path == file.path and started.size == offset
   }
 
-  if has_bytes(file, kept, offset, bytes) { return none }
+  if old_copy.has_bytes(file, kept, offset, bytes) { return none }
   if is_tight and Part.reuse(top, file, kept, offset) is some(part) { return part }
   Part.create_from(top, file.path, kept, offset, step)
 }

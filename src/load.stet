@@ -4,6 +4,7 @@ import io
 import semaphore
 import system
 import tasks
+import ./admission
 import ./budget { Budget }
 import ./drive
 import ./feed { Buffers, CatchUpTurn, Feed, Progress, Reading, Stream, leave, wait_for_edition }
@@ -291,7 +292,7 @@ spec fn is_unshared(top: io.Folder, name: Str, feed: Feed) -> Bool {
 
 // The survey would have failed if it had come across any of the source's folders or files.
 spec fn is_surveyed(top: io.Folder, feed: Feed) -> Bool {
-  is_taken(top, feed) and any drive.take_survey(surveyed, listing, _) returned _ {
+  is_taken(top, feed) and any admission.take_survey(surveyed, listing, _) returned _ {
     surveyed.name == top.name and identical(listing, feed.listing)
   }
 }
@@ -300,7 +301,7 @@ spec fn has_free_names(top: io.Folder, feed: Feed, settings: Settings) -> Bool {
   any names.check_source_names(checked, listing, survey) returned _ {
     checked.name == top.name
       and identical(listing, feed.listing)
-      and any drive.take_survey(_, _, patterns) returned taken {
+      and any admission.take_survey(_, _, patterns) returned taken {
         patterns == settings.patterns and identical(taken, survey)
       }
   }

@@ -1,9 +1,10 @@
 // Works out what a load would do to one drive, and only reads. Everything here runs under a
 // watchdog.
 import io
-import ./drive
+import ./admission
 import ./feed { Feed, Stream, wait_for_edition }
 import ./listing { File }
+import ./old_copy
 import ./own_files
 import ./pattern { Pattern }
 import ./survey { Held }
@@ -23,10 +24,10 @@ pub fn plan(
 ) -> Plan {
   // A load removes these before its survey.
   leftovers = own_files.find_leftovers(top, feed.listing, patterns)
-  var survey = drive.take_survey(top, feed.listing, patterns)
+  var survey = admission.take_survey(top, feed.listing, patterns)
   for leftover in leftovers { survey.forget(leftover.path) }
 
-  _ = drive.admit(top, feed.listing, survey, may_delete, own_files.space_freed(leftovers))
+  _ = admission.admit(top, feed.listing, survey, may_delete, own_files.space_freed(leftovers))
   for _ in survey.extras { Tally.count_removed() }
 
   for position, file in feed.listing.files {
@@ -50,10 +51,10 @@ fn is_kept(top: io.Folder, feed: Feed, file: File, held: Held, edit stream: Stre
     return false
   }
 
-  opened = drive.open_to_compare(top, file)
+  opened = old_copy.open(top, file)
   var is_same = true
   stream.read(feed, file.size, (offset, bytes) => {
-    is_same = is_same and drive.has_bytes(file, opened, offset, bytes)
+    is_same = is_same and old_copy.has_bytes(file, opened, offset, bytes)
   })
 
   is_same

@@ -2,8 +2,8 @@
 import cores
 import io
 import sha256
+import ./admission
 import ./budget { ChunkBytes }
-import ./drive
 import ./edition { Edition }
 import ./hasher { Digest, Hasher }
 import ./listing { File, Listing }
@@ -96,7 +96,7 @@ fn read_back(
   }
 
   claim if succeeds {
-    any drive.take_survey(folder, wanted, allowed) returned found {
+    any admission.take_survey(folder, wanted, allowed) returned found {
       folder.name == top.name
         and identical(wanted, listing)
         and allowed == patterns
@@ -108,7 +108,7 @@ fn read_back(
     if digest_of(top, file, step) != digests[position] { fail Mismatch { path: file.path } }
   }
 
-  survey = drive.take_survey(top, listing, patterns)
+  survey = admission.take_survey(top, listing, patterns)
   if survey.first_difference(listing) is some(path) { fail Mismatch { path } }
   Tally.count_protected(survey.protected.size)
 }
