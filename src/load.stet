@@ -6,7 +6,8 @@ import system
 import tasks
 import ./admission
 import ./budget { Budget }
-import ./drive
+import ./clearing
+import ./copying
 import ./feed { Buffers, CatchUpTurn, Feed, Progress, Reading, Stream, leave, wait_for_edition }
 import ./locks
 import ./names
@@ -259,7 +260,7 @@ fn load_one(feed: Feed, seat: Size, path: Path, settings: Settings) -> Verdict {
   claim before io.Folder.make_folders(top, _, _, _) { is_being_loaded(top) }
   claim before io.Folder.rename(top, from, to, _, _) {
     if is_being_loaded(top) {
-      drive.moves_map(feed.listing, from, to)
+      copying.moves_map(feed.listing, from, to)
     } else {
       from == part_file and to == ready_mark and ready.read_back returned _
     }
@@ -272,9 +273,9 @@ fn load_one(feed: Feed, seat: Size, path: Path, settings: Settings) -> Verdict {
   watchdog.begin("opening the drive")
   top = io.Folder.open_to_edit(path)
   _locks = locks.take_over(path, top, feed.listing)
-  drive.remove_own_files(top, feed.listing, settings.patterns)
-  survey = drive.prepare(top, feed.listing, settings.patterns, settings.may_delete)
-  drive.update(top, feed, survey, Stream.new(seat))
+  clearing.remove_own_files(top, feed.listing, settings.patterns)
+  survey = clearing.prepare(top, feed.listing, settings.patterns, settings.may_delete)
+  copying.update(top, feed, survey, Stream.new(seat))
   :ready(ready.certify(top, feed.listing, settings.patterns, wait_for_edition(), feed.chunk_bytes))
 }
 

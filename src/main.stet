@@ -6,11 +6,13 @@ import sockets
 import system
 import unix
 import ./budget
-import ./drive
+import ./clearing
+import ./copying
 import ./edition
 import ./feed
 import ./load
 import ./locks
+import ./part
 import ./pattern { Pattern }
 import ./ready
 import ./report
@@ -20,12 +22,12 @@ import ./watchdog
 
 // No other code can skip the checks that these two make first.
 claim never uses ready.write_mark except [ready.certify]
-claim never uses drive.remove_extras except [drive.prepare]
+claim never uses clearing.remove_extras except [clearing.prepare]
 
 // An old map is only written over by way of the checks that these make.
-claim never uses io.Folder.open_to_write except [drive.Part.reuse]
-claim never uses drive.Part.reuse except [drive.compare]
-claim never uses drive.compare except [drive.update_file]
+claim never uses io.Folder.open_to_write except [part.Part.reuse]
+claim never uses part.Part.reuse except [copying.compare]
+claim never uses copying.compare except [copying.update_file]
 
 // Apart from the report, only `load_one` changes files, and its claims keep it to its own drive.
 // `settle` only syncs, and the others only lock.

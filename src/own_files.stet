@@ -1,5 +1,5 @@
 // The two files that the program keeps at the top of a drive. A load starts by removing both, in
-// `drive.remove_own_files`, and a dry run finds them here instead. Nothing here changes a file.
+// `clearing.remove_own_files`, and a dry run finds them here instead. Nothing here changes a file.
 import file_details
 import io
 import system
