@@ -14,8 +14,9 @@ import ./load
 import ./locks
 import ./part
 import ./pattern { Pattern }
+import ./printout
 import ./ready
-import ./report
+import ./report_csv
 import ./report_file
 import ./source
 import ./watchdog
@@ -146,13 +147,13 @@ fn main() -> u8 {
     (any cli.read<Options> returned options {
       not options.dry_run and options.report is some(file) and path == file.path()
     })
-      and any report.csv(saved) returned made {
+      and any report_csv.render(saved) returned made {
         text == made and any load.load_all returned run { identical(saved, run) }
       }
   }
 
   // The table is of that same run, and a report that was asked for is never lost quietly.
-  claim before report.render(shown) {
+  claim before printout.render(shown) {
     (every load.load_all returned run { identical(shown, run) })
       and every cli.read<Options> returned options {
         options.report is none or report_file.save called
@@ -202,7 +203,7 @@ fn main() -> u8 {
   if options.report is some(file) {
     (_, late_signal) = sockets.until_signal(stop_signals, 10s, () => {
       as_cleanup(
-        () => report_file.save(file.path(), report.csv(run), feed, drives, run.reserved)
+        () => report_file.save(file.path(), report_csv.render(run), feed, drives, run.reserved)
       ) catch e {
         losses.push("fanout: --report wasn't saved: {system.unquoted_line("{e}")}")
       }
@@ -211,7 +212,7 @@ fn main() -> u8 {
     signal = signal else late_signal
   }
 
-  io.write_stdout(report.render(run)) catch e { losses.push("fanout: the table was lost: {e}") }
+  io.write_stdout(printout.render(run)) catch e { losses.push("fanout: the table was lost: {e}") }
   for loss in losses { Log.line(loss) }
   if not losses.is_empty() { return 3 }
 

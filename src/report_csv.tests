@@ -1,4 +1,4 @@
-import csv as csv_reader
+import csv
 
 test csv_field {
   ""               => ""
@@ -27,5 +27,5 @@ test "a CSV reader gets back every name and note" (drives: List<(List<Piece>, Li
     [name, note].map(pieces => pieces.map(piece => piece.text).join(""))
   })
 
-  expect csv_reader.rows(format_csv(rows), ',') == rows
+  expect csv.rows(format_csv(rows), ',') == rows
 }
