@@ -5,7 +5,7 @@ limits src/main.stet
   // This can't be narrowed to `args`. The runtime would then open each drive at the start, and check
   // each rename, on the one thread that all the drives share, so a hung drive would stop the rest.
   may edit anything
-  only src/clearing, src/copying, src/load, src/locks, src/part, src/ready, src/report_file, src/source may use files except files.read
+  only src/clearing, src/copying, src/load, src/locks, src/part, src/ready, src/report, src/source may use files except files.read
 
 // A sandbox would have to open every drive before main starts, and a hung one would stop it there.
 foreign src/page_cache trusted

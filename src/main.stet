@@ -16,8 +16,8 @@ import ./part
 import ./pattern { Pattern }
 import ./printout
 import ./ready
+import ./report
 import ./report_csv
-import ./report_file
 import ./source
 import ./watchdog
 
@@ -38,7 +38,7 @@ claim never uses files except [
   load.preview_one,
   locks.check_not_loading,
   locks.lock_outside_drives,
-  report_file.save,
+  report.save,
   source.settle,
 ]
 
@@ -137,13 +137,13 @@ fn main() -> u8 {
   // No drive is touched until --report has been checked.
   claim before load.load_all(_, _, _) {
     every cli.read<Options> returned options {
-      options.report is none or report_file.find_mistake returned none
+      options.report is none or report.find_mistake returned none
     }
   }
 
   // Only a load saves a report, and only where --report says.
-  claim result != 2 or report_file.save never called
-  claim before report_file.save(path, text, _, _, _) {
+  claim result != 2 or report.save never called
+  claim before report.save(path, text, _, _, _) {
     (any cli.read<Options> returned options {
       not options.dry_run and options.report is some(file) and path == file.path()
     })
@@ -155,12 +155,10 @@ fn main() -> u8 {
   // The table is of that same run, and a report that was asked for is never lost quietly.
   claim before printout.render(shown) {
     (every load.load_all returned run { identical(shown, run) })
-      and every cli.read<Options> returned options {
-        options.report is none or report_file.save called
-      }
+      and every cli.read<Options> returned options { options.report is none or report.save called }
   }
 
-  claim result == 3 or report_file.save never failed
+  claim result == 3 or report.save never failed
 
   options = cli.read<Options>("fanout") catch e { return cli.report(e) }
   drive_count = u32(options.drives.size)
@@ -183,7 +181,7 @@ fn main() -> u8 {
 
   drives = options.drives.map(folder => folder.path())
   if options.report is some(file)
-      and report_file.find_mistake(file.path(), feed, drives) is some(mistake) {
+      and report.find_mistake(file.path(), feed, drives) is some(mistake) {
     return cli.report(
       cli.invalid("fanout", "--report can't be used: {system.unquoted_line(mistake)}")
     )
@@ -203,7 +201,7 @@ fn main() -> u8 {
   if options.report is some(file) {
     (_, late_signal) = sockets.until_signal(stop_signals, 10s, () => {
       as_cleanup(
-        () => report_file.save(file.path(), report_csv.render(run), feed, drives, run.reserved)
+        () => report.save(file.path(), report_csv.render(run), feed, drives, run.reserved)
       ) catch e {
         losses.push("fanout: --report wasn't saved: {system.unquoted_line("{e}")}")
       }

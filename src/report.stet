@@ -1,5 +1,6 @@
-// Saves the file of --report, and keeps it out of the source and the drives. There it could replace
-// a map or a protected file, make a mark false, or go out with the next edition.
+// Saves the report, which is the file that --report names. It has to stay out of the source and the
+// drives, where it could replace a map or a protected file, make a mark false, or go out with the
+// next edition.
 import file_details
 import io
 import ./feed { Feed }
