@@ -52,15 +52,13 @@ pub data Run {
   reserved: List<Place>,  // the drives that were taken over, and where each was
 }
 
-pub fn Run.ready_count(self) -> Int { @drives.count(result => result.verdict is :ready(_)) }
-
 // How many drives are ready, or in a dry run would load.
 pub fn Run.success_count(self) -> Int {
-  if @is_dry_run {
-    @drives.count(result => result.verdict is :would_load(_))
-  } else {
-    @ready_count()
-  }
+  @drives.count(result => match result.verdict {
+    :ready(_) => not @is_dry_run
+    :would_load(_) => @is_dry_run
+    :set_aside(_) => false
+  })
 }
 
 // Lists the source. No drive has been touched if this fails.

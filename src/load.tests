@@ -34,7 +34,7 @@ test "maps that somebody had just copied to a ready drive survive a power cut" {
   io.save("a/north/12", "feeder 12", durable: false)
 
   run = load_all(open_feed("maps", usual), ["a"], usual)
-  expect run.ready_count() == 1 and run.drives[0].counts.kept == 1
+  expect run.success_count() == 1 and run.drives[0].counts.kept == 1
   Disk.restart(each(0..10))
   expect io.read_text("a/north/12") == "feeder 12"
 }
@@ -43,5 +43,5 @@ test "a drive is loaded even if the folder above it can't be read" {
   Fs.write_file("maps/index", "new")
   io.make_folders("private/a")
   file_details.chmod("private", 0o100)
-  expect load_all(open_feed("maps", usual), ["private/a"], usual).ready_count() == 1
+  expect load_all(open_feed("maps", usual), ["private/a"], usual).success_count() == 1
 }

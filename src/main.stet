@@ -9,7 +9,7 @@ import ./budget
 import ./clearing
 import ./copying
 import ./edition
-import ./feed
+import ./feed { Feed }
 import ./load
 import ./locks
 import ./part
@@ -161,63 +161,81 @@ fn main() -> u8 {
   claim result == 3 or report.save never failed
 
   options = cli.read<Options>("fanout") catch e { return cli.report(e) }
-  drive_count = u32(options.drives.size)
-  shares = budget.divide(options.memory.bytes, drive_count) else {
-    least = budget.minimum(drive_count) / 1024
-    return cli.report(cli.invalid("fanout", "--memory must be at least {least}K for these drives"))
-  }
-
-  Options { patience, stall_timeout, delete, protect, dry_run, .. } = options
-  chosen = load.Settings {
-    budget: shares,
-    patience,
-    stall_timeout,
-    may_delete: delete,
-    patterns: protect,
-    is_dry_run: dry_run,
-  }
-
-  feed = load.open_feed(options.source.path(), chosen) catch e { return refuse_source("{e}") }
-
+  chosen = options.to_settings() else return refuse_memory(options.drives.size)
   drives = options.drives.map(folder => folder.path())
+
+  // Whatever is refused here is refused before any drive is touched.
+  feed = load.open_feed(options.source.path(), chosen) catch e { return refuse_source("{e}") }
   if options.report is some(file)
       and report.find_mistake(file.path(), feed, drives) is some(mistake) {
-    return cli.report(
-      cli.invalid("fanout", "--report can't be used: {system.unquoted_line(mistake)}")
-    )
+    return refuse_report(mistake)
   }
 
-  if not dry_run {
+  if not options.dry_run {
     load.settle_source(feed) catch e { return refuse_source("{e}") }
   }
 
   // After Ctrl-C, the table still says which drives had finished.
-  (run, first_signal) =
+  (run, load_signal) =
     sockets.until_signal(stop_signals, 5s, () => load.load_all(feed, drives, chosen))
 
-  // The report comes first, so that it doesn't depend on anybody reading the table. A signal leaves
-  // it a cleanup's 5 s, so the grace has to be longer.
-  var signal = first_signal, losses = List<LogLine>()
-  if options.report is some(file) {
-    (_, late_signal) = sockets.until_signal(stop_signals, 10s, () => {
-      as_cleanup(
-        () => report.save(file.path(), report_csv.render(run), feed, drives, run.reserved)
-      ) catch e {
-        losses.push("fanout: --report wasn't saved: {system.unquoted_line("{e}")}")
-      }
-    })
-
-    signal = signal else late_signal
+  // The report comes first, so that it doesn't depend on anybody reading the table.
+  var losses = List<LogLine>()
+  save_signal = if options.report is some(file) {
+    save_report(file.path(), run, feed, drives, edit losses)
+  } else {
+    none
   }
 
   io.write_stdout(printout.render(run)) catch e { losses.push("fanout: the table was lost: {e}") }
   for loss in losses { Log.line(loss) }
   if not losses.is_empty() { return 3 }
 
-  if signal is some(received) { Signals.exit_with_signal(received) }
+  if (load_signal else save_signal) is some(signal) { Signals.exit_with_signal(signal) }
   if run.success_count() == run.drives.size { 0 } else { 1 }
+}
+
+// This is none if --memory is too little for the drives.
+fn Options.to_settings(self) -> load.Settings? {
+  load.Settings {
+    budget: try budget.divide(@memory.bytes, u32(@drives.size)),
+    patience: @patience,
+    stall_timeout: @stall_timeout,
+    may_delete: @delete,
+    patterns: @protect,
+    is_dry_run: @dry_run,
+  }
+}
+
+// Adds to `losses` if the report isn't saved. Returns any signal that came meanwhile.
+fn save_report(
+  path: Path,
+  run: load.Run,
+  feed: Feed,
+  drives: [Path],
+  edit losses: List<LogLine>,
+) -> unix.SignalKind? {
+  // A signal leaves the save a cleanup's 5 s, so the grace has to be longer.
+  (_, signal) = sockets.until_signal(stop_signals, 10s, () => {
+    as_cleanup(
+      () => report.save(path, report_csv.render(run), feed, drives, run.reserved)
+    ) catch e {
+      losses.push("fanout: --report wasn't saved: {system.unquoted_line("{e}")}")
+    }
+  })
+
+  signal
+}
+
+fn refuse_memory(drive_count: Size) -> u8 {
+  least = budget.minimum(u32(drive_count)) / 1024
+  cli.report(cli.invalid("fanout", "--memory must be at least {least}K for these drives"))
 }
 
 fn refuse_source(reason: Str) -> u8 {
   io.report(2, "fanout: can't use the source: {system.unquoted_line(reason)}")
+}
+
+fn refuse_report(mistake: Str) -> u8 {
+  cli.report(cli.invalid("fanout", "--report can't be used: {system.unquoted_line(mistake)}"))
 }

@@ -103,8 +103,8 @@ test "a drive that would be loaded without its outdated maps is loaded with them
   expected = load_drive("without", may_delete)
   Fs.free_bytes = free
   run = load_drive("with", may_delete)
-  if free > charts.sum(chart => chart.length.bytes + 4096) { expect expected.ready_count() == 1 }
-  if expected.ready_count() == 1 {
+  if free > charts.sum(chart => chart.length.bytes + 4096) { expect expected.success_count() == 1 }
+  if expected.success_count() == 1 {
     expect run.drives[0].verdict is :ready(_) and run.drives[0].counts == expected.drives[0].counts
   }
 
@@ -197,7 +197,7 @@ test "a power cut at any point leaves a reused map whole or missing, and the nex
 
   expect contents("b/0") == contents("maps/0")
   expect [was, contents("maps/north/2"), none].has(contents("b/north/2"))
-  expect load_drive("b").ready_count() == 1
+  expect load_drive("b").success_count() == 1
 }
 
 test "a power cut doesn't bring back another name of a map that's being written over" {
@@ -234,7 +234,7 @@ test "a map with room for two copies stays until it's replaced, though a larger 
 test "an old map that frees nothing doesn't keep the next from being replaced" {
   plant("b", [Chart { ..chart(:large, :shorter), has_backup: true }, chart(:large, :shorter)])
   Fs.free_bytes = 45_000
-  expect load_drive("b").ready_count() == 1
+  expect load_drive("b").success_count() == 1
 }
 
 test "a map that can't be written over is removed, so the next run loads the drive if this one can't" {
@@ -242,6 +242,6 @@ test "a map that can't be written over is removed, so the next run loads the dri
   plant("b", [Chart { ..chart(:large, :differs(spot)), is_read_only: true }])
   Fs.free_bytes = 100
   FileControl.chmod_in.answer_next(:failed(:denied))
-  expect (load_drive("b").ready_count() == 1) == (spot is :start)
-  expect load_drive("b").ready_count() == 1
+  expect (load_drive("b").success_count() == 1) == (spot is :start)
+  expect load_drive("b").success_count() == 1
 }
