@@ -62,7 +62,7 @@ pub fn save(path: Path, text: Str, feed: Feed, drives: [Path], reserved: [Place]
 
   // Its place has just been checked, and a file is only replaced if every drive's is known.
   claim before io.save_new(_, _, _) { is_checked(path) }
-  claim before io.save(_, _, _) { is_checked(path) and places.find_unplaced returned none }
+  claim before io.save(_, _, _) { is_checked(path) and are_all_placed(drives) }
 
   with Pulse = watchdog.new(feed.stall_timeout) {
     // A load takes long enough for things to have moved.
@@ -84,6 +84,12 @@ pub fn save(path: Path, text: Str, feed: Feed, drives: [Path], reserved: [Place]
 spec fn is_checked(path: Path) -> Bool {
   any check(asked, _, _, _) returned checked {
     asked == path and locks.lock_outside_drives(checked.folder) returned _
+  }
+}
+
+spec fn are_all_placed(drives: [Path]) -> Bool {
+  any roster.look_up_all(asked) returned current {
+    asked == drives and places.find_unplaced(current) returned none
   }
 }
 
