@@ -1,15 +1,14 @@
 // The whole program, with a source that's another run's drive.
 import tasks
-import server/scenarios { main_host, read_file, run_command, start_command, wait, write_file }
-import ./machine { FakeCache, disk_state, files_in, make_folders }
-import ./main
+import server/scenarios { main_host, run_command, start_command, wait, write_file }
+import ./machine { FakeCache, disk_state, files_in, is_marked, make_folders, on_machine }
 import ./page_cache { PageCache }
 
 with scenarios, PageCache = FakeCache {}
 
 test "a source that another run has half loaded is refused"
     with PageCache = FakeCache { slow: "stage" } {
-  scenarios.run(main.main, autostart: false, () => {
+  on_machine(() => {
     for name in "1 2 3 4".words() {
       write_file("new/{name}", "new")
       write_file("stage/{name}", "old")
@@ -39,7 +38,7 @@ fn Place.holds(self, other: Place) -> Bool { "{other.path}/".starts_with("{@path
 
 // Each place has two old maps, and `new` has what `loaded` is to become.
 fn with_stage(loaded: Place, scene: fn()) {
-  scenarios.run(main.main, autostart: false, () => {
+  on_machine(() => {
     for place in Place.all {
       for name in ["1", "2"] {
         path = "{place.path}/{name}"
@@ -98,7 +97,7 @@ test "however two runs are timed, a ready drive has its source from before the o
     })
 
     for run in runs { _ = run.wait_for_exit(5m) }
-    if read_file("crew/.fanout-ready") is not none {
+    if is_marked("crew") {
       expect files_in("crew") == before
         or files_in("crew") == files_in(source.path).filter(file => not file.contains(".fanout"))
     }
@@ -107,7 +106,7 @@ test "however two runs are timed, a ready drive has its source from before the o
 
 test "the other run is the reason given, even if it has left the source with no files"
     with PageCache = FakeCache { slow: "stage/x" } {
-  scenarios.run(main.main, autostart: false, () => {
+  on_machine(() => {
     write_file("new/1", "new")
     make_folders(["stage/x", "crew"])
     first = start_command("new stage/x")

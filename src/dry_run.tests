@@ -2,15 +2,15 @@
 import system
 import server/scenarios { main_host, run_command, set_disk_fault, start_command, wait, write_file }
 import ./machine {
-  FakeCache, disk_state, link, long_map, make_folders, plant_returned_drives, row_of, write_files,
+  FakeCache, disk_state, link, long_map, make_folders, on_machine, plant_returned_drives, row_of,
+  write_files,
 }
-import ./main
 import ./page_cache { PageCache }
 
 with scenarios, PageCache = FakeCache {}
 
 test "a dry run says which drives would load, and changes nothing" {
-  scenarios.run(main.main, autostart: false, () => {
+  on_machine(() => {
     plant_returned_drives()
     before = disk_state()
     result = run_command(
@@ -25,7 +25,7 @@ test "a dry run says which drives would load, and changes nothing" {
 }
 
 test "a dry run lists what would be removed, by drive and then by path" {
-  scenarios.run(main.main, autostart: false, () => {
+  on_machine(() => {
     plant_returned_drives()
     before = disk_state()
     result = run_command("maps crew2 crew1 --delete --dry-run")
@@ -55,7 +55,7 @@ test "a dry run lists what would be removed, by drive and then by path" {
 }
 
 test "a dry run lists what's protected, and nothing of a drive that's set aside" {
-  scenarios.run(main.main, autostart: false, () => {
+  on_machine(() => {
     plant_returned_drives()
     command = "maps crew1 crew2 --delete --protect '*.jpg' --protect 'field notes/'"
     result = run_command("{command} --dry-run")
@@ -97,7 +97,7 @@ test "a dry run lists what's protected, and nothing of a drive that's set aside"
 }
 
 test "a dry run shows what each kind of pattern matches" {
-  scenarios.run(main.main, autostart: false, () => {
+  on_machine(() => {
     write_files([("maps/a/map", "feeder 11\n"), ("crew1/a/map", "feeder 11\n")])
     for name in "TODO a/todo a/x.txt a/b/y.txt .rc f1.pdf f?.pdf a/x.txt.bak".words() {
       write_file("crew1/{name}", "1\n")
@@ -128,7 +128,7 @@ test "a dry run shows what each kind of pattern matches" {
 }
 
 test "a dry run only passes over the program's and the system's names at the top" {
-  scenarios.run(main.main, autostart: false, () => {
+  on_machine(() => {
     write_files([
       ("maps/east.pdf", "feeder 11\n"),
       ("maps/.fanout-part", "feed"),
@@ -159,7 +159,7 @@ test "a dry run only passes over the program's and the system's names at the top
 }
 
 test "each path takes one line, in byte order, whatever its name holds" {
-  scenarios.run(main.main, autostart: false, () => {
+  on_machine(() => {
     write_file("maps/index", "new")
     for name in ["é", system.decode_file_name([0x80]), "a\nb: remove c", "z\u{2028}"] {
       write_file("b\r/{name}", "")
@@ -176,7 +176,7 @@ test "each path takes one line, in byte order, whatever its name holds" {
 }
 
 test "a dry run compares contents to the last byte" {
-  scenarios.run(main.main, autostart: false, () => {
+  on_machine(() => {
     map = long_map(10_000)
     at = each(0, 4096, 9999)
     write_files([("maps/1", map), ("maps/2", map), ("b/2", map)])
@@ -187,7 +187,7 @@ test "a dry run compares contents to the last byte" {
 }
 
 test "a dry run sets aside a drive that overlaps or shares the source" {
-  scenarios.run(main.main, autostart: false, () => {
+  on_machine(() => {
     write_file("maps/north/12", "feeder 12")
     name = each("12", ".fanout-ready", ".fanout-part")
     link("maps/north/12", "b/{name}")
@@ -201,7 +201,7 @@ test "a dry run sets aside a drive that overlaps or shares the source" {
 }
 
 test "a dry run and a load keep each other out" with PageCache = FakeCache { slow: "b" } {
-  scenarios.run(main.main, autostart: false, () => {
+  on_machine(() => {
     write_files([("maps/index", "new"), ("b/index", "old")])
     (first, second) = each(("", " --dry-run"), (" --dry-run", ""))
     process = start_command("maps b{first}")
@@ -212,7 +212,7 @@ test "a dry run and a load keep each other out" with PageCache = FakeCache { slo
 }
 
 test "a stalled drive doesn't hold up a dry run" {
-  scenarios.run(main.main, autostart: false, () => {
+  on_machine(() => {
     write_files([("maps/zone", long_map(60_000)), ("a/zone", long_map(60_000)), ("b/zone", "")])
     set_disk_fault(:stalled("b"))
     process = start_command("maps b a --dry-run --memory 72K")
@@ -225,7 +225,7 @@ test "a stalled drive doesn't hold up a dry run" {
 
 test "no drive would load if the source changes during a dry run"
     with PageCache = FakeCache { slow: "b" } {
-  scenarios.run(main.main, autostart: false, () => {
+  on_machine(() => {
     write_files([("maps/index", "new"), ("maps/zone", long_map(60_000)), ("b/index", "old")])
     process = start_command("maps b --dry-run --memory 48K")
     wait(1s)
@@ -246,7 +246,7 @@ fn expect_row_with_and_without_dry_run(row: Str) {
 }
 
 test "a dry run counts the room that the old mark and a leftover part would free" {
-  scenarios.run(main.main, autostart: false, () => {
+  on_machine(() => {
     (size, second_name, row) = each(
       (5120, "", "b READY 1 5.9 KiB 0 0"),
       (4096, "", "b SET ASIDE 0 0 B 0 0 full: it needs 904 more bytes"),
@@ -267,7 +267,7 @@ test "a dry run counts the room that the old mark and a leftover part would free
 }
 
 test "a dry run takes another spelling of a leftover part as the drive does" {
-  scenarios.run(main.main, autostart: false, () => {
+  on_machine(() => {
     write_file("b/.FANOUT-PART", long_map(5120))
     main_host().edit_disk(disk => disk.ignores_case = true)
     expect_row_with_and_without_dry_run("b READY 1 5.9 KiB 0 0")
@@ -275,7 +275,7 @@ test "a dry run takes another spelling of a leftover part as the drive does" {
 }
 
 test "a dry run sets aside a drive with a full folder under one of the program's names" {
-  scenarios.run(main.main, autostart: false, () => {
+  on_machine(() => {
     name = each(".fanout-part", ".fanout-ready")
     write_file("b/{name}/inside", "")
     expect_row_with_and_without_dry_run("b SET ASIDE 0 0 B 0 0 b/{name}: the folder isn't empty")
@@ -284,7 +284,7 @@ test "a dry run sets aside a drive with a full folder under one of the program's
 
 test "whatever fails, a dry run changes nothing" {
   set_time_limit(300s)
-  scenarios.run(main.main, autostart: false, () => {
+  on_machine(() => {
     write_files([("maps/index", "new"), ("b/index", "old"), ("b/retired", "")])
     write_files([("b/.fanout-ready", "edition of last year\n"), ("b/.fanout-part", "ne")])
     before = disk_state()

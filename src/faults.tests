@@ -3,31 +3,16 @@ import sim
 import server/scenarios {
   main_host, read_file, run_command, set_disk_fault, start_command, wait, write_file,
 }
-import ./machine { FakeCache, files_in, long_map, make_folders, row_of }
-import ./main
+import ./machine {
+  FakeCache, files_in, is_marked, little_memory, long_map, make_folders, on_machine, row_of,
+  with_zone_map,
+}
 import ./page_cache { PageCache }
 
 with scenarios, PageCache = FakeCache {}
 
-// With two drives, this leaves a window of 20K, which `zone` is too large for.
-const little_memory = "--memory 72K"
-
-// Drive a is empty, and b has an older set.
-fn with_drives(zone_size: Int, scene: fn()) {
-  scenarios.run(main.main, autostart: false, () => {
-    write_file("maps/index", "new")
-    write_file("maps/zone", long_map(zone_size))
-    write_file("b/index", "old")
-    write_file("b/zone", "old zone")
-    make_folders(["a"])
-    scene()
-  })
-}
-
-fn is_marked(drive: Str) -> Bool { read_file("{drive}/.fanout-ready") is not none }
-
 test "a stalled drive doesn't stop the other, and is set aside in time" {
-  with_drives(60_000, () => {
+  with_zone_map(60_000, () => {
     set_disk_fault(:stalled("b"))
     process = start_command("maps {each("a b", "b a")} {little_memory}")
     wait(5s)
@@ -39,7 +24,7 @@ test "a stalled drive doesn't stop the other, and is set aside in time" {
 }
 
 test "a drive that comes back before the timeout catches up" {
-  with_drives(60_000, () => {
+  with_zone_map(60_000, () => {
     set_disk_fault(:stalled("b"))
     process = start_command("maps a b {little_memory}")
     wait(30s)
@@ -52,7 +37,7 @@ test "a drive that comes back before the timeout catches up" {
 }
 
 test "a stalled drive is waited for as long as --patience says" {
-  with_drives(60_000, () => {
+  with_zone_map(60_000, () => {
     set_disk_fault(:stalled("b"))
     process = start_command("maps a b {little_memory} --patience 20s")
     wait(19s)
@@ -64,7 +49,7 @@ test "a stalled drive is waited for as long as --patience says" {
 }
 
 test "--stall-timeout holds for the source too" {
-  with_drives(60_000, () => {
+  with_zone_map(60_000, () => {
     set_disk_fault(:stalled("b"))
     process = start_command("maps a b {little_memory} --stall-timeout 10s")
     wait(each(1s, 5s))  // during the shared read, or after it
@@ -74,7 +59,7 @@ test "--stall-timeout holds for the source too" {
 }
 
 test "sixty stalled drives don't stop the last one" {
-  with_drives(100, () => {
+  with_zone_map(100, () => {
     laggards = List.filled_by(60, i => "hub/{i}")
     for drive in laggards { make_folders([drive]) }
     set_disk_fault(:stalled("hub"))
@@ -88,7 +73,7 @@ test "sixty stalled drives don't stop the last one" {
 }
 
 test "laggards that come back together share one second read" {
-  with_drives(100_000, () => {
+  with_zone_map(100_000, () => {
     make_folders(["hub/1", "hub/2", "hub/3"])
     set_disk_fault(:stalled("hub"))
     process = start_command("maps hub/1 hub/2 hub/3 a --memory 200K")
@@ -104,7 +89,7 @@ test "laggards that come back together share one second read" {
 }
 
 test "the run ends at once if every drive is set aside" {
-  with_drives(60_000, () => {
+  with_zone_map(60_000, () => {
     process = start_command("maps gone lost {little_memory}")
     expect process.wait_for_exit(1s) == 1
     expect process.stdout().starts_with("Unfinished edition")
@@ -113,7 +98,7 @@ test "the run ends at once if every drive is set aside" {
 
 test "a laggard isn't given a later edition than the others"
     with PageCache = FakeCache { slow: "b" } {
-  with_drives(60_000, () => {
+  with_zone_map(60_000, () => {
     process = start_command("maps a b {little_memory}")
     wait(5s)
     write_file("maps/zone", "x".repeat(60_000))
@@ -126,7 +111,7 @@ test "a laggard isn't given a later edition than the others"
 
 test "no drive is ready if the source changes during the shared read"
     with PageCache = FakeCache { slow: "b" } {
-  with_drives(60_000, () => {
+  with_zone_map(60_000, () => {
     process = start_command("maps a b {little_memory}")
     wait(1s)
     write_file(each("maps/index", "maps/zone", "maps/added"), "now")
@@ -137,7 +122,7 @@ test "no drive is ready if the source changes during the shared read"
 }
 
 test "a source that hangs ends the run" with PageCache = FakeCache { slow: "b" } {
-  with_drives(60_000, () => {
+  with_zone_map(60_000, () => {
     process = start_command("maps a b {little_memory}")
     wait(1s)
     set_disk_fault(:stalled("maps"))
@@ -149,7 +134,7 @@ test "a source that hangs ends the run" with PageCache = FakeCache { slow: "b" }
 }
 
 test "a source that hangs on the catch-up group is given up on just once" {
-  with_drives(100_000, () => {
+  with_zone_map(100_000, () => {
     make_folders(["hub/1", "hub/2", "hub/3"])
     set_disk_fault(:stalled("hub"))
     process = start_command("maps hub/1 hub/2 hub/3 a --memory 200K")
@@ -169,7 +154,7 @@ test "whenever the source hangs, the run ends in one timeout, and no drive is bl
   hangs_after: Seconds,
   has_leader: Bool,
 ) with PageCache = FakeCache { slow: "b" } {
-  with_drives(120_000, () => {
+  with_zone_map(120_000, () => {
     drives = List.filled_by(count, i => "hub/{i}") + ["b"] + if has_leader { ["a"] } else { [] }
     for drive in drives { make_folders([drive]) }
     set_disk_fault(:stalled("hub"))
@@ -194,7 +179,7 @@ test "whenever the source hangs, the run ends in one timeout, and no drive is bl
 test "a drive whose cache can't be dropped for want of a thread is the only one set aside"
     with PageCache = FakeCache { starved: each("a", "b") } {
   sim.allow_panics(1)
-  with_drives(100, () => {
+  with_zone_map(100, () => {
     (starved, other) = if PageCache.starved == "a" { ("a", "b") } else { ("b", "a") }
     result = run_command("maps a b")
     expect result.exit_code == 1 and is_marked(other) and not is_marked(starved)
@@ -203,7 +188,7 @@ test "a drive whose cache can't be dropped for want of a thread is the only one 
 }
 
 test "a drive that's too small keeps its old maps" {
-  with_drives(60_000, () => {
+  with_zone_map(60_000, () => {
     main_host().edit_disk(disk => disk.free_bytes = 1000)
     result = run_command("maps b")
     expect row_of(result.stdout, "b").starts_with("b SET ASIDE 0 0 B 0 0 full: it needs")
@@ -212,7 +197,7 @@ test "a drive that's too small keeps its old maps" {
 }
 
 test "a drive that's too small loses nothing, even with --delete" {
-  with_drives(60_000, () => {
+  with_zone_map(60_000, () => {
     write_file("b/retired", "gone")
     before = files_in("b")
     main_host().edit_disk(disk => disk.free_bytes = 1000)
@@ -223,7 +208,7 @@ test "a drive that's too small loses nothing, even with --delete" {
 }
 
 test "a map of the same size is replaced without room for both, wherever it first differs" {
-  with_drives(1_000_000, () => {
+  with_zone_map(1_000_000, () => {
     (zone, at) = (long_map(1_000_000), each(0, 500_000, 999_999))
     write_file("b/index", "new")
     write_file("b/zone", "{zone[..at]}x{zone[at + 1..]}")
@@ -235,7 +220,7 @@ test "a map of the same size is replaced without room for both, wherever it firs
 }
 
 test "a drive with room for only one edition is loaded" {
-  with_drives(60_000, () => {
+  with_zone_map(60_000, () => {
     write_file("b/zone", long_map(59_000))
     main_host().edit_disk(disk => disk.free_bytes = 5000)
     expect run_command("maps b").exit_code == 0
@@ -244,7 +229,7 @@ test "a drive with room for only one edition is loaded" {
 }
 
 test "a missing drive isn't made, and a disk that's mounted inside one isn't emptied" {
-  with_drives(100, () => {
+  with_zone_map(100, () => {
     write_file("b/other/keep", "precious")
     main_host().edit_disk(disk => disk.mount("b/other"))
     result = run_command("maps a b gone --delete")
@@ -257,7 +242,7 @@ test "a missing drive isn't made, and a disk that's mounted inside one isn't emp
 
 test "whatever fails, each map is whole, a mark is true, and another run finishes the job" {
   set_time_limit(300s)
-  with_drives(5000, () => {
+  with_zone_map(5000, () => {
     write_file("b/retired", "gone")
     write_file("b/.fanout-ready", "edition of last year\n")
     (maps, old_set) = (files_in("maps"), files_in("b"))
@@ -316,7 +301,7 @@ test "any older set becomes the source, and only what differs is copied" (
   a: Tree,
   b: Tree,
 ) {
-  scenarios.run(main.main, autostart: false, () => {
+  on_machine(() => {
     for (top, tree) in [("maps", maps), ("a", a), ("b", b)] { plant(top, tree) }
     write_file("maps/index", "new")
     wanted = files_in("maps")
@@ -344,7 +329,7 @@ type Jobs = List<Job> where 2 <= it.size <= 3
 // Each run has an edition of its own, with the folders that the others need.
 test "wherever and whenever several runs load, each mark is true" (jobs: Jobs, slow: Place)
     with PageCache = FakeCache { slow: slow.path } {
-  scenarios.run(main.main, autostart: false, () => {
+  on_machine(() => {
     make_folders(["a", "b/x/y"])
     var runs = List<scenarios.HostProcess>()
     for i, job in jobs {

@@ -1,13 +1,12 @@
 // The whole program, with files that have more than one name.
 import server/scenarios { main_host, run_command, wait, write_file }
-import ./machine { FakeCache, contents, link, make_folders, metadata, row_of }
-import ./main
+import ./machine { FakeCache, contents, link, make_folders, metadata, on_machine, row_of }
 import ./page_cache { PageCache }
 
 with scenarios, PageCache = FakeCache {}
 
 test "a linked copy of the source is set aside, and the other drives are loaded" {
-  scenarios.run(main.main, autostart: false, () => {
+  on_machine(() => {
     write_file("maps/m7-new", "feeder 7")
     link("maps/m7-new", "archive/m7")
     make_folders(["crew1", "crew2"])
@@ -22,7 +21,7 @@ test "a linked copy of the source is set aside, and the other drives are loaded"
 }
 
 test "a link is reported in place of retired maps or a lack of room" {
-  scenarios.run(main.main, autostart: false, () => {
+  on_machine(() => {
     write_file("maps/index", "new")
     write_file("maps/zone", "feeder 12")
     write_file("b/a-retired", "")
@@ -34,7 +33,7 @@ test "a link is reported in place of retired maps or a lack of room" {
 }
 
 test "a link under an ignored name only counts if the run would have to remove it from a map" {
-  scenarios.run(main.main, autostart: false, () => {
+  on_machine(() => {
     (from, at, is_refused) = each(
       (".fanout-ready", ".fanout-ready", false),
       ("lost+found/1", "index", false),
@@ -94,7 +93,7 @@ test "however files are linked, the source is left alone, and a drive that share
   links: Links,
   may_delete: Bool,
 ) {
-  scenarios.run(main.main, autostart: false, () => {
+  on_machine(() => {
     write_file("maps/index", "feeder 12")
     make_folders(["a", "b"])
     for Link { from, at } in links {

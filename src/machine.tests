@@ -7,6 +7,7 @@ import system
 import tasks
 import unix
 import server/scenarios { main_host, read_file, write_file }
+import ./main
 import ./page_cache { PageCache }
 
 // Stands in for the C call. Every file that's compared or read back goes through it, so it's also
@@ -30,6 +31,43 @@ pub FakeCache is PageCache {
     :ok(0)
   }
 }
+
+// Runs a scene on a machine that has the program, and nothing on its disk.
+pub fn on_machine(scene: fn()) { scenarios.run(main.main, autostart: false, scene) }
+
+// The source has two short maps. Drive a is empty, and b has an older set.
+pub fn with_drives(scene: fn()) {
+  on_machine(() => {
+    write_files([
+      ("maps/index", "new"),
+      ("maps/north/12", "feeder 12"),
+      ("b/index", "old"),
+      ("b/north/12", "feeder 12"),
+    ])
+
+    make_folders(["a"])
+    scene()
+  })
+}
+
+// The source has a short map, and one named `zone` of this size. Drive a is empty, and b has older
+// copies of both.
+pub fn with_zone_map(size: Int, scene: fn()) {
+  on_machine(() => {
+    write_files([
+      ("maps/index", "new"),
+      ("maps/zone", long_map(size)),
+      ("b/index", "old"),
+      ("b/zone", "old zone"),
+    ])
+
+    make_folders(["a"])
+    scene()
+  })
+}
+
+// With two drives, this leaves a window of 20K, so a drive can fall behind on a larger map.
+pub const little_memory = "--memory 72K"
 
 pub fn make_folders(paths: [Str]) {
   main_host().edit_disk(disk => for path in paths { disk.folders[path] = true })
@@ -84,6 +122,8 @@ pub fn contents(path: Str) -> Text? {
   names = main_host().edit_disk(disk => disk.files.keys())
   read_file(try names.first_where(name => metadata(name)?.inode == inode))
 }
+
+pub fn is_marked(drive: Str) -> Bool { read_file("{drive}/.fanout-ready") is not none }
 
 // Returns each file below a folder as "path=contents", in order, apart from the mark.
 pub fn files_in(folder: Str) -> List<Text> {

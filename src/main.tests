@@ -1,28 +1,12 @@
 // These tests run the real main on a simulated machine.
-import server/scenarios {
-  CommandResult, main_host, read_file, run_command, start_command, wait, write_file,
+import server/scenarios { main_host, read_file, run_command, start_command, wait, write_file }
+import ./machine {
+  FakeCache, files_in, is_marked, long_map, make_folders, on_machine, row_of, with_drives,
+  write_files,
 }
-import ./machine { FakeCache, files_in, long_map, make_folders, row_of, write_files }
 import ./page_cache { PageCache }
 
 with scenarios, PageCache = FakeCache {}
-
-// The source has two maps. Drive a is empty, and b has an older set.
-fn with_drives(scene: fn()) {
-  scenarios.run(main, autostart: false, () => {
-    for (path, text) in [
-      ("maps/index", "new"),
-      ("maps/north/12", "feeder 12"),
-      ("b/index", "old"),
-      ("b/north/12", "feeder 12"),
-    ] {
-      write_file(path, text)
-    }
-
-    make_folders(["a"])
-    scene()
-  })
-}
 
 test "each drive gets the source's files" {
   with_drives(() => {
@@ -70,7 +54,7 @@ test "what the source lacks is only removed with --delete" {
 }
 
 test "a folder in a map's place, or a file in a folder's, is only replaced with --delete" {
-  scenarios.run(main, autostart: false, () => {
+  on_machine(() => {
     write_files([
       ("maps/blank", ""),
       ("maps/zone", "feeder 21\n"),
@@ -118,7 +102,7 @@ test "a drive that doesn't give back what was written isn't ready"
     expect result.exit_code == 1
     expect row_of(result.stdout, "a")
       == "a SET ASIDE 2 12 B 0 0 index didn't match when it was read back"
-    expect read_file("a/.fanout-ready") is none
+    expect not is_marked("a")
     expect row_of(result.stdout, "b") == "b READY 1 3 B 1 0"
   })
 }
@@ -139,7 +123,7 @@ test "a drive that gains or loses a name while it's being loaded isn't ready"
     expect process.wait_for_exit(1m) == 1
     expect row_of(process.stdout(), "b")
       == "b SET ASIDE 1 3 B 1 0 {name} didn't match when it was read back"
-    expect read_file("b/.fanout-ready") is none
+    expect not is_marked("b")
   })
 }
 
@@ -248,7 +232,7 @@ test "a wrong option or an unusable source exits with 2, and changes nothing" {
 }
 
 test "maps of the same size are copied only if they differ, and only once" {
-  scenarios.run(main, autostart: false, () => {
+  on_machine(() => {
     for top in ["maps", "crew1", "crew2"] {
       for (name, number) in [("east", 11), ("north", 12), ("west", 13)] {
         write_file("{top}/{name}", "feeder {number}\n")
@@ -275,7 +259,7 @@ test "maps of the same size are copied only if they differ, and only once" {
 }
 
 test "an archive with equal contents, but no links, is loaded like any other drive" {
-  scenarios.run(main, autostart: false, () => {
+  on_machine(() => {
     for path in ["maps/m7-new", "archive/m7"] { write_file(path, "feeder 7\n") }
     for path in ["maps/m8", "archive/m8"] { write_file(path, "feeder 8\n") }
     write_file("crew1/m8", "feeder 0\n")
@@ -296,7 +280,7 @@ test "an archive with equal contents, but no links, is loaded like any other dri
 }
 
 test "a map that only differs in its last chunk is copied whole" {
-  scenarios.run(main, autostart: false, () => {
+  on_machine(() => {
     zone = List.filled_by(1280, pole => "pole {pole.zero_pad(4)}\n").join("")
     write_file("maps/zone", zone)
     write_file("crew1/zone", zone.replace("1279", "1270"))
@@ -308,7 +292,7 @@ test "a map that only differs in its last chunk is copied whole" {
 }
 
 test "equal maps in the source, and a leftover temporary file, make no difference" {
-  scenarios.run(main, autostart: false, () => {
+  on_machine(() => {
     for path in ["maps/a/zone", "maps/b/zone", "crew1/a/zone"] { write_file(path, "feeder 21\n") }
     write_file("crew1/b/zone", "feeder 20\n")
     write_file("crew1/.fanout-part", "feeder 2")

@@ -1,13 +1,12 @@
 // The whole program, with subfolders that were once loaded as drives of their own.
 import server/scenarios { main_host, read_file, run_command, write_file }
-import ./machine { FakeCache, files_in, row_of, write_files }
-import ./main
+import ./machine { FakeCache, files_in, is_marked, on_machine, write_files }
 import ./page_cache { PageCache }
 
 with scenarios, PageCache = FakeCache {}
 
 test "a mark in a subfolder isn't copied, and only --delete removes one" {
-  scenarios.run(main.main, autostart: false, () => {
+  on_machine(() => {
     write_files([
       ("maps/east.pdf", "feeder 11\n"),
       ("maps/north/f12.pdf", "feeder 12\n"),
@@ -60,7 +59,7 @@ test "a mark in a subfolder isn't copied, and only --delete removes one" {
 }
 
 test "a protected mark stays in its subfolder, though the maps beside it change" {
-  scenarios.run(main.main, autostart: false, () => {
+  on_machine(() => {
     write_files([
       ("maps/north/f12.pdf", "feeder 12\n"),
       ("crew1/north/f12.pdf", "feeder 10\n"),
@@ -84,7 +83,7 @@ test "a protected mark stays in its subfolder, though the maps beside it change"
 }
 
 test "a source that has nothing but marks is refused" {
-  scenarios.run(main.main, autostart: false, () => {
+  on_machine(() => {
     write_files([
       ("maps/.fanout-ready", "edition 0000000000000000\n"),
       ("maps/north/.fanout-ready", "edition 0000000000000000\n"),
@@ -98,12 +97,12 @@ test "a source that has nothing but marks is refused" {
 }
 
 test "a load that's cut off leaves no mark on a subfolder that has lost a map" {
-  scenarios.run(main.main, autostart: false, () => {
+  on_machine(() => {
     write_files([("maps/index", "new"), ("d/maps/1", "old"), ("d/maps/2", "old")])
     write_file("d/maps/.fanout-ready", "edition of last year\n")
     main_host().edit_disk(disk => disk.failing_changes = [each(0..8)])
     _ = run_command("maps d --delete")
-    expect read_file("d/maps/.fanout-ready") is none or files_in("d/maps") == ["1=old", "2=old"]
+    expect not is_marked("d/maps") or files_in("d/maps") == ["1=old", "2=old"]
   })
 }
 
@@ -138,7 +137,7 @@ test "wherever the power is cut, a subfolder only has a mark if nothing in it ha
   cut_after: Changes,
   seed: u8,
 ) {
-  scenarios.run(main.main, autostart: false, () => {
+  on_machine(() => {
     plant("maps", source)
     plant("d", held)
     before = marked_folders()
@@ -155,7 +154,7 @@ test "wherever the power is cut, a subfolder only has a mark if nothing in it ha
 
 test "whatever fails, a subfolder only has a mark if nothing in it has changed" {
   set_time_limit(300s)
-  scenarios.run(main.main, autostart: false, () => {
+  on_machine(() => {
     plant("maps", [Folder { is_marked: true, first: :other, last: :nothing }])
     plant("d", List.filled(2, Folder { is_marked: true, first: :usual, last: :usual }))
     before = marked_folders()

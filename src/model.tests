@@ -1,7 +1,6 @@
 // Compares a dry run, and then the load, with a plain reading of the rules on generated trees.
-import server/scenarios { main_host, read_file, run_command, write_file }
-import ./machine { FakeCache, disk_state, files_in, make_folders, row_of }
-import ./main
+import server/scenarios { main_host, run_command, write_file }
+import ./machine { FakeCache, disk_state, files_in, is_marked, make_folders, on_machine, row_of }
 import ./page_cache { PageCache }
 
 with scenarios, PageCache = FakeCache {}
@@ -65,7 +64,7 @@ test "a load does what its dry run said, and both follow the rules" (
   has_capitals: Bool,
   ignores_case: Bool,
 ) {
-  scenarios.run(main.main, autostart: false, () => {
+  on_machine(() => {
     wanted = plant("maps", source, "notes")
     write_file("maps/index", "new")
     had = plant("b", held, if has_capitals { "NOTES" } else { "notes" })
@@ -101,7 +100,7 @@ test "a load does what its dry run said, and both follow the rules" (
         notes.has(row)
       }
 
-      expect listed == "" and files_in("b") == files and read_file("b/.fanout-ready") is none
+      expect listed == "" and files_in("b") == files and not is_marked("b")
       return
     }
 

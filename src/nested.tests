@@ -1,13 +1,12 @@
 // The whole program, with drives that are inside each other or named twice.
 import server/scenarios { read_file, run_command, set_disk_fault, start_command, wait, write_file }
-import ./machine { FakeCache, files_in, row_of, symlink, write_files }
-import ./main
+import ./machine { FakeCache, files_in, is_marked, on_machine, row_of, symlink, write_files }
 import ./page_cache { PageCache }
 
 with scenarios, PageCache = FakeCache {}
 
 test "a drive that holds another is set aside untouched, in either order" {
-  scenarios.run(main.main, autostart: false, () => {
+  on_machine(() => {
     write_files([
       ("maps/north", "feeder 12\n"),
       ("d/maps/north", "feeder 10\n"),
@@ -59,7 +58,7 @@ test "a drive that holds another is set aside untouched, in either order" {
 }
 
 test "of two names for one folder, the later is set aside" {
-  scenarios.run(main.main, autostart: false, () => {
+  on_machine(() => {
     write_files([
       ("maps/north", "feeder 12\n"),
       ("crew1/north", "feeder 10\n"),
@@ -99,7 +98,7 @@ type Tenths = Int where 0 <= it <= 15
 
 // Each folder has a crew's photo. The source has the folder that's missing.
 fn with_folders(scene: fn()) {
-  scenarios.run(main.main, autostart: false, () => {
+  on_machine(() => {
     write_file("maps/gone/index", "new")
     for name in Name.all {
       if not name.folder.is_empty() { write_file("{name.folder}/pole.jpg", "pole 17") }
@@ -173,7 +172,7 @@ test "a drive that holds a hung one is set aside, and the rest go on" {
     outer = each("d", "./d/")
     process = start_command("maps {outer} {each("d/maps", "/here/d/maps")} e --delete")
     wait(3s)
-    expect files_in("e") == files_in("maps") and read_file("e/.fanout-ready") is not none
+    expect files_in("e") == files_in("maps") and is_marked("e")
     expect process.wait_for_exit(70s) == 1
     expect row_of(process.stdout(), outer).contains("SET ASIDE 0 0 B 0 0 it overlaps")
     expect read_file("d/pole.jpg") == "pole 17"

@@ -25,7 +25,8 @@ test is_covered {
 
 expect Pattern.read(each("", "/", "//", "//a", "a//", "a//b", ".", "./a", "a/../b", "a/..")) is none
 
-// The ticket's words, a character at a time.
+// A plain matcher, which takes a character at a time. `*` matches any run of characters but `/`,
+// and ASCII letters match either case.
 fn is_match(pattern: [Char], text: [Char]) -> Bool {
   wanted = pattern.first() else return text.is_empty()
   if wanted == '*' and is_match(pattern[1..], text) { return true }

@@ -2,14 +2,15 @@
 import server/scenarios {
   main_host, read_file, run_command, set_disk_fault, start_command, wait, write_file,
 }
-import ./machine { FakeCache, files_in, link, long_map, plant_returned_drives, row_of, write_files }
-import ./main
+import ./machine {
+  FakeCache, files_in, link, long_map, on_machine, plant_returned_drives, row_of, write_files,
+}
 import ./page_cache { PageCache }
 
 with scenarios, PageCache = FakeCache {}
 
 test "protected things stay while the rest is deleted, for that run alone" {
-  scenarios.run(main.main, autostart: false, () => {
+  on_machine(() => {
     plant_returned_drives()
     result = run_command("maps crew1 crew2 --delete --protect '*.jpg' --protect 'field notes/'")
     expect result.exit_code == 0 and result.stdout == """
@@ -37,7 +38,7 @@ test "protected things stay while the rest is deleted, for that run alone" {
 }
 
 test "a map is loaded whatever it matches, and protecting doesn't need --delete" {
-  scenarios.run(main.main, autostart: false, () => {
+  on_machine(() => {
     write_files([
       ("maps/f12.pdf", "feeder 12\n"),
       ("maps/log.txt", "edition log\n"),
@@ -67,7 +68,7 @@ test "a map is loaded whatever it matches, and protecting doesn't need --delete"
 }
 
 test "a drive keeps all its files if the source needs a protected name" {
-  scenarios.run(main.main, autostart: false, () => {
+  on_machine(() => {
     write_files([
       ("maps/zone", "feeder 21\n"),
       ("maps/notes/key", "legend\n"),
@@ -100,7 +101,7 @@ test "a drive keeps all its files if the source needs a protected name" {
 }
 
 test "a needed name is reported before retired maps or room, but after a link or a mount" {
-  scenarios.run(main.main, autostart: false, () => {
+  on_machine(() => {
     write_files([("maps/zone", long_map(9000)), ("b/zone/pole.jpg", ""), ("b/retired", "")])
     main_host().edit_disk(disk => disk.free_bytes = 0)
     note = each(
@@ -117,7 +118,7 @@ test "a needed name is reported before retired maps or room, but after a link or
 }
 
 test "the count of protected things follows the note about falling behind" {
-  scenarios.run(main.main, autostart: false, () => {
+  on_machine(() => {
     write_files([("maps/zone", long_map(60_000)), ("a/zone", ""), ("b/pole.jpg", "")])
     set_disk_fault(:stalled("b"))
     process = start_command("maps a b --memory 72K --protect '*.jpg'")
@@ -130,7 +131,7 @@ test "the count of protected things follows the note about falling behind" {
 
 test "a file that turns up during the load only leaves the drive ready if it's protected"
     with PageCache = FakeCache { slow: "b" } {
-  scenarios.run(main.main, autostart: false, () => {
+  on_machine(() => {
     write_files([("maps/index", "new"), ("b/south/pole.jpg", "")])
     process = start_command("maps b --delete --protect '*.jpg'")
     wait(5s)
@@ -146,7 +147,7 @@ test "a file that turns up during the load only leaves the drive ready if it's p
 }
 
 test "a protected file isn't room to be freed, under any of its names" {
-  scenarios.run(main.main, autostart: false, () => {
+  on_machine(() => {
     write_files([("maps/zone", long_map(8192)), ("b/pole.jpg", long_map(4096)), ("b/retired", "")])
     link("b/pole.jpg", each("b/copy.jpg", "b/copy", "b/zone"))
     main_host().edit_disk(disk => disk.free_bytes = 8000)
@@ -159,7 +160,7 @@ test "a protected file isn't room to be freed, under any of its names" {
 }
 
 test "a protected name that the drive can't tell from a needed one sets it aside" {
-  scenarios.run(main.main, autostart: false, () => {
+  on_machine(() => {
     (held, named) = each(
       ("LEGEND.JPG", "LEGEND.JPG"),
       ("north/Étang.jpg", "north/Étang.jpg"),
@@ -185,7 +186,7 @@ test "a protected name that the drive can't tell from a needed one sets it aside
 }
 
 test "another spelling that isn't protected is removed, even if it's a link to a protected file" {
-  scenarios.run(main.main, autostart: false, () => {
+  on_machine(() => {
     write_files([("maps/index", "new"), ("maps/north/12", "feeder 12")])
     write_files([("b/pole.jpg", "pole 17"), ("b/NORTH/12", "feeder 11")])
     link("b/pole.jpg", "b/INDEX")
@@ -198,7 +199,7 @@ test "another spelling that isn't protected is removed, even if it's a link to a
 
 test "a new map isn't put over a protected file that the survey didn't see"
     with PageCache = FakeCache { slow: "b" } {
-  scenarios.run(main.main, autostart: false, () => {
+  on_machine(() => {
     write_files([("maps/index", "new"), ("maps/legend.jpg", "new")])
     write_files([("b/index", "new"), ("b/pole.jpg", "pole 17")])
     main_host().edit_disk(disk => disk.ignores_case = true)

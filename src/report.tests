@@ -3,9 +3,9 @@ import server/scenarios {
   main_host, read_file, run_command, set_disk_fault, start_command, wait, write_file,
 }
 import ./machine {
-  FakeCache, disk_state, files_in, link, make_folders, row_of, symlink, write_files,
+  FakeCache, disk_state, files_in, is_marked, link, make_folders, on_machine, row_of, symlink,
+  with_drives, write_files,
 }
-import ./main
 import ./page_cache { PageCache }
 
 with scenarios, PageCache = FakeCache {}
@@ -14,24 +14,15 @@ const heading = "drive,state,edition,copied,bytes,kept,removed,note\n"
 const a_is_ready = "a,READY,be80874e4eaa6d7d,2,12,0,0,\n"
 const b_is_ready = "b,READY,be80874e4eaa6d7d,1,3,1,0,\n"
 
-// Drive a is empty, b has an older set, and there's an older report.
-fn with_drives(scene: fn()) {
-  scenarios.run(main.main, autostart: false, () => {
-    write_files([
-      ("maps/index", "new"),
-      ("maps/north/12", "feeder 12"),
-      ("b/index", "old"),
-      ("b/north/12", "feeder 12"),
-      ("records/load.csv", "last month\n"),
-    ])
-
-    make_folders(["a"])
+fn with_old_report(scene: fn()) {
+  with_drives(() => {
+    write_file("records/load.csv", "last month\n")
     scene()
   })
 }
 
 test "the report replaces an older one, with a row for each drive in the table's order" {
-  scenarios.run(main.main, autostart: false, () => {
+  on_machine(() => {
     write_files([
       ("maps/east.pdf", "feeder 11\n"),
       ("maps/north/f12.pdf", "feeder 12\n"),
@@ -69,7 +60,7 @@ test "the report replaces an older one, with a row for each drive in the table's
 }
 
 test "the report has exact bytes, quotes where they're needed, and no edition if set aside" {
-  scenarios.run(main.main, autostart: false, () => {
+  on_machine(() => {
     write_file("maps/f12.pdf", "feeder 12\n".repeat(150))
     write_files([
       ("truck 4, north/f12.pdf", "feeder 10\n"),
@@ -104,7 +95,7 @@ test "the report has exact bytes, quotes where they're needed, and no edition if
 }
 
 test "the report has the drives that are set aside, and a later one can't go on the ready drive" {
-  scenarios.run(main.main, autostart: false, () => {
+  on_machine(() => {
     write_files([
       ("maps/east.pdf", "feeder 11\n"),
       ("maps/north/f12.pdf", "feeder 12\n"),
@@ -139,7 +130,7 @@ test "the report has the drives that are set aside, and a later one can't go on 
 }
 
 test "there's a report even if no drive could be opened" {
-  with_drives(() => {
+  with_old_report(() => {
     expect run_command("maps gone --report load.csv").exit_code == 1
     expect read_file("load.csv")
       == "{heading}gone,SET ASIDE,,0,0,0,0,gone: no such file or folder\n"
@@ -147,7 +138,7 @@ test "there's a report even if no drive could be opened" {
 }
 
 test "Ctrl-C still saves the report" with PageCache = FakeCache { slow: "b" } {
-  with_drives(() => {
+  with_old_report(() => {
     process = start_command("maps a b --report records/load.csv")
     wait(5s)
     process.signal(:int)
@@ -158,7 +149,7 @@ test "Ctrl-C still saves the report" with PageCache = FakeCache { slow: "b" } {
 }
 
 test "the report is saved even if the table is lost" with PageCache = FakeCache { slow: "b" } {
-  with_drives(() => {
+  with_old_report(() => {
     process = start_command("maps a b --report records/load.csv")
     process.close_output()
     expect process.wait_for_exit(1m) == 3 and process.stderr().contains("the table was lost")
@@ -168,7 +159,7 @@ test "the report is saved even if the table is lost" with PageCache = FakeCache 
 
 test "the table is printed even if the report can't be saved"
     with PageCache = FakeCache { slow: "b" } {
-  with_drives(() => {
+  with_old_report(() => {
     process = start_command("maps a b --report records/load.csv")
     wait(5s)
     fault: scenarios.DiskFault = each(:full, :error, :stalled("records"))
@@ -197,7 +188,7 @@ fn expect_refusal(arguments: Str, message: Str) {
 }
 
 test "a wrong --report exits with 2, and changes nothing" {
-  scenarios.run(main.main, autostart: false, () => {
+  on_machine(() => {
     write_files([
       ("maps/f12.pdf", "feeder 12\n"),
       ("crew1/f9.pdf", "retired\n"),
@@ -237,14 +228,14 @@ test "a wrong --report exits with 2, and changes nothing" {
 }
 
 test "no other run that exits with 2 makes or changes a report" {
-  with_drives(() => {
+  with_old_report(() => {
     (arguments, message) = each(("nowhere b", "the source"), ("maps b --memory 1K", "--memory"))
     expect_refusal("{arguments} --report records/{each("load", "new")}.csv", message)
   })
 }
 
 test "a report's folder that has hung or is denied doesn't stop the load" {
-  with_drives(() => {
+  with_old_report(() => {
     if each(false, true) {
       set_disk_fault(:stalled("records"))
     } else {
@@ -259,7 +250,7 @@ test "a report's folder that has hung or is denied doesn't stop the load" {
 }
 
 test "a report is saved through a link" {
-  with_drives(() => {
+  with_old_report(() => {
     target: Path = each("records/load.csv", "records/new.csv")
     symlink(target, "latest")
     expect run_command("maps a --report {each("latest", "records/./../latest")}").exit_code == 0
@@ -268,7 +259,7 @@ test "a report is saved through a link" {
 }
 
 test "the report is never saved in the source or on a drive" {
-  with_drives(() => {
+  with_old_report(() => {
     write_files([
       ("b/hours.csv", "the crew's"),
       ("maps/lost+found/1", ""),
@@ -303,7 +294,7 @@ test "the report is never saved in the source or on a drive" {
 }
 
 test "the report may be beside or above the source and the drives" {
-  with_drives(() => {
+  with_old_report(() => {
     make_folders(["ab"])
     file = each("maps.csv", "a.csv", "ab/load.csv")
     expect run_command("maps a --report {each("", "a/../")}{file}").exit_code == 0
@@ -312,7 +303,7 @@ test "the report may be beside or above the source and the drives" {
 }
 
 test "the report may be on a disk that has no locks" {
-  with_drives(() => {
+  with_old_report(() => {
     main_host().edit_disk(disk => disk.has_flock = false)
     expect run_command("maps gone --report records/load.csv").exit_code == 1
     expect read_file("records/load.csv") is some(text) and text.starts_with(heading)
@@ -321,7 +312,7 @@ test "the report may be on a disk that has no locks" {
 
 test "a report that comes to lead to a map during the load isn't saved"
     with PageCache = FakeCache { slow: "b" } {
-  with_drives(() => {
+  with_old_report(() => {
     write_file("c/retired", "kept")
     process = start_command("maps a b c --report latest")
     wait(5s)
@@ -336,7 +327,7 @@ test "a report that comes to lead to a map during the load isn't saved"
 
 test "the report isn't saved on a drive that another run is loading"
     with PageCache = FakeCache { slow: "b" } {
-  with_drives(() => {
+  with_old_report(() => {
     first = start_command("maps b")
     wait(1s)
     expect_refusal("maps a --report {each("b", "b/north")}/load.csv", "another run is loading")
@@ -345,11 +336,11 @@ test "the report isn't saved on a drive that another run is loading"
 }
 
 test "a stalled drive holds up neither the other drives nor the report" {
-  with_drives(() => {
+  with_old_report(() => {
     set_disk_fault(:stalled("b"))
     process = start_command("maps b a --report records/load.csv")
     wait(5s)
-    expect read_file("a/.fanout-ready") is not none
+    expect is_marked("a")
     expect process.wait_for_exit(64s) == 1
     expect read_file("records/load.csv")
       == "{heading}b,SET ASIDE,,0,0,0,0,stalled while opening the drive\n{a_is_ready}"
@@ -368,7 +359,7 @@ fn interrupt_hung_save() -> scenarios.HostProcess {
 }
 
 test "Ctrl-C during the save lets it finish" with PageCache = FakeCache { slow: "b" } {
-  with_drives(() => {
+  with_old_report(() => {
     process = interrupt_hung_save()
     wait(4s)
     set_disk_fault(:ok)
@@ -379,7 +370,7 @@ test "Ctrl-C during the save lets it finish" with PageCache = FakeCache { slow: 
 }
 
 test "Ctrl-C gives up on a save that has hung" with PageCache = FakeCache { slow: "b" } {
-  with_drives(() => {
+  with_old_report(() => {
     process = interrupt_hung_save()
     expect process.wait_for_exit(6s) == 3
     expect row_of(process.stdout(), "b") == "b READY 1 3 B 1 0"
@@ -389,7 +380,7 @@ test "Ctrl-C gives up on a save that has hung" with PageCache = FakeCache { slow
 }
 
 test "of two runs that save one report at once, one has the whole file" {
-  with_drives(() => {
+  with_old_report(() => {
     runs = ["a", "b"].map(drive => start_command("maps {drive} --report records/load.csv"))
     expect runs.all(run => run.wait_for_exit(1m) == 0)
     saved = read_file("records/load.csv")
@@ -399,7 +390,7 @@ test "of two runs that save one report at once, one has the whole file" {
 
 test "whatever fails, the report is old or whole, and agrees with the table and the mark" {
   set_time_limit(300s)
-  with_drives(() => {
+  with_old_report(() => {
     result = simulate(() => run_command("maps b gone --report records/load.csv"))
     scenarios.power_loss()
     saved = read_file("records/load.csv") else panic("the report has gone")
