@@ -4,8 +4,7 @@ import server/scenarios {
   main_host, read_file, run_command, set_disk_fault, start_command, wait, write_file,
 }
 import ./machine {
-  FakeCache, files_in, is_marked, little_memory, long_map, make_folders, on_machine, row_of,
-  with_zone_map,
+  FakeCache, files_in, is_marked, little_memory, make_folders, row_of, with_zone_map,
 }
 import ./page_cache { PageCache }
 
@@ -187,47 +186,6 @@ test "a drive whose cache can't be dropped for want of a thread is the only one 
   })
 }
 
-test "a drive that's too small keeps its old maps" {
-  with_zone_map(60_000, () => {
-    main_host().edit_disk(disk => disk.free_bytes = 1000)
-    result = run_command("maps b")
-    expect row_of(result.stdout, "b").starts_with("b SET ASIDE 0 0 B 0 0 full: it needs")
-    expect files_in("b") == ["index=old", "zone=old zone"]
-  })
-}
-
-test "a drive that's too small loses nothing, even with --delete" {
-  with_zone_map(60_000, () => {
-    write_file("b/retired", "gone")
-    before = files_in("b")
-    main_host().edit_disk(disk => disk.free_bytes = 1000)
-    result = run_command("maps b --delete")
-    expect row_of(result.stdout, "b").starts_with("b SET ASIDE 0 0 B 0 0 full: it needs")
-    expect files_in("b") == before
-  })
-}
-
-test "a map of the same size is replaced without room for both, wherever it first differs" {
-  with_zone_map(1_000_000, () => {
-    (zone, at) = (long_map(1_000_000), each(0, 500_000, 999_999))
-    write_file("b/index", "new")
-    write_file("b/zone", "{zone[..at]}x{zone[at + 1..]}")
-    main_host().edit_disk(disk => disk.free_bytes = 40 << 10)
-    result = run_command("maps b {little_memory}")
-    expect row_of(result.stdout, "b") == "b READY 1 976.6 KiB 1 0"
-    expect files_in("b") == files_in("maps") and not result.stdout.contains("read again")
-  })
-}
-
-test "a drive with room for only one edition is loaded" {
-  with_zone_map(60_000, () => {
-    write_file("b/zone", long_map(59_000))
-    main_host().edit_disk(disk => disk.free_bytes = 5000)
-    expect run_command("maps b").exit_code == 0
-    expect files_in("b") == files_in("maps")
-  })
-}
-
 test "a missing drive isn't made, and a disk that's mounted inside one isn't emptied" {
   with_zone_map(100, () => {
     write_file("b/other/keep", "precious")
@@ -266,85 +224,5 @@ test "whatever fails, each map is whole, a mark is true, and another run finishe
     expect files_in("maps") == maps
     expect run_command("maps a b --delete").exit_code == 0
     expect files_in("a") == maps and files_in("b") == maps
-  })
-}
-
-// With so few names, a file, a folder or nothing often meets each of the others.
-table Content | text: Str {
-  empty       | ""
-  one         | "1"
-  two         | "2"
-  long        | "12"
-}
-
-type Node = nothing | file(Content) | folder(Content?)
-type Tree = (Node, Node)
-
-fn plant(top: Str, tree: Tree) {
-  make_folders([top])
-  for (name, node) in [("x", tree.0), ("y", tree.1)] {
-    match node {
-      :nothing => {}
-      :file(content) => write_file("{top}/{name}", content.text)
-      :folder(none) => make_folders(["{top}/{name}"])
-      :folder(some(content)) => write_file("{top}/{name}/z", content.text)
-    }
-  }
-}
-
-fn folders_in(top: Str) -> List<Bool> {
-  main_host().edit_disk(disk => ["x", "y"].map(name => disk.is_folder("{top}/{name}")))
-}
-
-test "any older set becomes the source, and only what differs is copied" (
-  maps: Tree,
-  a: Tree,
-  b: Tree,
-) {
-  on_machine(() => {
-    for (top, tree) in [("maps", maps), ("a", a), ("b", b)] { plant(top, tree) }
-    write_file("maps/index", "new")
-    wanted = files_in("maps")
-    needs = ["a", "b"].map(drive => wanted.count(file => not files_in(drive).has(file)))
-
-    result = run_command("maps a b --delete")
-    for i, drive in ["a", "b"] {
-      expect row_of(result.stdout, drive).starts_with("{drive} READY {needs[i]} ")
-      expect files_in(drive) == wanted and folders_in(drive) == folders_in("maps")
-    }
-  })
-}
-
-table Place   | path: Str {
-  top         | "b"
-  inside      | "b/x"
-  deep_inside | "b/x/y"
-  beside      | "a"
-}
-
-type Job { place: Place, may_delete: Bool, after: Wait }
-type Wait = Int where 0 <= it <= 45
-type Jobs = List<Job> where 2 <= it.size <= 3
-
-// Each run has an edition of its own, with the folders that the others need.
-test "wherever and whenever several runs load, each mark is true" (jobs: Jobs, slow: Place)
-    with PageCache = FakeCache { slow: slow.path } {
-  on_machine(() => {
-    make_folders(["a", "b/x/y"])
-    var runs = List<scenarios.HostProcess>()
-    for i, job in jobs {
-      for name in ["index", "y/index", "x/y/index"] { write_file("maps{i}/{name}", "edition {i}") }
-      wait(1s * job.after)
-      options = if job.may_delete { " --delete" } else { "" }
-      runs.push(start_command("maps{i} {job.place.path}{options}"))
-    }
-
-    expect runs.count(run => run.wait_for_exit(5m) == 0) >= 1
-    for place in Place.all {
-      mark = read_file("{place.path}/.fanout-ready") else continue
-      id = mark.trim().trim_prefix("edition ")
-      owner = runs.find_where(run => run.stdout().starts_with("Edition {id}"))
-      expect owner is some(i) and files_in(place.path) == files_in("maps{i}")
-    }
   })
 }

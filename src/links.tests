@@ -1,6 +1,6 @@
 // The whole program, with files that have more than one name.
 import server/scenarios { main_host, run_command, wait, write_file }
-import ./machine { FakeCache, contents, link, make_folders, metadata, on_machine, row_of }
+import ./machine { FakeCache, contents, files_in, link, make_folders, metadata, on_machine, row_of }
 import ./page_cache { PageCache }
 
 with scenarios, PageCache = FakeCache {}
@@ -121,5 +121,26 @@ test "however files are linked, the source is left alone, and a drive that share
         expect row.contains("the source doesn't have") and drive.texts() == texts
       }
     }
+  })
+}
+
+test "an archive with equal contents, but no links, is loaded like any other drive" {
+  on_machine(() => {
+    for path in ["maps/m7-new", "archive/m7"] { write_file(path, "feeder 7\n") }
+    for path in ["maps/m8", "archive/m8"] { write_file(path, "feeder 8\n") }
+    write_file("crew1/m8", "feeder 0\n")
+    before = files_in("archive")
+
+    refused = run_command("maps archive crew1")
+    expect refused.exit_code == 1 and files_in("archive") == before
+    expect refused.stdout.starts_with("Edition 14bbd0fb598423ff: 2 files, 18 B\n")
+    expect row_of(refused.stdout, "archive")
+      == "archive SET ASIDE 0 0 B 0 0 the source doesn't have m7 (--delete removes it)"
+    expect row_of(refused.stdout, "crew1") == "crew1 READY 2 18 B 0 0"
+
+    loaded = run_command("maps archive crew1 --delete")
+    expect loaded.exit_code == 0 and files_in(each("archive", "crew1")) == files_in("maps")
+    expect row_of(loaded.stdout, "archive") == "archive READY 1 9 B 1 1"
+    expect row_of(loaded.stdout, "crew1") == "crew1 READY 0 0 B 2 0"
   })
 }

@@ -137,66 +137,11 @@ test "the mark doesn't replace a map on a drive that ignores case" {
   })
 }
 
-test "the source is never taken for a drive" {
-  with_drives(() => {
-    drive = each("maps", "maps/north", ".", "./a/../maps")
-    before = files_in("maps")
-    result = run_command("maps {drive} b --delete")
-    expect row_of(result.stdout, drive) == "{drive} SET ASIDE 0 0 B 0 0 it overlaps the source"
-    expect row_of(result.stdout, "b").starts_with("b READY")
-    expect files_in("maps") == before
-  })
-}
-
 test "of two drives that overlap, only one is loaded" {
   with_drives(() => {
     result = run_command("maps {each("b b", "b b/north", "b/north b")} --delete")
     expect result.stdout.count("it overlaps b") == 1
     expect result.stdout.ends_with("Ready to hand out: 1 of 2\n")
-  })
-}
-
-test "a second run leaves a drive to the run that has it" with PageCache = FakeCache { slow: "b" } {
-  with_drives(() => {
-    first = start_command("maps b")
-    wait(1s)
-    second = run_command("maps a b")
-    expect row_of(second.stdout, "b") == "b SET ASIDE 0 0 B 0 0 another run is loading it"
-    expect row_of(second.stdout, "a").starts_with("a READY")
-    expect first.wait_for_exit(5m) == 0
-  })
-}
-
-test "a second run leaves alone a folder that's inside or around the first run's drive"
-    with PageCache = FakeCache { slow: each("b", "b/north") } {
-  with_drives(() => {
-    busy = PageCache.slow
-    wanted = if busy == "b" { "b/north" } else { "b" }
-    first = start_command("maps {busy} --delete")
-    wait(1s)
-    before = files_in("b")
-    second = run_command("maps {wanted} --delete")
-    expect row_of(second.stdout, wanted) == "{wanted} SET ASIDE 0 0 B 0 0 another run is loading it"
-    expect files_in("b") == before
-    expect first.wait_for_exit(5m) == 0
-  })
-}
-
-test "a folder inside a ready drive isn't changed" {
-  with_drives(() => {
-    expect run_command("maps b").exit_code == 0
-    result = run_command("maps b/north --delete")
-    expect row_of(result.stdout, "b/north")
-      == "b/north SET ASIDE 0 0 B 0 0 it's inside /here/b, which is marked ready"
-    expect files_in("b") == files_in("maps")
-  })
-}
-
-test "a mark on the disk that a drive is mounted on doesn't matter" {
-  with_drives(() => {
-    write_file("b/.fanout-ready", "edition of last year\n")
-    main_host().edit_disk(disk => disk.mount("b/north"))
-    expect run_command("maps b/north --delete").exit_code == 0
   })
 }
 
@@ -258,27 +203,6 @@ test "maps of the same size are copied only if they differ, and only once" {
   })
 }
 
-test "an archive with equal contents, but no links, is loaded like any other drive" {
-  on_machine(() => {
-    for path in ["maps/m7-new", "archive/m7"] { write_file(path, "feeder 7\n") }
-    for path in ["maps/m8", "archive/m8"] { write_file(path, "feeder 8\n") }
-    write_file("crew1/m8", "feeder 0\n")
-    before = files_in("archive")
-
-    refused = run_command("maps archive crew1")
-    expect refused.exit_code == 1 and files_in("archive") == before
-    expect refused.stdout.starts_with("Edition 14bbd0fb598423ff: 2 files, 18 B\n")
-    expect row_of(refused.stdout, "archive")
-      == "archive SET ASIDE 0 0 B 0 0 the source doesn't have m7 (--delete removes it)"
-    expect row_of(refused.stdout, "crew1") == "crew1 READY 2 18 B 0 0"
-
-    loaded = run_command("maps archive crew1 --delete")
-    expect loaded.exit_code == 0 and files_in(each("archive", "crew1")) == files_in("maps")
-    expect row_of(loaded.stdout, "archive") == "archive READY 1 9 B 1 1"
-    expect row_of(loaded.stdout, "crew1") == "crew1 READY 0 0 B 2 0"
-  })
-}
-
 test "a map that only differs in its last chunk is copied whole" {
   on_machine(() => {
     zone = List.filled_by(1280, pole => "pole {pole.zero_pad(4)}\n").join("")
@@ -300,5 +224,51 @@ test "equal maps in the source, and a leftover temporary file, make no differenc
     expect result.exit_code == 0 and files_in("crew1") == files_in("maps")
     expect result.stdout.starts_with("Edition 0e22711465cab5d3: 2 files, 20 B\n")
     expect row_of(result.stdout, "crew1") == "crew1 READY 1 10 B 1 0"
+  })
+}
+
+// With so few names, a file, a folder or nothing often meets each of the others.
+table Content | text: Str {
+  empty       | ""
+  one         | "1"
+  two         | "2"
+  long        | "12"
+}
+
+type Node = nothing | file(Content) | folder(Content?)
+type Tree = (Node, Node)
+
+fn plant(top: Str, tree: Tree) {
+  make_folders([top])
+  for (name, node) in [("x", tree.0), ("y", tree.1)] {
+    match node {
+      :nothing => {}
+      :file(content) => write_file("{top}/{name}", content.text)
+      :folder(none) => make_folders(["{top}/{name}"])
+      :folder(some(content)) => write_file("{top}/{name}/z", content.text)
+    }
+  }
+}
+
+fn folders_in(top: Str) -> List<Bool> {
+  main_host().edit_disk(disk => ["x", "y"].map(name => disk.is_folder("{top}/{name}")))
+}
+
+test "any older set becomes the source, and only what differs is copied" (
+  maps: Tree,
+  a: Tree,
+  b: Tree,
+) {
+  on_machine(() => {
+    for (top, tree) in [("maps", maps), ("a", a), ("b", b)] { plant(top, tree) }
+    write_file("maps/index", "new")
+    wanted = files_in("maps")
+    needs = ["a", "b"].map(drive => wanted.count(file => not files_in(drive).has(file)))
+
+    result = run_command("maps a b --delete")
+    for i, drive in ["a", "b"] {
+      expect row_of(result.stdout, drive).starts_with("{drive} READY {needs[i]} ")
+      expect files_in(drive) == wanted and folders_in(drive) == folders_in("maps")
+    }
   })
 }

@@ -1,6 +1,10 @@
-// The whole program, with drives that are inside each other or named twice.
-import server/scenarios { read_file, run_command, set_disk_fault, start_command, wait, write_file }
-import ./machine { FakeCache, files_in, is_marked, on_machine, row_of, symlink, write_files }
+// The whole program, with drives that overlap each other, the source or a ready drive.
+import server/scenarios {
+  main_host, read_file, run_command, set_disk_fault, start_command, wait, write_file,
+}
+import ./machine {
+  FakeCache, files_in, is_marked, on_machine, row_of, symlink, with_drives, write_files,
+}
 import ./page_cache { PageCache }
 
 with scenarios, PageCache = FakeCache {}
@@ -176,5 +180,34 @@ test "a drive that holds a hung one is set aside, and the rest go on" {
     expect process.wait_for_exit(70s) == 1
     expect row_of(process.stdout(), outer).contains("SET ASIDE 0 0 B 0 0 it overlaps")
     expect read_file("d/pole.jpg") == "pole 17"
+  })
+}
+
+test "the source is never taken for a drive" {
+  with_drives(() => {
+    drive = each("maps", "maps/north", ".", "./a/../maps")
+    before = files_in("maps")
+    result = run_command("maps {drive} b --delete")
+    expect row_of(result.stdout, drive) == "{drive} SET ASIDE 0 0 B 0 0 it overlaps the source"
+    expect row_of(result.stdout, "b").starts_with("b READY")
+    expect files_in("maps") == before
+  })
+}
+
+test "a folder inside a ready drive isn't changed" {
+  with_drives(() => {
+    expect run_command("maps b").exit_code == 0
+    result = run_command("maps b/north --delete")
+    expect row_of(result.stdout, "b/north")
+      == "b/north SET ASIDE 0 0 B 0 0 it's inside /here/b, which is marked ready"
+    expect files_in("b") == files_in("maps")
+  })
+}
+
+test "a mark on the disk that a drive is mounted on doesn't matter" {
+  with_drives(() => {
+    write_file("b/.fanout-ready", "edition of last year\n")
+    main_host().edit_disk(disk => disk.mount("b/north"))
+    expect run_command("maps b/north --delete").exit_code == 0
   })
 }

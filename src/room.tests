@@ -1,4 +1,4 @@
-// Loading a drive that has little room to spare.
+// Loading a drive that has little room to spare. room_commands.tests runs the whole program on one.
 import file_details
 import io
 import system { FakeDisk }

@@ -1,10 +1,73 @@
-// The whole program, with a source that's another run's drive.
+// The whole program, run several times at once, where one run's drive is near another's drive or
+// its source.
 import tasks
-import server/scenarios { main_host, run_command, start_command, wait, write_file }
-import ./machine { FakeCache, disk_state, files_in, is_marked, make_folders, on_machine }
+import server/scenarios { main_host, read_file, run_command, start_command, wait, write_file }
+import ./machine {
+  FakeCache, disk_state, files_in, is_marked, make_folders, on_machine, row_of, with_drives,
+}
 import ./page_cache { PageCache }
 
 with scenarios, PageCache = FakeCache {}
+
+test "a second run leaves a drive to the run that has it" with PageCache = FakeCache { slow: "b" } {
+  with_drives(() => {
+    first = start_command("maps b")
+    wait(1s)
+    second = run_command("maps a b")
+    expect row_of(second.stdout, "b") == "b SET ASIDE 0 0 B 0 0 another run is loading it"
+    expect row_of(second.stdout, "a").starts_with("a READY")
+    expect first.wait_for_exit(5m) == 0
+  })
+}
+
+test "a second run leaves alone a folder that's inside or around the first run's drive"
+    with PageCache = FakeCache { slow: each("b", "b/north") } {
+  with_drives(() => {
+    busy = PageCache.slow
+    wanted = if busy == "b" { "b/north" } else { "b" }
+    first = start_command("maps {busy} --delete")
+    wait(1s)
+    before = files_in("b")
+    second = run_command("maps {wanted} --delete")
+    expect row_of(second.stdout, wanted) == "{wanted} SET ASIDE 0 0 B 0 0 another run is loading it"
+    expect files_in("b") == before
+    expect first.wait_for_exit(5m) == 0
+  })
+}
+
+table Folder  | path: Str {
+  top         | "b"
+  inside      | "b/x"
+  deep_inside | "b/x/y"
+  beside      | "a"
+}
+
+type Job { folder: Folder, may_delete: Bool, after: Wait }
+type Wait = Int where 0 <= it <= 45
+type Jobs = List<Job> where 2 <= it.size <= 3
+
+// Each run has an edition of its own, with the folders that the others need.
+test "wherever and whenever several runs load, each mark is true" (jobs: Jobs, slow: Folder)
+    with PageCache = FakeCache { slow: slow.path } {
+  on_machine(() => {
+    make_folders(["a", "b/x/y"])
+    var runs = List<scenarios.HostProcess>()
+    for i, job in jobs {
+      for name in ["index", "y/index", "x/y/index"] { write_file("maps{i}/{name}", "edition {i}") }
+      wait(1s * job.after)
+      options = if job.may_delete { " --delete" } else { "" }
+      runs.push(start_command("maps{i} {job.folder.path}{options}"))
+    }
+
+    expect runs.count(run => run.wait_for_exit(5m) == 0) >= 1
+    for folder in Folder.all {
+      mark = read_file("{folder.path}/.fanout-ready") else continue
+      id = mark.trim().trim_prefix("edition ")
+      owner = runs.find_where(run => run.stdout().starts_with("Edition {id}"))
+      expect owner is some(i) and files_in(folder.path) == files_in("maps{i}")
+    }
+  })
+}
 
 test "a source that another run has half loaded is refused"
     with PageCache = FakeCache { slow: "stage" } {
