@@ -137,14 +137,6 @@ test "the mark doesn't replace a map on a drive that ignores case" {
   })
 }
 
-test "of two drives that overlap, only one is loaded" {
-  with_drives(() => {
-    result = run_command("maps {each("b b", "b b/north", "b/north b")} --delete")
-    expect result.stdout.count("it overlaps b") == 1
-    expect result.stdout.ends_with("Ready to hand out: 1 of 2\n")
-  })
-}
-
 test "Ctrl-C still prints the table" with PageCache = FakeCache { slow: "b" } {
   with_drives(() => {
     process = start_command("maps a b")

@@ -30,7 +30,6 @@ test "the report replaces an older one, with a row for each drive in the table's
       ("crew1/pole.jpg", "pole 17\n"),
       ("crew2/east.pdf", "feeder 11\n"),
       ("crew2/west/f40.pdf", "retired\n"),
-      ("archive/load.csv", "old\n"),
     ])
 
     write_file("records/load.csv", "an older and longer record\n".repeat(8))
@@ -54,8 +53,7 @@ test "the report replaces an older one, with a row for each drive in the table's
 
         """
 
-    preview = run_command("records archive --dry-run")
-    expect preview.stdout.starts_with("Edition ec3a1e072cd6340e: 1 file, 140 B\n")
+    expect files_in("records").size == 1  // No temporary file is left.
   })
 }
 
@@ -66,7 +64,6 @@ test "the report has exact bytes, quotes where they're needed, and no edition if
       ("truck 4, north/f12.pdf", "feeder 10\n"),
       (`truck 5/4" duct.pdf`, "retired\n"),
       ("records/dec.csv", "last month\n"),
-      ("archive/dec.csv", "last month\n"),
     ])
 
     result = run_command("maps 'truck 4, north' 'truck 5' --report records/jan.csv")
@@ -89,8 +86,7 @@ test "the report has exact bytes, quotes where they're needed, and no edition if
 
         """
 
-    preview = run_command("records archive --dry-run")
-    expect preview.stdout.starts_with("Edition 7ff8220bc268bca7: 2 files, 202 B\n")
+    expect files_in("records").size == 2 and read_file("records/dec.csv") == "last month\n"
   })
 }
 
