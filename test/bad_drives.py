@@ -1,11 +1,11 @@
 #!/usr/bin/env python3
 """Has strace hang or fail one kind of system call on some drives, beside a drive that works."""
 import os
-import signal
-import subprocess
 from concurrent.futures import ThreadPoolExecutor
 
-from helpers import MIB, PROGRAM, assert_loaded, is_marked, make_drives, need_strace, noise, row, write
+from helpers import (
+    MIB, PROGRAM, assert_loaded, hung_run, is_marked, make_drives, need_strace, noise, row, with_fault, write,
+)
 
 need_strace()
 
@@ -33,22 +33,17 @@ CASES = [
 def try_case(number):
     calls, fault, note = CASES[number]
     good, *bad = make_drives(*(os.path.abspath(f"{number}/{drive}") for drive in range(7)))
-    command = ["strace", "-f", "-qq", "-o", "/dev/null", "-e", f"inject={calls}:{fault}"]
-    for drive in bad:
-        command += ["-P", drive, "-P", f"{drive}/.fanout-part", "-P", f"{drive}/zone"]
+    paths = [path for drive in bad for path in (drive, f"{drive}/.fanout-part", f"{drive}/zone")]
+    command = with_fault(calls, fault, *paths)
     command += [PROGRAM, "maps", *bad, good, "--memory", "1M", "--stall-timeout", "15s"]
 
     # strace keeps a hung thread from ending, as the kernel would, so this waits only for the table.
-    process = subprocess.Popen(command, stdout=subprocess.PIPE, text=True, start_new_session=True)
     table = ""
-    try:
+    with hung_run(command) as process:
         for line in process.stdout:
             table += line
             if line.startswith("Ready to hand out"):
                 break
-    finally:
-        os.killpg(process.pid, signal.SIGKILL)
-        process.wait()
 
     assert table.endswith("1 of 7\n") and row(table, good).startswith("READY"), (calls, table)
     assert_loaded("maps", good)

@@ -6,7 +6,9 @@ import os
 import subprocess
 import time
 
-from helpers import MIB, PROGRAM, assert_loaded, is_in_memory, is_marked, lease, need_strace, row, skip, write
+from helpers import (
+    MIB, PROGRAM, assert_loaded, held_up_load, is_in_memory, is_marked, need_strace, row, skip, with_fault, write,
+)
 
 if is_in_memory():
     skip("an edit through a mapping leaves no trace on tmpfs")
@@ -15,12 +17,7 @@ if is_in_memory():
 def load(meanwhile):
     """Holds up the drive, and so the shared read, while `meanwhile` runs."""
     write("d/index", b"2026")
-    write("d/.fanout-ready", b"edition of last year\n")
-    with lease("d/index"):
-        process = subprocess.Popen([PROGRAM, "maps", "d", "--memory", "1M"], stdout=subprocess.PIPE, text=True)
-        while is_marked("d"):
-            assert process.poll() is None
-            time.sleep(0.01)
+    with held_up_load("d", "--memory", "1M") as process:
         time.sleep(0.1)  # The window fills.
         meanwhile()
     return row(process.communicate()[0], "d")
@@ -71,6 +68,5 @@ assert_loaded("maps", "d")
 # A source that has no sync, as on a DVD, is still loaded. One whose sync fails touches no drive.
 need_strace()
 for error, exit_code in [("EINVAL", 0), ("EROFS", 0), ("EOPNOTSUPP", 0), ("EIO", 2)]:
-    command = ["strace", "-f", "-qq", "-o", "/dev/null", "-P", os.path.abspath("maps/zone")]
-    command += ["-e", f"inject=fsync,fdatasync:error={error}", PROGRAM, "maps", "d"]
+    command = [*with_fault("fsync,fdatasync", f"error={error}", "maps/zone"), PROGRAM, "maps", "d"]
     assert subprocess.run(command).returncode == exit_code and is_marked("d"), error

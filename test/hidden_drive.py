@@ -2,10 +2,11 @@
 """Has strace hide where a drive is, as the fake disk can't. The report may then replace no file."""
 import itertools
 import os
+import select
 import subprocess
 from concurrent.futures import ThreadPoolExecutor
 
-from helpers import PROGRAM, need_strace, write
+from helpers import PROGRAM, hung_run, make_drives, need_strace, with_fault, write
 
 need_strace()
 
@@ -17,7 +18,7 @@ def load(here, drive, fault, report, ctrl_c=None):
     write(f"{here}/maps/index", b"2027")
     write(f"{here}/d/hours.csv", b"the crew's")
     drive = os.path.abspath(f"{here}/{drive}")
-    command = ["strace", "-f", "-qq", "-o", "/dev/null", "-P", drive, "-e", f"inject=openat2:{fault}"]
+    command = with_fault("openat2", fault, drive)
 
     # If the link were already there, strace would follow it.
     command += ["sh", "-c", 'ln -s d link && exec "$@"', "sh"]
@@ -65,6 +66,17 @@ def check_known_from_load(here):
     assert not os.path.exists(f"{here}/d/new.csv")
 
 
+def check_others_load(here):
+    """A drive that never says where it is keeps no other from being loaded."""
+    write(f"{here}/maps/index", b"2027")
+    hung, good = make_drives(os.path.abspath(f"{here}/hung"), f"{here}/good")
+    command = with_fault("openat2", "delay_enter=300s", hung)
+    command += [PROGRAM, f"{here}/maps", hung, good, "--report", f"{here}/load.csv", "--stall-timeout", "1h"]
+    with hung_run(command, stderr=subprocess.PIPE) as process:
+        assert select.select([process.stderr], [], [], 40)[0]
+        assert process.stderr.readline() == f"fanout: {good} is ready\n"
+
+
 DRIVES = ["d", "link"]
 DELAYS = ["delay_enter=1500ms", "delay_enter=2500ms", HANG]
 ERRORS = ["error=EIO", "error=EACCES", "error=EMFILE", "error=ENOTCONN", "error=ENOMEM"]
@@ -75,6 +87,7 @@ CASES = [
     *itertools.product([check_new_name, check_old_report], DRIVES),
     (check_named_in_full,),
     (check_known_from_load,),
+    (check_others_load,),
 ]
 
 with ThreadPoolExecutor(len(CASES)) as pool:

@@ -1,11 +1,10 @@
 #!/usr/bin/env python3
 """Loads drives while the system refuses the program things. The run still has to end as usual."""
 import csv
-import os
 import shutil
 import subprocess
 
-from helpers import PROGRAM, assert_loaded, is_marked, make_drives, need_strace, row, write
+from helpers import PROGRAM, assert_loaded, is_marked, make_drives, need_strace, row, with_fault, write
 
 
 def ulimit(option):
@@ -48,4 +47,4 @@ for kib in [1, 4, 512, 1024]:
 need_strace()
 for call, error, firsts in [("clone3", "EAGAIN", range(3, 10)), ("memfd_create", "ENOMEM", range(1, 4))]:
     for first in firsts:
-        load(["strace", "-f", "-qq", "-o", "/dev/null", "-e", f"inject={call}:error={error}:when={first}+"], 10)
+        load(with_fault(call, f"error={error}:when={first}+"), 10)

@@ -4,7 +4,7 @@ import os
 import subprocess
 from concurrent.futures import ThreadPoolExecutor
 
-from helpers import PROGRAM, is_marked, make_drives, need_strace, row, write
+from helpers import PROGRAM, is_marked, make_drives, need_strace, row, with_fault, write
 
 need_strace()
 
@@ -28,8 +28,8 @@ def try_case(number):
     os.symlink("d/maps", f"{here}/link")
 
     inner = f"{here}/{name}"
-    command = ["strace", "-f", "-qq", "-o", "/dev/null", "-P", inner, "-e", f"inject=openat2:{fault}"]
-    result = subprocess.run([*command, PROGRAM, "maps", "d", inner, "good"], cwd=here, capture_output=True, text=True)
+    command = [*with_fault("openat2", fault, inner), PROGRAM, "maps", "d", inner, "good"]
+    result = subprocess.run(command, cwd=here, capture_output=True, text=True)
     assert row(result.stdout, "good").startswith("READY"), (CASES[number], result)
     assert is_marked(f"{here}/d") == is_known, (CASES[number], result)
     if is_known:

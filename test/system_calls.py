@@ -5,7 +5,7 @@ import re
 import subprocess
 from collections import namedtuple
 
-from helpers import MIB, PROGRAM, assert_loaded, make_drives, need_strace, noise, write
+from helpers import MIB, PROGRAM, assert_loaded, make_drives, need_strace, noise, strace, write
 
 need_strace()
 
@@ -24,8 +24,8 @@ Call = namedtuple("Call", "kind path size")
 
 def trace(*arguments):
     """Returns the calls that succeeded, in the order they ended. A rename has its new path."""
-    command = ["strace", "-f", "-qq", "-z", "-y", "-s0", "-o", "trace", "-e", "signal=none"]
-    subprocess.run([*command, "-e", f"trace={','.join(KIND_OF)}", PROGRAM, *arguments], check=True)
+    command = strace("-z", "-y", "-s0", "-e", "signal=none", "-e", f"trace={','.join(KIND_OF)}", output="trace")
+    subprocess.run([*command, PROGRAM, *arguments], check=True)
     calls = []
     with open("trace") as file:
         for name, operands, result in re.findall(r"^\d+ +(\w+)\((.*)\) += (\d+)$", file.read(), re.M):

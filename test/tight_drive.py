@@ -1,10 +1,9 @@
 #!/usr/bin/env python3
 """Replaces real maps on a drive that says it has 40 KiB free."""
 import os
-import struct
 import subprocess
 
-from helpers import PROGRAM, assert_loaded, need_strace, noise, row, write
+from helpers import PROGRAM, assert_loaded, need_strace, noise, row, with_free_blocks, write
 
 need_strace()
 
@@ -20,10 +19,7 @@ os.link("drive/north/linked", "last-year")
 os.chmod("drive/north/last", 0o444)
 before = {name: os.stat(f"drive/north/{name}") for name in os.listdir("drive/north")}
 
-# These are the first fields of a statfs.
-free = struct.pack("5l", 0, 4096, 1000, 10, 10).hex()
-command = ["strace", "-f", "-qq", "-o", "/dev/null", "-P", os.path.abspath("drive")]
-command += ["-e", f"inject=fstatfs:poke_exit=@arg2={free}", PROGRAM, "maps", "drive", "--memory", "48K"]
+command = [*with_free_blocks("drive", 10, 4096), PROGRAM, "maps", "drive", "--memory", "48K"]
 
 # An open file keeps its number, so no new file can be taken for an old one.
 held = [open(f"drive/north/{name}", "rb") for name in before]
