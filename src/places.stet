@@ -60,15 +60,32 @@ test overlap {
 pub fn is_within(path: Str, folder: Str) -> Bool { depth_below(path, folder) is not none }
 
 // Returns how many steps a path goes down from a folder, or none if it isn't spelled as inside it.
+// Every drive is compared with every other, so this allocates nothing.
 fn depth_below(path: Str, folder: Str) -> Size? {
-  (inner, outer) = (steps(path), steps(folder))
-  if inner.first_items(outer.size) != outer or inner[outer.size..].has("..") { return none }
-  inner.size - outer.size
+  if path.starts_with("/") != folder.starts_with("/") { return none }
+
+  var inner = path, outer = folder, depth = 0
+  while take_step(edit outer) is some(step) {
+    if take_step(edit inner) != step { return none }
+  }
+
+  while take_step(edit inner) is some(step) {
+    if step == ".." { return none }
+    depth += 1
+  }
+
+  depth
 }
 
-fn steps(path: Str) -> List<Str> {
-  [if path.starts_with("/") { "/" } else { "." }]
-    + path.split('/').filter(step => step != "" and step != ".")
+// Takes the first name off a path, passing over any that's empty or a dot.
+fn take_step(edit path: Str) -> Str? {
+  while not path.is_empty() {
+    (step, rest) = path.cut('/')
+    path = rest else ""
+    if step != "" and step != "." { return step }
+  }
+
+  none
 }
 
 test depth_below {
