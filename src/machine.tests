@@ -3,7 +3,6 @@ import file_details
 import glue
 import io
 import sim
-import system
 import tasks
 import unix
 import server/scenarios { main_host, read_file, write_file }

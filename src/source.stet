@@ -1,7 +1,6 @@
 // Reads the source. Everything here has to run under a watchdog.
 import file_details
 import io
-import system
 import unix
 import ./listing { File, Listing, Piece, Stamp, TooLarge, id_of, total_size }
 import ./own_files
